@@ -1,0 +1,91 @@
+// A floor full of shelves that has been checked pair by pair. The fields can't be set from outside,
+// so `Scene.checked` is the only way to get one.
+import ./clearance { are_clear, keep_apart }
+import ./pair { Pair }
+import ./shelf { Shelf, Spot, covers }
+import ./warehouse { horizon, is_on_floor, last_stop, margin, stopping_gap }
+
+// A center that's this far from the edges has its whole shelf in view.
+const in_view = 900_000
+
+pub type Scene {
+  pub readonly shelves: List<Shelf>,
+  pub readonly answer: Pair,
+  pub readonly meeting_time: Size,
+}
+  claim @answer.high < @shelves.size and last_stop < @meeting_time <= horizon
+  // The answer's two shelves are headed for the very same spot at the very same moment.
+  claim arrive_together(@shelves[@answer.low], @shelves[@answer.high], @meeting_time)
+  // The brakes have room to stop them.
+  claim keep_apart(@shelves[@answer.low], @shelves[@answer.high], stopping_gap, last_stop)
+  // Every other pair clears by the margin.
+  claim every high in 0..@shelves.size {
+    every low in 0..high {
+      (low == @answer.low and high == @answer.high)
+        or keep_apart(@shelves[low], @shelves[high], margin, horizon)
+    }
+  }
+
+spec fn arrive_together(a: Shelf, b: Shelf, time: Int) -> Bool {
+  a.start.x + a.velocity.x * time == b.start.x + b.velocity.x * time
+    and a.start.y + a.velocity.y * time == b.start.y + b.velocity.y * time
+}
+
+// Returns none unless the shelves keep every rule of a scene.
+pub fn Scene.checked(take shelves: List<Shelf>, answer: Pair, meeting_time: Size) -> Scene? {
+  if answer.high >= shelves.size or not (last_stop < meeting_time <= horizon) { return none }
+  if not shelves.all(stays_in_view) { return none }
+
+  (first, second) = (shelves[answer.low], shelves[answer.high])
+  if first.center_at(meeting_time) != second.center_at(meeting_time) { return none }
+  if not are_clear(first, second, stopping_gap, last_stop) { return none }
+
+  for high in 0..shelves.size {
+    for low in 0..high {
+      if low == answer.low and high == answer.high { continue }
+      if not are_clear(shelves[low], shelves[high], margin, horizon) { return none }
+    }
+  }
+
+  Scene { shelves, answer, meeting_time }
+}
+
+// Whether the shelf can be seen and tapped from the start until the brakes have stopped it.
+pub fn stays_in_view(shelf: Shelf) -> Bool {
+  is_on_floor(shelf, 0, in_view) and is_on_floor(shelf, last_stop, in_view)
+}
+
+spec fn touch(a: Shelf, b: Shelf, time: Int, spot: Spot) -> Bool {
+  covers(a, time, spot) and covers(b, time, spot)
+}
+
+// Nobody is told that they're wrong about a pair that would have touched.
+pub proof fn only_the_answer_touches(scene: Scene, pair: Pair, time: Int, spot: Spot) {
+  require pair.high < scene.shelves.size and 0 <= time <= horizon
+  require touch(scene.shelves[pair.low], scene.shelves[pair.high], time, spot)
+  claim pair == scene.answer
+
+  // And no two shelves touch before the brakes have stopped them.
+  claim time > last_stop
+}
+
+// Nobody is told that they're right about a pair that would have missed.
+pub proof fn the_answer_touches(scene: Scene) {
+  claim any spot: Spot {
+    touch(
+      scene.shelves[scene.answer.low],
+      scene.shelves[scene.answer.high],
+      scene.meeting_time,
+      spot,
+    )
+  }
+
+  (first, second) = (scene.shelves[scene.answer.low], scene.shelves[scene.answer.high])
+  time = scene.meeting_time
+  center = Spot {
+    x: first.start.x + first.velocity.x * time,
+    y: first.start.y + first.velocity.y * time,
+  }
+
+  prove touch(first, second, time, center)
+}

@@ -1,0 +1,50 @@
+import ./samples { gliding, three_shelves }
+
+const first_two = Pair { low: 0, high: 1 }
+
+test "one collision course and a clear decoy make a scene" {
+  scene = Scene.checked(three_shelves(), first_two, 10_000)
+
+  expect scene?.answer == first_two and scene?.shelves == three_shelves()
+}
+
+test "an answer that doesn't meet is refused" {
+  expect Scene.checked(three_shelves(), Pair.between(0, 2), 10_000) is none
+  expect Scene.checked(three_shelves(), first_two, 10_001) is none
+  expect Scene.checked(three_shelves(), Pair.between(0, 3), 10_000) is none
+  expect Scene.checked([], first_two, 10_000) is none
+}
+
+test "a decoy has to clear by the margin, outline to outline" {
+  var shelves = three_shelves()
+  shelves[2] = gliding(16_000, 9210, -1200, 0)
+  expect Scene.checked(shelves, first_two, 10_000) is not none
+
+  shelves[2] = gliding(16_000, 9190, -1200, 0)
+  expect Scene.checked(shelves, first_two, 10_000) is none
+}
+
+test "a second collision is refused, even one that comes long after the brakes" {
+  leader = gliding(5000, 2000, 500, 0)
+  expect Scene.checked(three_shelves() + [leader], first_two, 10_000) is not none
+
+  chaser = gliding(1000, 2000, 600, 0)
+  expect Scene.checked(three_shelves() + [chaser], first_two, 10_000) is not none
+  expect Scene.checked(three_shelves() + [leader, chaser], first_two, 10_000) is none
+}
+
+test "a collision that the brakes couldn't prevent is refused" {
+  shelves = [gliding(3000, 8000, 1000, 0), gliding(12_000, 1700, 0, 700)]
+
+  expect Scene.checked(shelves, first_two, 9000) is none
+}
+
+test "a shelf that would leave the floor before it's stopped is refused" {
+  expect Scene.checked(three_shelves() + [gliding(15_000, 12_000, 600, 0)], first_two, 10_000)
+    is none
+}
+
+test "a shelf exits when its center reaches the edge" {
+  expect warehouse.exit_time(gliding(2000, 8000, 1000, 0)) == 18_000
+  expect warehouse.exit_time(gliding(2000, 8000, 0, -500)) == 16_000
+}
