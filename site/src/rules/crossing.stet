@@ -1,0 +1,54 @@
+// How two courses relate: the angle between them, and how different their speeds are. The summary
+// sorts pairs into three bands of each.
+import ./point { Point }
+import ./shelf { Shelf }
+
+// `least` and `most` are the part of each band that scenes are laid out in. They keep away from the
+// borders, so that pairs of different bands look different.
+pub table AngleBand | label: Str | range: Str    | least: Int | most: Int {
+  merging           | "Merging"  | "under 60°"   | 28         | 55
+  square            | "Side-on"  | "60° to 119°" | 68         | 112
+  oncoming          | "Oncoming" | "120° and up" | 125        | 158
+}
+
+pub table SpeedBand | label: Str | range: Str         | least: Int | most: Int {
+  matched           | "Matched"  | "under 0.25 m/s"   | 2          | 18
+  uneven            | "Uneven"   | "0.25 to 0.54 m/s" | 30         | 50
+  lopsided          | "Lopsided" | "0.55 m/s and up"  | 60         | 85
+}
+
+pub data Kind { angle: AngleBand, speed: SpeedBand }
+
+pub fn all_kinds() -> List<Kind> {
+  AngleBand.all.flat_map(angle => SpeedBand.all.map(speed => Kind { angle, speed }))
+}
+
+// The angle is 0 for shelves that go the same way, and the speed gap is in centimeters a second.
+pub data Crossing { degrees: Int where 0 <= it <= 180, speed_gap: Size }
+
+pub fn Crossing.of(a: Shelf, b: Shelf) -> Crossing {
+  radians = F64(a.velocity.cross(b.velocity).abs()).atan2(F64(a.velocity.dot(b.velocity)))
+  Crossing {
+    degrees: radians.to_degrees().round().to_int_clamped(0, 180),
+    speed_gap: ((speed(a) - speed(b)).abs() * 100.0).round().to_int_clamped(0, 100_000),
+  }
+}
+
+// In meters a second.
+pub fn speed(shelf: Shelf) -> F64 { Point.of(shelf.velocity).length() * 1000.0 }
+
+pub fn Crossing.kind(self) -> Kind {
+  Kind { angle: angle_band(@degrees), speed: speed_band(@speed_gap) }
+}
+
+table angle_band(degrees: Int) -> AngleBand {
+  0..=59   => :merging
+  60..=119 => :square
+  else     => :oncoming
+}
+
+table speed_band(gap: Int) -> SpeedBand {
+  0..=24  => :matched
+  25..=54 => :uneven
+  else    => :lopsided
+}
