@@ -1,0 +1,44 @@
+// The game's state: which screen is up, and the shift that's being played.
+import router
+import ./device
+import ./rules/plan { ShiftNumber }
+import ./rules/shift { Shift }
+
+pub type Screen = title | ready | playing | stopped
+
+pub var screen = Screen.title
+pub var shift = Shift(linked_number() else random_number())
+
+fn linked_number() -> ShiftNumber? { ShiftNumber.of(try (try router.query("shift")).to_int()) }
+fn random_number() -> ShiftNumber { Random.below(1_000_000) }
+
+pub fn start() { @screen = :ready }
+
+pub fn tap(index: Size) {
+  if @screen == :playing { @shift.tap(index) }
+}
+
+pub fn let_go() { @shift.let_go() }
+
+pub fn move_on() {
+  if @screen != :stopped { return }
+  @shift.move_on()
+  @screen = :ready
+}
+
+task run_the_floor {
+  run while @screen == :ready or @screen == :playing
+
+  // The floor is empty during this pause, so the shelves are already at speed when they're first
+  // seen.
+  await sleep(1200ms)
+  var last_frame = await Window.next_frame()
+  @screen = :playing
+  while not @shift.round.is_at_rest() {
+    now = await Window.next_frame()
+    @shift.advance(device.frame_gap(last_frame, now))
+    last_frame = now
+  }
+
+  @screen = :stopped
+}

@@ -1,0 +1,57 @@
+// A player for the page tests. It knows nothing but what the page draws.
+import test_tabs { BrowserTab, becomes_true, css, open_tab, wait }
+import ./rules/point { Point }
+
+// The numbers in an attribute such as "matrix(1 0 0 1 20 30)" or "10,20 30,40".
+pub fn numbers(tab: BrowserTab, selector: Str, attribute: Str) -> List<F64> {
+  text = tab.attribute(css(selector), attribute) else panic("{selector} has no {attribute}")
+  spaced = text.replace("(", " ").replace(")", " ").replace(",", " ")
+  spaced.split(' ').list().filter_map(word => word.to_float())
+}
+
+pub fn text_of(tab: BrowserTab, selector: Str) -> Text { tab.texts(css(selector)).join(" | ") }
+
+// Where each shelf is drawn, in centimeters.
+pub fn centers(tab: BrowserTab) -> List<Point> {
+  List.filled_by(tab.count(css(".shelf")), index => {
+    matrix = numbers(tab, ".shelf.paint-{index}", "transform")
+    Point { x: matrix[4], y: matrix[5] }
+  })
+}
+
+pub fn wait_for_shelves(tab: BrowserTab) {
+  expect becomes_true(3s, () => tab.count(css(".play .shelf")) > 0)
+}
+
+// Opens the shift with this number, and waits until its first scene is moving.
+pub fn begin(shift: Int) -> BrowserTab {
+  tab = open_tab("/?shift={shift}")
+  tab.set_frame_rate(10)
+  tab.click(css("button.primary"))
+  wait_for_shelves(tab)
+  tab
+}
+
+pub fn name(index: Int) -> Text { "{Char("ABCDEFGHIJ"[index])}" }
+
+pub fn call(tab: BrowserTab, pair: (Int, Int)) {
+  for index in [pair.0, pair.1] { tab.click("Shelf {name(index)}") }
+}
+
+// Watches for two seconds, and returns every pair whose centers are going to come within 10 cm.
+pub fn foresee(tab: BrowserTab) -> List<(Int, Int)> {
+  before = centers(tab)
+  wait(2s)
+  after = centers(tab)
+  var found = List<(Int, Int)>()
+  for b in 0..after.size {
+    for a in 0..b {
+      offset = after[b] - after[a]
+      drift = offset - (before[b] - before[a])
+      steps = max(0.0 - offset.dot(drift) / drift.dot(drift), 0.0)
+      if (offset + drift * steps).length() < 10.0 { found.push((a, b)) }
+    }
+  }
+
+  found
+}

@@ -1,0 +1,35 @@
+fn drawn(camera: Camera, x: F64, y: F64, time: Int) -> Text {
+  point = camera.project(Point { x, y }, time)
+  "{point.x.to_fixed(0)} {point.y.to_fixed(0)}"
+}
+
+test "from above, the floor fills the picture and time takes no room" {
+  camera = Camera { turn: 40.0, span: 10_000 }
+
+  expect drawn(camera, 0.0, 0.0, 0) == "20 20" and drawn(camera, 20.0, 14.0, 9000) == "1020 720"
+  expect camera.plane(0) == "matrix(0.50000 0.00000 0.00000 0.50000 20.00000 20.00000)"
+}
+
+test "on a tall screen the floor is turned, and not mirrored" {
+  camera = Camera { is_upright: true }
+
+  expect drawn(camera, 0.0, 0.0, 0) == "720 20" and drawn(camera, 20.0, 0.0, 0) == "720 1020"
+  expect drawn(camera, 0.0, 14.0, 0) == "20 20"
+}
+
+test "once it's lifted, later is straight up, at a steady rate" {
+  camera = Camera { lift: 1.0, turn: 40.0, span: 10_000 }
+
+  expect [0, 5000, 10_000].map(time => drawn(camera, 10.0, 7.0, time))
+    == ["520 565", "520 360", "520 155"]
+}
+
+test "the stretched floor stays in the picture however it's turned" {
+  for turn in 0..360 by 5 {
+    camera = Camera { is_upright: turn % 2 == 0, lift: 1.0, turn: F64(turn), span: 100 }
+    for corner in [Point {}, Point { x: 20.0 }, Point { y: 14.0 }, floor_size] {
+      (foot, top) = (camera.project(corner, 0), camera.project(corner, 100))
+      expect 0.0 < foot.x < camera.width() and foot.y < camera.height() and top.y > -15.0
+    }
+  }
+}

@@ -1,0 +1,112 @@
+// The screen on which a scene is played.
+import ../device
+import ../game
+import ../rules/camera { Camera }
+import ../rules/point { Point }
+import ../rules/round { Round, points_at }
+import ../rules/warehouse { deadline }
+import ../words { letter, pair_name, seconds }
+import ./floor { Floor, Letter, Rack, Wake, half_size, placement }
+
+pub view Play(round: Round, is_waiting: Bool) {
+  live camera = Camera { is_upright: device.is_upright }
+
+  <div class="screen play">
+    <div class="stage" class.braking={round.ending is not none}>
+      <Countdown round={round}/>
+      <svg class="picture" viewBox={@camera.view_box()} role="img" aria-label="The warehouse floor">
+        <Floor camera={@camera}/>
+        if not is_waiting { <Traffic round={round} camera={@camera}/> }
+      </svg>
+      if is_waiting {
+        <p class="announcement">
+          <strong>"Scene {game.shift.scene_number()}"</strong>
+          <span>"{round.scene.shelves.size} shelves, one collision course"</span>
+        </p>
+      }
+    </div>
+    <aside class="panel">
+      <h2 role="status">{prompt(round)}</h2>
+      <Keypad round={round} is_open={not is_waiting and round.ending is none}/>
+      <p class="hint">
+        "Tap two shelves, or type their letters. Tap one again to let it go. You get one call."
+      </p>
+      if game.screen == :stopped { <button on.click={game.move_on()}>"Next scene"</button> }
+    </aside>
+  </div>
+}
+
+fn prompt(round: Round) -> Text {
+  if round.call() is some(call) { return "You called {pair_name(call)}" }
+  if round.ending is not none { return "The safety brakes are on" }
+  if round.held is some(index) {
+    "Which will {letter(index)} meet?"
+  } else {
+    "Which two will meet?"
+  }
+}
+
+fn is_chosen(round: Round, index: Size) -> Bool {
+  round.held == index or (round.call() is some(call) and call.has(index))
+}
+
+view Countdown(round: Round) {
+  live time = round.ending?.time else min(round.elapsed, deadline)
+  live worth = if round.ending is none { points_at(@time) } else { round.points() }
+
+  <div class="countdown" class.urgent={deadline - @time < 2500}>
+    <span class="worth">"Worth " <b>{@worth.with_commas()}</b></span>
+    <span class="fuse">
+      <span style.width="{F64(deadline - @time) * 100.0 / F64(deadline)}%"></span>
+    </span>
+    <span class="left">"Brakes in " <b>{seconds(deadline - @time)}</b></span>
+  </div>
+}
+
+// A shelf answers as soon as it's pressed, since it may have glided away by the end of a click.
+view Traffic(round: Round, camera: Camera) {
+  live time = round.course_time()
+
+  <g transform={camera.plane(0)}>
+    // Each shelf also takes a press that's near it, but never one that's on another shelf.
+    for index, shelf in round.scene.shelves key index {
+      <g transform={placement(shelf, @time)}>
+        <g class="wake"><Wake shelf={shelf}/></g>
+        <circle class="reach" r="120" on.pointerdown={press(event, index)}/>
+      </g>
+    }
+    for index, shelf in round.scene.shelves key index {
+      <g
+        class="shelf paint-{index}"
+        transform={placement(shelf, @time)}
+        on.pointerdown={press(event, index)}
+      >
+        if is_chosen(round, index) { <circle class="ring" r={half_size(shelf).0 + 34.0}/> }
+        <Rack shelf={shelf}/>
+      </g>
+    }
+  </g>
+  for index, shelf in round.scene.shelves key index {
+    <Letter index={index} at={camera.project(Point.of(shelf.center_at(@time)), 0)}/>
+  }
+}
+
+fn press(event: PointerEvent, index: Size) {
+  if event.button == 0 { game.tap(index) }
+}
+
+view Keypad(round: Round, is_open: Bool) {
+  <div class="keypad" role="group" aria-label="Shelves">
+    for index in 0..round.scene.shelves.size {
+      <button
+        class="plain paint-{index}"
+        aria-label="Shelf {letter(index)}"
+        aria-pressed={is_chosen(round, index)}
+        disabled={not is_open}
+        on.click={game.tap(index)}
+      >
+        {letter(index)}
+      </button>
+    }
+  </div>
+}

@@ -1,0 +1,88 @@
+/* The colors, and the frame that every screen shares. */
+:root {
+  --night: #0d131c;
+  --panel: #161f2b;
+  --line: #2b394b;
+  --ink: #eef3f9;
+  --faint: #9aabc0;
+  --safety: #ffc531;
+  --good: #5fe0a0;
+  --bad: #ff6b6b;
+  --radius: 10px;
+  --bar: 4rem;
+  background: var(--night);
+}
+
+body { background: var(--night); }
+
+.paint-0 { --paint: #5cc8ff; }
+.paint-1 { --paint: #ffd45e; }
+.paint-2 { --paint: #7be08f; }
+.paint-3 { --paint: #cfa0ff; }
+.paint-4 { --paint: #ff9f5e; }
+.paint-5 { --paint: #45e3d2; }
+.paint-6 { --paint: #ff9ccb; }
+.paint-7 { --paint: #c8e356; }
+.paint-8 { --paint: #93a7ff; }
+.paint-9 { --paint: #ece6d6; }
+
+.page {
+  max-width: 100rem;
+  min-height: 100dvh;
+  margin-inline: auto;
+  padding-inline: 1.25rem;
+  color: var(--ink);
+  background: var(--night);
+  font-variant-numeric: tabular-nums;
+  outline: none;
+}
+
+.page > header { display: flex; align-items: center; gap: 1.25rem; height: var(--bar); }
+.page > header h1 { margin: 0 auto 0 0; font-size: 1.1rem; white-space: nowrap; }
+.page > main { padding: 0 0 1rem; }
+.page button.primary { color: var(--night); background: var(--safety); font-weight: 700; }
+
+.score { margin: 0; color: var(--faint); white-space: nowrap; }
+.score b { color: var(--ink); font-size: 1.25rem; }
+
+.lamps { display: flex; gap: 5px; margin: 0; padding: 0; list-style: none; }
+.lamps li { width: 20px; height: 10px; margin: 0; border-radius: 3px; background: var(--line); }
+.lamps .current { background: var(--ink); }
+.lamps .spotted { background: var(--good); }
+.lamps .missed { background: none; box-shadow: inset 0 0 0 2px var(--bad); }
+
+/* A picture with a panel beside it. The picture is as large as the window allows. */
+.screen { display: grid; grid-template-columns: minmax(0, 1fr) 21.5rem; gap: 1.25rem; align-items: start; }
+.stage { position: relative; }
+
+.picture {
+  display: block;
+  width: 100%;
+  max-height: max(100dvh - var(--bar) - 4rem, 16rem);
+  user-select: none;
+  -webkit-user-select: none;
+  -webkit-tap-highlight-color: transparent;
+}
+
+.panel { display: grid; gap: 0.9rem; padding: 1.1rem; border-radius: 14px; background: var(--panel); }
+.panel h2 { margin: 0; font-size: 1.35rem; }
+.panel p { margin: 0; }
+.hint { color: var(--faint); font-size: 0.875rem; }
+
+@media (max-width: 900px) and (orientation: portrait) {
+  .screen { grid-template-columns: minmax(0, 1fr); gap: 0.6rem; }
+}
+
+@media (max-width: 900px) and (orientation: landscape) {
+  :root { --bar: 2.75rem; }
+  .screen { grid-template-columns: minmax(0, 1fr) 17rem; }
+}
+
+@media (max-width: 700px) {
+  :root { --bar: 3rem; }
+  .page { padding-inline: 0.6rem; }
+  .page > header { gap: 0.75rem; }
+  .page > header:has(.lamps) h1 { position: absolute; clip-path: inset(50%); }
+  .lamps { margin-right: auto; gap: 4px; }
+  .lamps li { width: 16px; }
+}

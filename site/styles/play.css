@@ -1,0 +1,33 @@
+/* The screen on which a scene is played. */
+.play .picture { touch-action: manipulation; }
+.play .shelf, .reach { cursor: pointer; }
+.reach { fill: transparent; }
+.wake { pointer-events: none; transition: opacity 0.7s; }
+.braking .wake { opacity: 0; }
+.ring { fill: var(--paint); fill-opacity: 0.18; stroke: white; stroke-width: 6; pointer-events: none; }
+
+.countdown { display: flex; align-items: center; gap: 1rem; height: 3rem; padding-inline: 0.5rem; color: var(--faint); white-space: nowrap; }
+.countdown b { display: inline-block; min-width: 3.1rem; color: var(--ink); font-size: 1.2rem; }
+.fuse { flex: 1; height: 10px; border-radius: 5px; background: var(--line); overflow: hidden; }
+.fuse span { display: block; height: 100%; background: var(--safety); transition: background 0.3s; }
+.urgent .fuse span { background: var(--bad); }
+
+.announcement { position: absolute; inset: 3rem 0 0; display: grid; place-content: center; margin: 0; text-align: center; }
+.announcement strong { font-size: clamp(2.5rem, 7vw, 4.5rem); line-height: 1.1; }
+.announcement span { color: var(--faint); font-size: 1.15rem; }
+
+.keypad { display: grid; grid-template-columns: repeat(5, 1fr); gap: 0.5rem; }
+
+.keypad button {
+  height: 3rem;
+  border-radius: 8px;
+  color: var(--night);
+  background: var(--paint);
+  font-size: 1.25rem;
+  font-weight: 800;
+  text-align: center;
+  touch-action: manipulation;
+}
+
+.keypad button:disabled { opacity: 0.35; }
+.keypad button[aria-pressed="true"] { opacity: 1; box-shadow: 0 0 0 3px var(--panel), 0 0 0 6px white; }
