@@ -64,3 +64,14 @@ pub fn Camera.plane(self, time: Int) -> Text {
 fn Camera.eased(self, overhead: F64, stretched: F64) -> F64 {
   overhead + (stretched - overhead) * @lift
 }
+
+// The turn, nearest to the present one, at which a line on the floor lies level in the picture and
+// so is seen at its full length.
+pub fn Camera.turn_to_face(self, line: Point) -> F64 {
+  wanted = (if @is_upright { -90.0 } else { 0.0 }) - line.y.atan2(line.x).to_degrees()
+  @turn + (wanted - @turn + 90.0).floor_mod(180.0) - 90.0
+}
+
+pub fn floor_corners() -> List<Point> {
+  [Point {}, Point { x: floor_size.x }, floor_size, Point { y: floor_size.y }]
+}

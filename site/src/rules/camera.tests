@@ -33,3 +33,14 @@ test "the stretched floor stays in the picture however it's turned" {
     }
   }
 }
+
+test "a line that's faced lies level, after a quarter turn at most" {
+  for turn in -400..400 by 37 {
+    camera = Camera { is_upright: turn % 2 == 0, lift: 1.0, turn: F64(turn) }
+    line = Point { x: 0.3, y: -0.4 }
+    faced = Camera { ..camera, turn: camera.turn_to_face(line) }
+
+    expect faced.project(line, 0).y.is_near(faced.project(Point {}, 0).y, 1e-6)
+    expect (faced.turn - camera.turn).abs() <= 90.0
+  }
+}

@@ -1,0 +1,54 @@
+// What the replay of a scene points out: its collision, and its narrowest misses.
+import ./approach { Approach, closest }
+import ./crossing { Crossing }
+import ./pair { Pair, all_pairs }
+import ./point { Point }
+import ./scene { Scene }
+import ./vector { second }
+
+const misses_shown = 4
+
+pub data Highlight { pair: Pair, approach: Approach, crossing: Crossing, is_collision: Bool }
+
+// The collision comes first, and then the misses from the narrowest. The pair that the player
+// called is always among them, however widely it missed.
+pub fn highlights(scene: Scene, call: Pair?) -> List<Highlight> {
+  var misses = all_pairs(scene.shelves.size)
+    .filter(pair => pair != scene.answer)
+    .map(pair => miss(scene, pair))
+  misses.sort_by(found => found.approach.gap().ordered_bits())
+
+  var shown: List<Highlight> = [collision(scene)]
+  for found in misses {
+    // Shelves that only ever move apart haven't had a near miss.
+    is_notable = found.approach.time > 0 and shown.size <= misses_shown
+    if is_notable or found.pair == call { shown.push(found) }
+  }
+
+  shown
+}
+
+// How long the replay lasts: a whole number of seconds, which runs on past every highlight.
+pub fn replay_span(shown: [Highlight]) -> Int {
+  latest = shown.map(found => found.approach.time).max() else 0
+  (latest + 3 * second / 2).round_up(second)
+}
+
+pub fn crossing_of(scene: Scene, pair: Pair) -> Crossing {
+  Crossing.of(scene.shelves[pair.low], scene.shelves[pair.high])
+}
+
+fn collision(scene: Scene) -> Highlight {
+  spot = Point.of(scene.shelves[scene.answer.low].center_at(scene.meeting_time))
+  Highlight {
+    pair: scene.answer,
+    approach: Approach { time: scene.meeting_time, from: spot, to: spot },
+    crossing: crossing_of(scene, scene.answer),
+    is_collision: true,
+  }
+}
+
+fn miss(scene: Scene, pair: Pair) -> Highlight {
+  approach = closest(scene.shelves[pair.low], scene.shelves[pair.high])
+  Highlight { pair, approach, crossing: crossing_of(scene, pair), is_collision: false }
+}

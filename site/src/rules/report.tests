@@ -1,0 +1,37 @@
+import ./plan { scene_of }
+import ./samples { gliding, scene_of_three, three_shelves }
+
+test "the collision comes first, and then the misses from the narrowest" {
+  shown = highlights(scene_of_three(), none)
+
+  expect shown.map(found => (found.pair.low, found.pair.high, found.is_collision))
+    == [(0, 1, true), (0, 2, false), (1, 2, false)]
+  expect shown[0].approach.time == 10_000
+    and shown[0].approach.middle() == Point { x: 12.0, y: 8.0 }
+  expect shown[0].crossing == Crossing { degrees: 90, speed_gap: 30 }
+  expect shown[1].approach.gap().is_near(0.7, 1e-6)
+  expect replay_span(shown) == 12_000
+}
+
+test "a pair that only moves apart is shown only if it was called" {
+  scene = Scene.checked(
+    three_shelves() + [gliding(14_000, 1000, 500, 0)],
+    Pair.between(0, 1),
+    10_000,
+  ) else panic("the sample isn't a scene")
+  apart = Pair.between(1, 3)
+
+  expect not highlights(scene, none).any(found => found.pair == apart)
+  expect highlights(scene, apart).count(found => found.pair == apart) == 1
+}
+
+test "whichever pair is called, it's shown once, beside the four narrowest misses" {
+  scene = scene_of(7, 8)
+  usual = highlights(scene, none).map(found => found.pair)
+  expect usual.size == 5
+
+  for call in all_pairs(10) {
+    shown = highlights(scene, call).map(found => found.pair)
+    expect shown.count(pair => pair == call) == 1 and usual.all(pair => shown.has(pair))
+  }
+}
