@@ -2,6 +2,7 @@ import ./approach { between, closest }
 import ./crossing { Crossing, speed }
 import ./pair { all_pairs }
 import ./point { Point }
+import ./shelf { Shelf }
 import ./warehouse { exit_time, horizon, last_stop }
 
 fn whole_shift(shift: ShiftNumber) -> List<Scene> {
@@ -60,4 +61,19 @@ test "the answer's letters give nothing away" {
   answers = List.filled_by(300, shift => scene_of(shift, 0).answer)
 
   for pair in all_pairs(4) { expect 30 <= answers.count(answer => answer == pair) <= 70 }
+}
+
+// This solves for where two paths cross, which the planner never does.
+fn paths_cross(a: Shelf, b: Shelf) -> Bool {
+  offset = b.start.minus(a.start)
+  turn = F64(a.velocity.cross(b.velocity))
+  [a, b].all(shelf => 0.0 <= F64(offset.cross(shelf.velocity)) / turn <= 12_000.0)
+}
+
+test "many paths cross in every scene" (shift: ShiftNumber, index: SceneIndex) {
+  shelves = scene_of(shift, index).shelves
+  crossings =
+    all_pairs(shelves.size).count(pair => paths_cross(shelves[pair.low], shelves[pair.high]))
+
+  expect crossings >= shelves.size - 1
 }

@@ -3,7 +3,7 @@
 import random { Rng }
 import ./clearance { are_clear }
 import ./crossing { Kind, all_kinds }
-import ./pair { Pair }
+import ./pair { Pair, all_pairs }
 import ./scene { Scene, stays_in_view }
 import ./shelf { Shelf }
 import ./vector { Vector, meter, second }
@@ -39,11 +39,27 @@ fn attempt(edit rng: Rng, level: Level, kind: Kind) -> Scene? {
 
   if shelves.size < level.shelf_count { shelves.push(try place_loner(edit rng, shelves, level)) }
 
+  if path_crossings(shelves) < shelves.size - 1 { return none }
+
   // A shelf's letter and color come from its place in the list, so that's shuffled too.
   var order = List.filled_by(shelves.size, i => i)
   rng.shuffle(edit order)
   answer = Pair.between(try order.find(2 * answer_turn), try order.find(2 * answer_turn + 1))
   Scene.checked(order.map(i => shelves[i]), answer, meeting_time)
+}
+
+// How many pairs of paths cross during the first twelve seconds, whenever each shelf gets there.
+fn path_crossings(shelves: [Shelf]) -> Int {
+  all_pairs(shelves.size).count(pair => {
+    (a, b) = (shelves[pair.low], shelves[pair.high])
+    crosses_lane(a, b) and crosses_lane(b, a)
+  })
+}
+
+fn crosses_lane(shelf: Shelf, other: Shelf) -> Bool {
+  before = other.velocity.cross(shelf.start.minus(other.start))
+  after = other.velocity.cross(shelf.center_at(12 * second).minus(other.start))
+  before.sign() != after.sign()
 }
 
 // Two shelves that meet or pass at about the given time.
