@@ -2,5 +2,7 @@
 @import "./styles/frame.css";
 @import "./styles/floor.css";
 @import "./styles/play.css";
+@import "./styles/tower.css";
+@import "./styles/replay.css";
 
 @palette { color: #ffc531; gray: cool }

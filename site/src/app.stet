@@ -2,6 +2,7 @@
 import widgets/shortcuts { Command }
 import ./game
 import ./views/play { Play }
+import ./views/replay { Replay }
 import ./views/scoreboard { Scoreboard }
 import ./words { letter }
 
@@ -48,7 +49,12 @@ view Page() {
         :title => <button class="primary" autofocus on.click={game.start()}>
           "Start the shift"
         </button>
-        else => <Play round={game.shift.round} is_waiting={game.screen == :ready}/>
+        :replay => <Replay round={game.shift.round}>
+          <button class="primary" autofocus aria-describedby="verdict" on.click={game.move_on()}>
+            "Next scene"
+          </button>
+        </Replay>
+        :ready | :playing => <Play round={game.shift.round} is_waiting={game.screen == :ready}/>
       }
     </main>
   </div>

@@ -1,5 +1,5 @@
 import test_tabs { css, open_tab, wait }
-import ./player { begin, call, centers, foresee, name, numbers, text_of, wait_for_shelves }
+import ./player { begin, call, centers, name, numbers, text_of, the_collision, wait_for_shelves }
 import ./rules/approach { corners }
 import ./rules/plan { scene_of }
 import ./rules/point { Point }
@@ -8,7 +8,7 @@ with test_tabs
 
 test "the one pair that's seen to be on a collision course is the one that scores" {
   tab = begin(7)
-  [pair] = foresee(tab) else panic("there should be exactly one collision course")
+  pair = the_collision(tab)
   expect text_of(tab, ".countdown b") == "775 | 6.0 s"
   call(tab, pair)
 
@@ -87,7 +87,7 @@ test "nothing can be chosen before the shelves appear" {
 
 test "the brakes take over at the deadline, and a late tap doesn't count" {
   tab = begin(7)
-  [pair] = foresee(tab) else panic("there should be exactly one collision course")
+  pair = the_collision(tab)
   tab.click("Shelf {name(pair.0)}")
   wait(6200ms)
   tab.click(css(".shelf.paint-{pair.1}"))

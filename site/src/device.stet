@@ -17,3 +17,20 @@ task follow_the_window {
 pub fn frame_gap(before: F64, now: F64) -> Size {
   (now.round() - before.round()).to_int_clamped(0, 250)
 }
+
+pub fn prefers_stillness() -> Bool { Window.matches_media("(prefers-reduced-motion: reduce)") }
+
+// Calls `step` on each frame with a share that eases from 0 to 1, or just once for someone who has
+// asked for less motion.
+pub fn animate(milliseconds: Int, step: fn(F64)) {
+  if not prefers_stillness() {
+    start = await Window.next_frame()
+    loop {
+      share = (await Window.next_frame() - start) / F64(milliseconds)
+      if share >= 1.0 { break }
+      step(share * share * (3.0 - 2.0 * share))
+    }
+  }
+
+  step(1.0)
+}

@@ -4,7 +4,7 @@ import ./device
 import ./rules/plan { ShiftNumber }
 import ./rules/shift { Shift }
 
-pub type Screen = title | ready | playing | stopped
+pub type Screen = title | ready | playing | replay
 
 pub var screen = Screen.title
 pub var shift = Shift(linked_number() else random_number())
@@ -12,7 +12,7 @@ pub var shift = Shift(linked_number() else random_number())
 fn linked_number() -> ShiftNumber? { ShiftNumber.of(try (try router.query("shift")).to_int()) }
 fn random_number() -> ShiftNumber { Random.below(1_000_000) }
 
-pub fn start() { @screen = :ready }
+pub fn start() { play_scene() }
 
 pub fn tap(index: Size) {
   if @screen == :playing { @shift.tap(index) }
@@ -21,16 +21,17 @@ pub fn tap(index: Size) {
 pub fn let_go() { @shift.let_go() }
 
 pub fn move_on() {
-  if @screen != :stopped { return }
+  if @screen != :replay { return }
   @shift.move_on()
-  @screen = :ready
+  play_scene()
 }
 
-task run_the_floor {
-  run while @screen == :ready or @screen == :playing
+action play_scene() {
+  restart if running
 
   // The floor is empty during this pause, so the shelves are already at speed when they're first
   // seen.
+  @screen = :ready
   await sleep(1200ms)
   var last_frame = await Window.next_frame()
   @screen = :playing
@@ -40,5 +41,5 @@ task run_the_floor {
     last_frame = now
   }
 
-  @screen = :stopped
+  @screen = :replay
 }

@@ -38,8 +38,19 @@ pub fn call(tab: BrowserTab, pair: (Int, Int)) {
   for index in [pair.0, pair.1] { tab.click("Shelf {name(index)}") }
 }
 
+pub fn the_collision(tab: BrowserTab) -> (Int, Int) {
+  [pair] = foresee(tab) else panic("there should be exactly one collision course")
+  pair
+}
+
+// Waits until the replay has appeared and has finished stretching.
+pub fn wait_for_replay(tab: BrowserTab) {
+  expect becomes_true(10s, () => tab.count(css(".replay")) == 1)
+  wait(2500ms)
+}
+
 // Watches for two seconds, and returns every pair whose centers are going to come within 10 cm.
-pub fn foresee(tab: BrowserTab) -> List<(Int, Int)> {
+fn foresee(tab: BrowserTab) -> List<(Int, Int)> {
   before = centers(tab)
   wait(2s)
   after = centers(tab)

@@ -8,6 +8,9 @@ import ./vector { second }
 
 const misses_shown = 4
 
+// In meters. Shelves that stay further apart than this haven't had a near miss.
+const widest_miss = 2.5
+
 pub data Highlight { pair: Pair, approach: Approach, crossing: Crossing, is_collision: Bool }
 
 // The collision comes first, and then the misses from the narrowest. The pair that the player
@@ -20,12 +23,17 @@ pub fn highlights(scene: Scene, call: Pair?) -> List<Highlight> {
 
   var shown: List<Highlight> = [collision(scene)]
   for found in misses {
-    // Shelves that only ever move apart haven't had a near miss.
-    is_notable = found.approach.time > 0 and shown.size <= misses_shown
-    if is_notable or found.pair == call { shown.push(found) }
+    if found.pair == call or (is_near_miss(found) and shown.size <= misses_shown) {
+      shown.push(found)
+    }
   }
 
   shown
+}
+
+// Shelves that are closest at the start only ever move apart.
+fn is_near_miss(found: Highlight) -> Bool {
+  found.approach.time > 0 and found.approach.gap() <= widest_miss
 }
 
 // How long the replay lasts: a whole number of seconds, which runs on past every highlight.

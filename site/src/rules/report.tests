@@ -2,7 +2,7 @@ import ./plan { scene_of }
 import ./samples { gliding, scene_of_three, three_shelves }
 
 test "the collision comes first, and then the misses from the narrowest" {
-  shown = highlights(scene_of_three(), none)
+  shown = highlights(scene_of_three(), Pair.between(1, 2))
 
   expect shown.map(found => (found.pair.low, found.pair.high, found.is_collision))
     == [(0, 1, true), (0, 2, false), (1, 2, false)]
@@ -11,6 +11,11 @@ test "the collision comes first, and then the misses from the narrowest" {
   expect shown[0].crossing == Crossing { degrees: 90, speed_gap: 30 }
   expect shown[1].approach.gap().is_near(0.7, 1e-6)
   expect replay_span(shown) == 12_000
+}
+
+test "a wide miss isn't shown unless it was called" {
+  expect highlights(scene_of_three(), none).map(found => found.pair)
+    == [Pair.between(0, 1), Pair.between(0, 2)]
 }
 
 test "a pair that only moves apart is shown only if it was called" {

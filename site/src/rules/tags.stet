@@ -1,7 +1,7 @@
 // Keeps the replay's labels from covering each other.
 import ./point { Point }
 
-// Moves each label up from where it's wanted until it's clear of those before it.
+// Moves each label down from where it's wanted until it's clear of those before it.
 pub fn spread(wanted: [Point], size: Point) -> List<Point> {
   require size.y > 0.0
 
@@ -9,7 +9,7 @@ pub fn spread(wanted: [Point], size: Point) -> List<Point> {
   for start in wanted {
     var at = start
     while placed.first_where(other => overlap(at, other, size)) is some(other) {
-      at.y = other.y - size.y - 1.0
+      at.y = other.y + size.y + 4.0
     }
 
     placed.push(at)
@@ -31,6 +31,6 @@ test "labels that would overlap are stacked, and others stay put" {
   ]
   placed = spread(wanted, Point { x: 80.0, y: 20.0 })
 
-  expect placed.map(at => at.y) == [100.0, 79.0, 58.0, 100.0]
+  expect placed.map(at => at.y) == [100.0, 124.0, 148.0, 100.0]
   expect placed.map(at => at.x) == wanted.map(at => at.x)
 }

@@ -31,7 +31,6 @@ pub view Play(round: Round, is_waiting: Bool) {
       <p class="hint">
         "Tap two shelves, or type their letters. Tap one again to let it go. You get one call."
       </p>
-      if game.screen == :stopped { <button on.click={game.move_on()}>"Next scene"</button> }
     </aside>
   </div>
 }

@@ -1,0 +1,149 @@
+// A scene with time as its height. Each shelf's outline sweeps out a slanted tube, and although
+// many of the paths cross on the floor, only two of the tubes run into each other.
+import ../rules/approach { corners }
+import ../rules/camera { Camera, floor_corners }
+import ../rules/pair { Pair }
+import ../rules/point { Point }
+import ../rules/report { Highlight }
+import ../rules/scene { Scene }
+import ../rules/shelf { Shelf }
+import ../rules/tags
+import ../rules/vector { second }
+import ../rules/warehouse { exit_time }
+import ../words { letter, meters }
+import ./floor { Floor, Letter, Rack, floor_depth, floor_width, placement }
+
+// `time` is the moment at which the shelves themselves are drawn, and `focus` is the pair to light
+// up.
+pub view Tower(scene: Scene, shown: List<Highlight>, focus: Pair, camera: Camera, time: Int) {
+  live ends = scene.shelves.map(shelf => min(exit_time(shelf), camera.span))
+
+  <Floor camera={camera}/>
+  <Ruler camera={camera}/>
+  for index, shelf in scene.shelves key index {
+    <g class="course paint-{index}" class.lit={focus.has(index)}>
+      <Course shelf={shelf} until={@ends[index]} camera={camera}/>
+    </g>
+  }
+  <g transform={camera.plane(time)}>
+    <rect class="moment" width={floor_width} height={floor_depth} opacity={camera.lift}/>
+    for index, shelf in scene.shelves key index {
+      if time > @ends[index] { continue }
+      <g
+        class="shelf paint-{index}"
+        class.lit={focus.has(index)}
+        transform={placement(shelf, time)}
+      >
+        <Rack shelf={shelf}/>
+      </g>
+    }
+  </g>
+
+  // Seen from above, the letters ride on the shelves. They then move to the feet of the tubes,
+  // where they're out of the way of the near misses.
+  for index, shelf in scene.shelves key index {
+    moment = if camera.lift < 0.5 { time } else { 0 }
+    if moment > @ends[index] { continue }
+    at = camera.project(center(shelf, moment), moment)
+    <g
+      class="flag paint-{index}"
+      class.lit={focus.has(index)}
+      opacity={(2.0 * camera.lift - 1.0).abs()}
+    >
+      <circle cx={at.x} cy={at.y} r="15"/>
+      <Letter index={index} at={at}/>
+    </g>
+  }
+  <Marks shown={shown} focus={focus} camera={camera}/>
+}
+
+fn center(shelf: Shelf, time: Int) -> Point { Point.of(shelf.center_at(time)) }
+
+pub fn listed(points: [Point]) -> Text {
+  points.map(point => "{point.x.to_fixed(2)},{point.y.to_fixed(2)}").join(" ")
+}
+
+// One shelf's path on the floor, and the four walls of its tube.
+view Course(shelf: Shelf, until: Int, camera: Camera) {
+  (start, end) = (center(shelf, 0), center(shelf, until))
+  foot = corners(shelf, 0).map(corner => camera.project(corner, 0))
+  top = corners(shelf, until).map(corner => camera.project(corner, until))
+
+  <polyline class="path" points={listed([camera.project(start, 0), camera.project(end, 0)])}/>
+  for i in 0..4 {
+    <polygon class="wall" points={listed([foot[i], foot[(i + 1) % 4], top[(i + 1) % 4], top[i]])}/>
+  }
+  <polygon class="foot" points={listed(foot)}/>
+  <polyline class="spine" points={listed([camera.project(start, 0), camera.project(end, until)])}/>
+}
+
+// A post at each corner of the floor. The one that's furthest left is marked in seconds.
+view Ruler(camera: Camera) {
+  posts = floor_corners()
+  leftmost = posts.min_by(corner => camera.project(corner, 0).x.ordered_bits()) else return
+  step = if camera.span > 16 * second { 4 } else { 2 }
+
+  <g class="ruler" opacity={camera.lift * camera.lift}>
+    for i, post in posts key i {
+      <polyline points={listed([camera.project(post, 0), camera.project(post, camera.span)])}/>
+    }
+    for mark in 1..=camera.span / (step * second) {
+      at = camera.project(leftmost, mark * step * second)
+      <polyline points={listed([at, at + Point { x: 10.0 }])}/>
+      <text x={at.x + 15.0} y={at.y}>"{mark * step} s"</text>
+    }
+  </g>
+}
+
+const tag_size = Point { x: 176.0, y: 36.0 }
+
+// A mark where each highlighted pair is closest, with a tag that says by how much it missed.
+view Marks(shown: List<Highlight>, focus: Pair, camera: Camera) {
+  live spots = shown.map(found => camera.project(found.approach.middle(), found.approach.time))
+  live places = tags.spread(@spots.map(spot => beside(spot, camera)), tag_size)
+
+  for i, found in shown key i {
+    (spot, place, time) = (@spots[i], @places[i], found.approach.time)
+    (from, to) =
+      (camera.project(found.approach.from, time), camera.project(found.approach.to, time))
+    <g class="mark" class.collision={found.is_collision} class.lit={found.pair == focus}>
+      <polyline class="plumb" points={listed([spot, camera.project(found.approach.middle(), 0)])}/>
+      <polyline class="leader" points={listed([spot, place])}/>
+      if found.is_collision {
+        <circle class="burst" cx={spot.x} cy={spot.y} r="26"/>
+        <circle class="core" cx={spot.x} cy={spot.y} r="7"/>
+      } else {
+        <polyline class="gap" points={listed([from, to])}/>
+      }
+    </g>
+  }
+  for i, found in shown key i {
+    place = @places[i]
+    <g
+      class="mark tag"
+      class.collision={found.is_collision}
+      class.lit={found.pair == focus}
+      transform="translate({place.x} {place.y})"
+    >
+      <rect
+        x={tag_size.x / -2.0}
+        y={tag_size.y / -2.0}
+        width={tag_size.x}
+        height={tag_size.y}
+        rx="18"
+      />
+      <text>{caption(found)}</text>
+    </g>
+  }
+}
+
+// A tag goes on the side of its mark that's away from the crowd in the middle.
+fn beside(spot: Point, camera: Camera) -> Point {
+  x = if spot.x < camera.width() / 2.0 { spot.x - 170.0 } else { spot.x + 170.0 }
+  Point { x: x.clamp(tag_size.x / 2.0, camera.width() - tag_size.x / 2.0), y: spot.y + 40.0 }
+}
+
+fn caption(found: Highlight) -> Text {
+  outcome = if found.is_collision { "meet" } else { meters(found.approach.gap()) }
+  "{letter(found.pair.low)}·{letter(found.pair.high)} {outcome}"
+}

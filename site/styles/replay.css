@@ -1,0 +1,41 @@
+/* The replay's controls and its panel. */
+.controls { position: relative; z-index: 1; display: flex; align-items: center; gap: 0.6rem; height: 3rem; padding-inline: 0.5rem; }
+.controls input { flex: 1; min-width: 0; accent-color: var(--safety); }
+.clock { min-width: 3.3rem; font-size: 1.1rem; white-space: nowrap; }
+.stretch { min-width: 5.2rem; }
+
+/* A finger that moves sideways turns the floor, and one that moves up or down still scrolls. */
+.turnable { cursor: grab; touch-action: pan-y; }
+.turnable:active { cursor: grabbing; }
+
+.verdict { display: grid; gap: 0.25rem; }
+.verdict h2 { color: var(--bad); }
+.verdict.spotted h2 { color: var(--good); }
+.panel > button { min-height: 2.75rem; font-size: 1rem; }
+
+.findings { display: grid; gap: 2px; margin: 0 -0.5rem; padding: 0; list-style: none; }
+.findings li { margin: 0; }
+
+.findings button {
+  display: grid;
+  grid-template-columns: auto 1fr auto;
+  gap: 0 0.7rem;
+  align-items: center;
+  width: 100%;
+  padding: 0.4rem 0.5rem;
+  border-radius: 10px;
+  text-align: start;
+}
+
+.findings button:hover { background: #1d2939; }
+.findings button[aria-pressed="true"] { background: var(--line); }
+.findings small { grid-column: 2 / 4; align-self: start; color: var(--faint); }
+.names, .by { align-self: end; }
+.by { font-weight: 700; }
+.collision .by { color: var(--bad); }
+.yours { margin-left: 0.25rem; color: var(--safety); font-size: 0.8rem; }
+
+.close-up { grid-row: span 2; width: 3.25rem; height: 3.25rem; border-radius: 8px; background: var(--night); }
+.close-up.upright { rotate: 90deg; }
+.close-up polygon { fill: var(--paint); fill-opacity: 0.85; }
+.close-up polyline { stroke: white; stroke-width: 2; vector-effect: non-scaling-stroke; }
