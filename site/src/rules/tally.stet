@@ -1,0 +1,77 @@
+// Works out which crossing angles and speed differences fool the player.
+import ./crossing { AngleBand, Crossing, Kind, SpeedBand }
+import ./report { crossing_of }
+import ./round { Round }
+
+// There are two ways to be fooled: by a collision course that looked safe, and by a safe pair that
+// looked like one.
+pub table Mark | label: Str {
+  spotted      | "Collision spotted"
+  missed       | "Collision missed"
+  false_alarm  | "False alarm"
+}
+
+pub data Judgment { crossing: Crossing, mark: Mark }
+
+// A wrong call is two judgments, since it both misses one pair and blames another.
+pub fn judgments(round: Round) -> List<Judgment> {
+  claim if round.ending is none { result.is_empty() }
+  claim if round.verdict() == :spotted { result.size == 1 and result[0].mark == :spotted }
+  claim if round.verdict() == :too_late { result.size == 1 and result[0].mark == :missed }
+  claim if round.verdict() == :fooled {
+    result.size == 2 and result[0].mark == :missed and result[1].mark == :false_alarm
+  }
+
+  ending = round.ending else return []
+  real = crossing_of(round.scene, round.scene.answer)
+  match ending.call {
+    none => [Judgment { crossing: real, mark: :missed }]
+    some(call) if call == round.scene.answer => [Judgment { crossing: real, mark: :spotted }]
+    some(call) => [
+      Judgment { crossing: real, mark: :missed },
+      Judgment { crossing: crossing_of(round.scene, call), mark: :false_alarm },
+    ]
+  }
+}
+
+pub data Tally { spotted: Size, missed: Size, false_alarms: Size }
+
+pub fn Tally.of(judged: [Judgment]) -> Tally {
+  Tally {
+    spotted: judged.count(it => it.mark == :spotted),
+    missed: judged.count(it => it.mark == :missed),
+    false_alarms: judged.count(it => it.mark == :false_alarm),
+  }
+}
+
+pub fn Tally.mistakes(self) -> Int { Int(@missed) + @false_alarms }
+pub fn Tally.total(self) -> Int { @mistakes() + @spotted }
+
+// From 0 to 1, and 0 if nothing was judged.
+pub fn Tally.share_fooled(self) -> F64 { F64(@mistakes()) / F64(max(@total(), 1)) }
+
+pub fn by_angle(judged: [Judgment]) -> List<Tally> {
+  AngleBand.all.map(band => Tally.of(judged.filter(it => it.crossing.kind().angle == band)))
+}
+
+pub fn by_speed(judged: [Judgment]) -> List<Tally> {
+  SpeedBand.all.map(band => Tally.of(judged.filter(it => it.crossing.kind().speed == band)))
+}
+
+pub fn of_kind(judged: [Judgment], kind: Kind) -> Tally {
+  Tally.of(judged.filter(it => it.crossing.kind() == kind))
+}
+
+// Whether this band fooled the player, and no other did so a greater share of the time.
+pub fn is_worst(tally: Tally, all: [Tally]) -> Bool {
+  // Nobody is told that they're fooled by something that they always got right.
+  claim if result { tally.missed > 0 or tally.false_alarms > 0 }
+
+  tally.mistakes() > 0
+    and all.all(other => other.mistakes() * tally.total() <= tally.mistakes() * other.total())
+}
+
+// The places of the worst bands. There are several in a tie, and none if there were no mistakes.
+pub fn worst(all: [Tally]) -> List<Int> {
+  List.filled_by(all.size, i => Int(i)).filter(i => is_worst(all[i], all))
+}
