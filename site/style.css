@@ -4,5 +4,6 @@
 @import "./styles/play.css";
 @import "./styles/tower.css";
 @import "./styles/replay.css";
+@import "./styles/summary.css";
 
 @palette { color: #ffc531; gray: cool }

@@ -1,30 +1,25 @@
 // The page's frame, which shows one screen at a time and hears the keyboard.
 import widgets/shortcuts { Command }
 import ./game
+import ./rules/plan { levels, scene_count }
 import ./views/play { Play }
 import ./views/replay { Replay }
 import ./views/scoreboard { Scoreboard }
+import ./views/summary { Summary }
 import ./words { letter }
 
 type Key = shelf(Size) | let_go
 
-live commands = if game.screen == :playing {
-  keys_for(game.shift.round.scene.shelves.size)
-} else {
-  []
-}
+const commands = all_commands()
 
-fn keys_for(shelf_count: Size) -> List<Command<Key>> {
-  var keys = [Command { id: Key.let_go, label: "Let go", keys: "escape" }].list()
-  for index in 0..shelf_count {
-    keys.push(Command {
-      id: :shelf(index),
-      label: letter(index),
-      keys: letter(index).lower_ascii(),
-    })
+fn all_commands() -> List<Command<Key>> {
+  var all: List<Command<Key>> = [Command { id: :let_go, label: "Let go", keys: "escape" }]
+  for index in 0..levels[scene_count - 1].shelf_count {
+    name = letter(index)
+    all.push(Command { id: :shelf(index), label: "Shelf {name}", keys: name.lower_ascii() })
   }
 
-  keys
+  all
 }
 
 view Page() {
@@ -32,8 +27,8 @@ view Page() {
 
   fn hear(event: KeyEvent) {
     // A key that's held down would take hold of a shelf and let it go, over and over.
-    if event.repeat { return }
-    match @listener.press(event, @commands) else return {
+    if event.repeat or game.screen != :playing { return }
+    match @listener.press(event, commands) else return {
       :shelf(index) => game.tap(index)
       :let_go => game.let_go()
     }
@@ -51,9 +46,10 @@ view Page() {
         </button>
         :replay => <Replay round={game.shift.round}>
           <button class="primary" autofocus aria-describedby="verdict" on.click={game.move_on()}>
-            "Next scene"
+            if game.shift.is_on_last_scene() { "See what fools you" } else { "Next scene" }
           </button>
         </Replay>
+        :summary => <Summary shift={game.shift}/>
         :ready | :playing => <Play round={game.shift.round} is_waiting={game.screen == :ready}/>
       }
     </main>

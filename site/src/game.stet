@@ -4,7 +4,7 @@ import ./device
 import ./rules/plan { ShiftNumber }
 import ./rules/shift { Shift }
 
-pub type Screen = title | ready | playing | replay
+pub type Screen = title | ready | playing | replay | summary
 
 pub var screen = Screen.title
 pub var shift = Shift(linked_number() else random_number())
@@ -14,6 +14,11 @@ fn random_number() -> ShiftNumber { Random.below(1_000_000) }
 
 pub fn start() { play_scene() }
 
+pub fn start_another() {
+  @shift = Shift(random_number())
+  play_scene()
+}
+
 pub fn tap(index: Size) {
   if @screen == :playing { @shift.tap(index) }
 }
@@ -22,8 +27,12 @@ pub fn let_go() { @shift.let_go() }
 
 pub fn move_on() {
   if @screen != :replay { return }
-  @shift.move_on()
-  play_scene()
+  if @shift.is_on_last_scene() {
+    @screen = :summary
+  } else {
+    @shift.move_on()
+    play_scene()
+  }
 }
 
 action play_scene() {

@@ -45,7 +45,7 @@ pub fn the_collision(tab: BrowserTab) -> (Int, Int) {
 
 // Waits until the replay has appeared and has finished stretching.
 pub fn wait_for_replay(tab: BrowserTab) {
-  expect becomes_true(10s, () => tab.count(css(".replay")) == 1)
+  expect becomes_true(11s, () => tab.count(css(".replay")) == 1)
   wait(2500ms)
 }
 
@@ -65,4 +65,32 @@ fn foresee(tab: BrowserTab) -> List<(Int, Int)> {
   }
 
   found
+}
+
+pub fn move_on(tab: BrowserTab) {
+  expect becomes_true(11s, () => tab.count(css(".replay")) == 1)
+  tab.click(css(".replay button.primary"))
+}
+
+// Plays shift 7 to its summary. These are its collision courses, and what the player does.
+//
+//     1  110°  0.14  spots it at 2 s
+//     2  142°  0.79  spots it at 2 s
+//     3   31°  0.45  calls A and B
+//     4   33°  0.80  runs out of time
+//     5  125°  0.34  spots it at 2 s
+//     6  151°  0.08  spots it at 2 s
+//     7   72°  0.34  spots it at 2 s
+//     8   40°  0.08  spots it at 4 s
+//     9  106°  0.69  runs out of time
+//
+// In scene 3, A and B cross at 164° with a speed gap of 0.14.
+pub fn play_shift_seven(tab: BrowserTab) {
+  for scene in 1..=9 {
+    wait_for_shelves(tab)
+    pair = the_collision(tab)
+    if scene == 8 { wait(2s) }
+    if scene == 3 { call(tab, (0, 1)) } else if scene != 4 and scene != 9 { call(tab, pair) }
+    move_on(tab)
+  }
 }

@@ -1,0 +1,40 @@
+// The part of the summary that says which angles and speed gaps fool the player.
+import ../diagnosis
+import ../rules/crossing { AngleBand, SpeedBand }
+import ../rules/tally { Judgment, Tally, by_angle, by_speed, is_worst }
+import ./protractor { Protractor }
+
+pub view BlindSpots(judged: List<Judgment>) {
+  live angles = by_angle(judged)
+  live speeds = by_speed(judged)
+
+  <div class="blind-spots">
+    <Protractor judged={judged}/>
+    <div class="bands">
+      <h4>{diagnosis.of_angles(judged)}</h4>
+      <ul class="angles">
+        for band in AngleBand.all {
+          <Band label={band.label} range={band.range} tally={@angles[Int(band)]} all={@angles}/>
+        }
+      </ul>
+      <h4>{diagnosis.of_speeds(judged)}</h4>
+      <ul class="speeds">
+        for band in SpeedBand.all {
+          <Band label={band.label} range={band.range} tally={@speeds[Int(band)]} all={@speeds}/>
+        }
+      </ul>
+    </div>
+  </div>
+}
+
+view Band(label: Str, range: Str, tally: Tally, all: List<Tally>) {
+  <li class.worst={is_worst(tally, all)}>
+    <b>{label}</b>
+    <span class="meter">
+      <span style.width="{(tally.share_fooled() * 100.0).round()}%"></span>
+    </span>
+    <span class="count">"fooled {tally.mistakes()} of {tally.total()}"</span>
+    <small>{range}</small>
+    <small class="details">{diagnosis.details(tally)}</small>
+  </li>
+}

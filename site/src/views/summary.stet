@@ -1,0 +1,41 @@
+// The screen at the end of a shift.
+import ../game
+import ../rules/plan { scene_count }
+import ../rules/shift { Shift }
+import ../rules/tally { judgments }
+import ../words { seconds }
+import ./blind_spots { BlindSpots }
+
+pub view Summary(shift: Shift) {
+  live rounds = shift.rounds()
+  live call_times =
+    @rounds.filter(round => round.verdict() == :spotted).filter_map(round => round.ending?.time)
+
+  <div class="summary">
+    <header>
+      <hgroup>
+        <p>"Shift {shift.number} is over"</p>
+        <h2 tabindex="-1" autofocus>"{shift.score().with_commas()} points"</h2>
+      </hgroup>
+      <dl class="figures">
+        <div><dt>"Spotted"</dt><dd>"{@call_times.size} of {scene_count}"</dd></div>
+        if not @call_times.is_empty() {
+          <div>
+            <dt>"Average right call"</dt>
+            <dd>{seconds(@call_times.sum(time => Int(time)) / @call_times.size)}</dd>
+          </div>
+        }
+      </dl>
+      <div class="row">
+        <button class="primary" on.click={game.start_another()}>"New shift"</button>
+      </div>
+    </header>
+    <section class="panel">
+      <h3>"What fools you"</h3>
+      <BlindSpots judged={@rounds.flat_map(judgments)}/>
+      <p class="hint">
+        "Each scene counts its collision course, and also any other pair that you called. The redder a sector is, the more often it fooled you."
+      </p>
+    </section>
+  </div>
+}

@@ -1,0 +1,73 @@
+import test_tabs { BrowserTab, css }
+import ../player {
+  begin, call, move_on, numbers, play_shift_seven, text_of, the_collision, wait_for_shelves,
+}
+
+with test_tabs
+
+fn finished() -> BrowserTab {
+  tab = begin(7)
+  play_shift_seven(tab)
+  tab
+}
+
+test "the summary adds up the shift" {
+  tab = finished()
+
+  expect text_of(tab, "hgroup *") == "Shift 7 is over | 4,425 points"
+  expect text_of(tab, ".figures dd") == "6 of 9 | 2.3 s"
+  expect tab.count(css(".lamps .spotted")) == 6 and tab.count(css(".lamps .missed")) == 3
+}
+
+test "the summary says which angles and speeds fooled the player" {
+  tab = finished()
+
+  expect text_of(tab, "h4")
+    == "You were fooled most by merging angles. | You were fooled most by lopsided speeds."
+  expect text_of(tab, ".worst b") == "Merging | Lopsided"
+  expect text_of(tab, ".angles .count") == "fooled 2 of 3 | fooled 1 of 3 | fooled 1 of 4"
+  expect text_of(tab, ".angles .details") == "2 missed | 1 missed | 1 false alarm"
+  expect text_of(tab, ".speeds .count") == "fooled 1 of 4 | fooled 1 of 3 | fooled 2 of 3"
+  expect (tab.attribute(css(".worst:first-child .meter span"), "style") else "").contains("67%")
+}
+
+test "the chart puts each judgment at its angle and speed gap, and reddens its sector" {
+  tab = finished()
+  expect tab.count(css(".judgment.spotted")) == 6 and tab.count(css(".judgment.missed")) == 3
+
+  // A gap of 0.14 is 70 + 14 × 2.4 = 103.6 units out, and 164° is 16° up from the right.
+  expect numbers(tab, ".judgment.false_alarm", "transform") == [99.6, -28.6]
+  expect numbers(tab, ".heat.oncoming-matched", "d")[..2] == [65.0, -112.6]
+  heat = ["oncoming-matched", "merging-lopsided", "square-uneven"].map(
+    kind => numbers(tab, ".heat.{kind}", "opacity")[0]
+  )
+  expect heat == [0.5, 1.0, 0.0]
+}
+
+test "a player who spots everything isn't told of a weakness" {
+  tab = begin(12)
+  for _ in 0..9 {
+    wait_for_shelves(tab)
+    call(tab, the_collision(tab))
+    move_on(tab)
+  }
+
+  expect text_of(tab, "h2") == "6,975 points" and tab.count(css(".worst")) == 0
+  expect text_of(tab, "h4") == "No angle fooled you. | No speed fooled you."
+}
+
+test "a player who never calls has no average, and no one weakness" {
+  tab = begin(12)
+  for _ in 0..9 { move_on(tab) }
+
+  expect text_of(tab, "h2") == "0 points" and text_of(tab, ".figures dd") == "0 of 9"
+  expect text_of(tab, "h4") == "All angles fooled you equally. | All speeds fooled you equally."
+}
+
+test "a new shift starts from nothing" {
+  tab = finished()
+  tab.click("New shift")
+
+  expect text_of(tab, ".announcement strong") == "Scene 1" and text_of(tab, ".score b") == "0"
+  expect tab.count(css(".lamps .waiting")) == 8
+}
