@@ -50,6 +50,11 @@ view Page() {
           </button>
         </Replay>
         :summary => <Summary shift={game.shift}/>
+        :review(index) => <Replay round={game.shift.rounds()[index]}>
+          <button class="primary" autofocus aria-describedby="verdict" on.click={game.end_review()}>
+            "Back to the summary"
+          </button>
+        </Replay>
         :ready | :playing => <Play round={game.shift.round} is_waiting={game.screen == :ready}/>
       }
     </main>

@@ -4,7 +4,7 @@ import ./device
 import ./rules/plan { ShiftNumber }
 import ./rules/shift { Shift }
 
-pub type Screen = title | ready | playing | replay | summary
+pub type Screen = title | ready | playing | replay | summary | review(index: Int)
 
 pub var screen = Screen.title
 pub var shift = Shift(linked_number() else random_number())
@@ -34,6 +34,9 @@ pub fn move_on() {
     play_scene()
   }
 }
+
+pub fn review(index: Int) { @screen = :review(index) }
+pub fn end_review() { @screen = :summary }
 
 action play_scene() {
   restart if running

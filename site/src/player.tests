@@ -24,9 +24,9 @@ pub fn wait_for_shelves(tab: BrowserTab) {
 }
 
 // Opens the shift with this number, and waits until its first scene is moving.
-pub fn begin(shift: Int) -> BrowserTab {
+pub fn begin(shift: Int, frame_rate: Int = 10) -> BrowserTab {
   tab = open_tab("/?shift={shift}")
-  tab.set_frame_rate(10)
+  tab.set_frame_rate(frame_rate)
   tab.click(css("button.primary"))
   wait_for_shelves(tab)
   tab

@@ -25,6 +25,10 @@
 .meter span { display: block; height: 100%; background: var(--faint); }
 .worst .meter span { background: var(--bad); }
 
+.summary table { --row-background: var(--panel); white-space: nowrap; }
+.good { color: var(--good); }
+.bad { color: var(--bad); }
+
 .protractor { margin: 0; }
 .protractor > svg { display: block; width: 100%; }
 .protractor text { fill: var(--faint); font-size: 15px; text-anchor: middle; dominant-baseline: central; }

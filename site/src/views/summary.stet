@@ -5,6 +5,7 @@ import ../rules/shift { Shift }
 import ../rules/tally { judgments }
 import ../words { seconds }
 import ./blind_spots { BlindSpots }
+import ./scene_table { SceneTable }
 
 pub view Summary(shift: Shift) {
   live rounds = shift.rounds()
@@ -36,6 +37,10 @@ pub view Summary(shift: Shift) {
       <p class="hint">
         "Each scene counts its collision course, and also any other pair that you called. The redder a sector is, the more often it fooled you."
       </p>
+    </section>
+    <section class="panel">
+      <h3>"Scene by scene"</h3>
+      <SceneTable rounds={@rounds}/>
     </section>
   </div>
 }

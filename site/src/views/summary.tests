@@ -1,3 +1,5 @@
+// The table of scenes needs Chromium, where a whole shift takes a while even at four frames a
+// second.
 import test_tabs { BrowserTab, css }
 import ../player {
   begin, call, move_on, numbers, play_shift_seven, text_of, the_collision, wait_for_shelves,
@@ -6,12 +8,13 @@ import ../player {
 with test_tabs
 
 fn finished() -> BrowserTab {
-  tab = begin(7)
+  tab = begin(7, frame_rate: 4)
   play_shift_seven(tab)
   tab
 }
 
 test "the summary adds up the shift" {
+  set_time_limit(180s)
   tab = finished()
 
   expect text_of(tab, "hgroup *") == "Shift 7 is over | 4,425 points"
@@ -20,6 +23,7 @@ test "the summary adds up the shift" {
 }
 
 test "the summary says which angles and speeds fooled the player" {
+  set_time_limit(180s)
   tab = finished()
 
   expect text_of(tab, "h4")
@@ -32,6 +36,7 @@ test "the summary says which angles and speeds fooled the player" {
 }
 
 test "the chart puts each judgment at its angle and speed gap, and reddens its sector" {
+  set_time_limit(180s)
   tab = finished()
   expect tab.count(css(".judgment.spotted")) == 6 and tab.count(css(".judgment.missed")) == 3
 
@@ -45,7 +50,8 @@ test "the chart puts each judgment at its angle and speed gap, and reddens its s
 }
 
 test "a player who spots everything isn't told of a weakness" {
-  tab = begin(12)
+  set_time_limit(180s)
+  tab = begin(12, frame_rate: 4)
   for _ in 0..9 {
     wait_for_shelves(tab)
     call(tab, the_collision(tab))
@@ -57,7 +63,8 @@ test "a player who spots everything isn't told of a weakness" {
 }
 
 test "a player who never calls has no average, and no one weakness" {
-  tab = begin(12)
+  set_time_limit(180s)
+  tab = begin(12, frame_rate: 4)
   for _ in 0..9 { move_on(tab) }
 
   expect text_of(tab, "h2") == "0 points" and text_of(tab, ".figures dd") == "0 of 9"
@@ -65,9 +72,33 @@ test "a player who never calls has no average, and no one weakness" {
 }
 
 test "a new shift starts from nothing" {
+  set_time_limit(180s)
   tab = finished()
   tab.click("New shift")
 
   expect text_of(tab, ".announcement strong") == "Scene 1" and text_of(tab, ".score b") == "0"
   expect tab.count(css(".lamps .waiting")) == 8
+}
+
+test "the table lists each scene's call, crossing and points" {
+  set_time_limit(180s)
+  tab = finished()
+
+  expect tab.texts(css("tbody td"))[7..28] == [
+    "Replay 2", "Spotted B and D", "5", "142°", "0.79 m/s", "2.0 s", "775",
+    "Replay 3", "Fooled by A and B", "6", "31°", "0.45 m/s", "2.0 s", "0",
+    "Replay 4", "Too late", "6", "33°", "0.80 m/s", "8.0 s", "0",
+  ]
+}
+
+test "a scene can be replayed from a sorted table, which leaves the score alone" {
+  set_time_limit(180s)
+  tab = finished()
+  tab.click("Collision angle")
+  expect tab.texts(css("tbody button"))[..3] == ["Replay 3", "Replay 4", "Replay 8"]
+  tab.click("Replay 8")
+  expect text_of(tab, ".verdict *") == "Spotted! +550 | You called A and C with 4.0 s to spare."
+  tab.click("Back to the summary")
+
+  expect text_of(tab, "h2") == "4,425 points"
 }

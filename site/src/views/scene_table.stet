@@ -1,0 +1,58 @@
+// The summary's table of the nine scenes, from which any of them can be replayed.
+import fields
+import extra/data_table
+import ../game
+import ../rules/report { crossing_of }
+import ../rules/round { Round }
+import ../words { pair_name, seconds, speed_gap }
+
+data Line { scene: Int, shelves: Int, degrees: Int, gap: Int, call: Text, time: Int, points: Int }
+Line is fields.Fields
+
+fn line_of(index: Int, round: Round) -> Line {
+  crossing = crossing_of(round.scene, round.scene.answer)
+  Line {
+    scene: index + 1,
+    shelves: round.scene.shelves.size,
+    degrees: crossing.degrees,
+    gap: crossing.speed_gap,
+    call: match round.call() {
+      none => "Too late"
+      some(call) if call == round.scene.answer => "Spotted {pair_name(call)}"
+      some(call) => "Fooled by {pair_name(call)}"
+    },
+    time: round.ending?.time else round.elapsed,
+    points: round.points(),
+  }
+}
+
+pub view SceneTable(rounds: List<Round>) {
+  live lines = List.filled_by(rounds.size, index => line_of(index, rounds[index]))
+  live columns = [
+    data_table.column("scene", "Scene"),
+    data_table.column("call", "Your call"),
+    data_table.column("shelves", "Shelves", numeric: true),
+    data_table.column("degrees", "Collision angle", numeric: true),
+    data_table.column("gap", "Speed gap", numeric: true),
+    data_table.column("time", "Time", numeric: true),
+    data_table.column("points", "Points", numeric: true),
+  ]
+  live table = data_table.table(@lines, line => "{line.scene}", @columns, is_paged: false)
+
+  <data_table.Table table={@table} label="Scenes" cards={false}>
+    view cell(line, field) {
+      match field {
+        "scene" => <button class="link" on.click={game.review(line.scene - 1)}>
+          "Replay {line.scene}"
+        </button>
+        "call" => <span class={if line.points > 0 { "good" } else { "bad" }}>
+          {line.call}
+        </span>
+        "degrees" => "{line.degrees}°"
+        "gap" => "{speed_gap(line.gap)}"
+        "time" => "{seconds(line.time)}"
+        else => "{@table.cell_text(line, field)}"
+      }
+    }
+  </data_table.Table>
+}
