@@ -1,13 +1,20 @@
 // The game's state: which screen is up, and the shift that's being played.
 import router
+import storage
 import ./device
+import ./rules/history { History }
 import ./rules/plan { ShiftNumber }
 import ./rules/shift { Shift }
+import ./rules/tally { judgments }
 
 pub type Screen = title | ready | playing | replay | summary | review(index: Int)
 
 pub var screen = Screen.title
 pub var shift = Shift(linked_number() else random_number())
+pub var is_new_best = false
+
+live saved = storage.slot("which-shelves-will-meet.history", History {})
+pub live history = @saved.value
 
 fn linked_number() -> ShiftNumber? { ShiftNumber.of(try (try router.query("shift")).to_int()) }
 fn random_number() -> ShiftNumber { Random.below(1_000_000) }
@@ -53,5 +60,12 @@ action play_scene() {
     last_frame = now
   }
 
+  if @shift.is_on_last_scene() { save_shift() }
   @screen = :replay
+}
+
+fn save_shift() {
+  (score, judged) = (@shift.score(), @shift.rounds().flat_map(judgments))
+  @is_new_best = score > @history.best_score and not @history.shifts.is_empty()
+  @saved.change(it => it.add(score, judged))
 }

@@ -8,6 +8,8 @@
 .summary > header button { min-height: 2.75rem; padding-inline: 1.1rem; }
 .summary .panel { grid-template-columns: minmax(0, 1fr); }
 
+.summary .panel > header { display: flex; flex-wrap: wrap; align-items: center; justify-content: space-between; gap: 0.5rem; }
+
 .figures { display: flex; gap: 2rem; margin: 0; }
 .figures dt { color: var(--faint); font-weight: 400; }
 .figures dd { margin: 0; font-size: 1.5rem; font-weight: 700; white-space: nowrap; }

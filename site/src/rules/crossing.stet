@@ -1,5 +1,6 @@
 // How two courses relate: the angle between them, and how different their speeds are. The summary
 // sorts pairs into three bands of each.
+import json { Json }
 import ./point { Point }
 import ./shelf { Shelf }
 
@@ -25,6 +26,7 @@ pub fn all_kinds() -> List<Kind> {
 
 // The angle is 0 for shelves that go the same way, and the speed gap is in centimeters a second.
 pub data Crossing { degrees: Int where 0 <= it <= 180, speed_gap: Size }
+pub Crossing is Json
 
 pub fn Crossing.of(a: Shelf, b: Shelf) -> Crossing {
   radians = F64(a.velocity.cross(b.velocity).abs()).atan2(F64(a.velocity.dot(b.velocity)))

@@ -1,4 +1,5 @@
 // Works out which crossing angles and speed differences fool the player.
+import json { Json }
 import ./crossing { AngleBand, Crossing, Kind, SpeedBand }
 import ./report { crossing_of }
 import ./round { Round }
@@ -12,6 +13,8 @@ pub table Mark | label: Str {
 }
 
 pub data Judgment { crossing: Crossing, mark: Mark }
+pub Judgment is Json
+pub Mark is Json
 
 // A wrong call is two judgments, since it both misses one pair and blames another.
 pub fn judgments(round: Round) -> List<Judgment> {

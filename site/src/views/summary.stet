@@ -1,4 +1,5 @@
 // The screen at the end of a shift.
+import widgets/tabs
 import ../game
 import ../rules/plan { scene_count }
 import ../rules/shift { Shift }
@@ -7,8 +8,18 @@ import ../words { seconds }
 import ./blind_spots { BlindSpots }
 import ./scene_table { SceneTable }
 
+type Period = latest | recent
+
 pub view Summary(shift: Shift) {
+  var period = Period.latest
+
   live rounds = shift.rounds()
+  live judged = if @period == :latest {
+    @rounds.flat_map(judgments)
+  } else {
+    game.history.judgments()
+  }
+
   live call_times =
     @rounds.filter(round => round.verdict() == :spotted).filter_map(round => round.ending?.time)
 
@@ -26,14 +37,43 @@ pub view Summary(shift: Shift) {
             <dd>{seconds(@call_times.sum(time => Int(time)) / @call_times.size)}</dd>
           </div>
         }
+        <div>
+          <dt>
+            if game.is_new_best { "New best!" } else { "Your best" }
+          </dt>
+          <dd>{max(game.history.best_score, shift.score()).with_commas()}</dd>
+        </div>
       </dl>
       <div class="row">
         <button class="primary" on.click={game.start_another()}>"New shift"</button>
       </div>
     </header>
     <section class="panel">
-      <h3>"What fools you"</h3>
-      <BlindSpots judged={@rounds.flat_map(judgments)}/>
+      <header>
+        <h3>"What fools you"</h3>
+        if game.history.shifts.size > 1 {
+          <tabs.Tabs
+            id="period"
+            aria-label="Period"
+            items={Period.all}
+            selected={@period}
+            on.select={@period = value}
+          >
+            view label(choice) {
+              if choice == :latest {
+                "This shift"
+              } else {
+                "Last {game.history.shifts.size} shifts"
+              }
+            }
+          </tabs.Tabs>
+        }
+      </header>
+      if game.history.shifts.size > 1 {
+        <tabs.Panel id="period"><BlindSpots judged={@judged}/></tabs.Panel>
+      } else {
+        <BlindSpots judged={@judged}/>
+      }
       <p class="hint">
         "Each scene counts its collision course, and also any other pair that you called. The redder a sector is, the more often it fooled you."
       </p>

@@ -18,7 +18,7 @@ test "the summary adds up the shift" {
   tab = finished()
 
   expect text_of(tab, "hgroup *") == "Shift 7 is over | 4,425 points"
-  expect text_of(tab, ".figures dd") == "6 of 9 | 2.3 s"
+  expect text_of(tab, ".figures dd") == "6 of 9 | 2.3 s | 4,425"
   expect tab.count(css(".lamps .spotted")) == 6 and tab.count(css(".lamps .missed")) == 3
 }
 
@@ -67,7 +67,7 @@ test "a player who never calls has no average, and no one weakness" {
   tab = begin(12, frame_rate: 4)
   for _ in 0..9 { move_on(tab) }
 
-  expect text_of(tab, "h2") == "0 points" and text_of(tab, ".figures dd") == "0 of 9"
+  expect text_of(tab, "h2") == "0 points" and text_of(tab, ".figures dd") == "0 of 9 | 0"
   expect text_of(tab, "h4") == "All angles fooled you equally. | All speeds fooled you equally."
 }
 
@@ -101,4 +101,46 @@ test "a scene can be replayed from a sorted table, which leaves the score alone"
   tab.click("Back to the summary")
 
   expect text_of(tab, "h2") == "4,425 points"
+}
+
+const key = "which-shelves-will-meet.history"
+
+// One earlier shift, in which the player missed three oncoming pairs whose speeds matched.
+fn remember(tab: BrowserTab, best_score: Int) {
+  miss = `{"crossing":{"degrees":150,"speed_gap":10},"mark":"missed"}`
+  tab.store(:local, key, "\{\"best_score\":{best_score},\"shifts\":[[{miss},{miss},{miss}]]}")
+}
+
+test "earlier shifts can be counted in, and a replay doesn't count a shift twice" {
+  set_time_limit(180s)
+  tab = begin(7, frame_rate: 4)
+  remember(tab, 5000)
+  play_shift_seven(tab)
+  tab.click("Replay 9")
+  tab.click("Back to the summary")
+  expect tab.is_visible("Your best") and text_of(tab, ".figures dd") == "6 of 9 | 2.3 s | 5,000"
+  expect text_of(tab, ".angles .count") == "fooled 2 of 3 | fooled 1 of 3 | fooled 1 of 4"
+  tab.click("Last 2 shifts")
+
+  expect text_of(tab, ".angles .count") == "fooled 2 of 3 | fooled 1 of 3 | fooled 4 of 7"
+  expect tab.count(css(".judgment")) == 13
+}
+
+test "a higher score is a new best" {
+  set_time_limit(180s)
+  tab = begin(7, frame_rate: 4)
+  remember(tab, 4424)
+  play_shift_seven(tab)
+
+  expect tab.is_visible("New best!") and (tab.stored(:local, key) else "").contains(":4425,")
+}
+
+test "a history that can't be read doesn't spoil the shift" {
+  set_time_limit(180s)
+  tab = begin(7, frame_rate: 4)
+  tab.store(:local, key, "[oops")
+  play_shift_seven(tab)
+
+  expect text_of(tab, ".figures dd") == "6 of 9 | 2.3 s | 4,425"
+    and tab.count(css("[role=tab]")) == 0
 }

@@ -1,0 +1,20 @@
+// What's remembered from one visit to the next. Nine scenes are too few to be sure of a weakness,
+// so the summary can also draw on the shifts before.
+import json { Json }
+import ./tally { Judgment }
+
+pub const shifts_kept = 20
+
+pub data History { best_score: Int = 0, shifts: List<List<Judgment>> = [] }
+pub History is Json
+
+pub fn History.add(edit self, score: Int, take judged: List<Judgment>) {
+  claim @best_score == max(old @best_score, score)
+  claim @shifts.size == min(old @shifts.size + 1, shifts_kept)
+
+  @best_score = max(@best_score, score)
+  @shifts.push(judged)
+  if @shifts.size > shifts_kept { @shifts.remove_range(0, @shifts.size - shifts_kept) }
+}
+
+pub fn History.judgments(self) -> List<Judgment> { @shifts.flat_map(judged => judged) }
