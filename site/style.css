@@ -5,5 +5,6 @@
 @import "./styles/tower.css";
 @import "./styles/replay.css";
 @import "./styles/summary.css";
+@import "./styles/title.css";
 
 @palette { color: #ffc531; gray: cool }

@@ -6,6 +6,7 @@ import ./views/play { Play }
 import ./views/replay { Replay }
 import ./views/scoreboard { Scoreboard }
 import ./views/summary { Summary }
+import ./views/title { Title }
 import ./words { letter }
 
 type Key = shelf(Size) | let_go
@@ -20,6 +21,14 @@ fn all_commands() -> List<Command<Key>> {
   }
 
   all
+}
+
+// On a phone, the last screen may have been scrolled.
+task start_at_the_top {
+  restart on game.screen
+
+  await next_draw()
+  Window.scroll("html", 0, 0)
 }
 
 view Page() {
@@ -41,9 +50,7 @@ view Page() {
     </header>
     <main>
       match game.screen {
-        :title => <button class="primary" autofocus on.click={game.start()}>
-          "Start the shift"
-        </button>
+        :title => <Title/>
         :replay => <Replay round={game.shift.round}>
           <button class="primary" autofocus aria-describedby="verdict" on.click={game.move_on()}>
             if game.shift.is_on_last_scene() { "See what fools you" } else { "Next scene" }

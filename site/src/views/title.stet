@@ -1,0 +1,79 @@
+// The first screen, which explains the game beside a scene that plays itself.
+import ../device
+import ../game
+import ../rules/camera { Camera }
+import ../rules/plan { scene_of }
+import ../rules/report { highlights, replay_span }
+import ../rules/vector { second }
+import ../rules/warehouse { deadline, margin }
+import ../words { meters }
+import ./tower { Tower }
+
+const sample = scene_of(41, 4)
+const sample_shown = highlights(sample, none)[..3].list()
+
+pub view Title() {
+  <div class="title">
+    <section>
+      <h2>"Many paths cross. " <em>"Only two shelves will meet."</em></h2>
+      <p class="lead">
+        "Robot shelves glide across the warehouse, dead straight and at steady speeds. Find the two that are headed for the same spot at the same moment."
+      </p>
+      <div class="row">
+        <button class="primary" autofocus on.click={game.start()}>"Start the shift"</button>
+        if game.history.best_score > 0 {
+          <p class="score">"Your best " <b>{game.history.best_score.with_commas()}</b></p>
+        }
+      </div>
+      <ol class="steps">
+        <li>
+          <b>"Tap the pair"</b>
+          " before the safety brakes do, in {deadline / second} seconds. Earlier calls earn more."
+        </li>
+        <li>
+          <b>"See how close it was."</b>
+          " The replay stretches the paths up through time. Every other pair clears by {meters(F64(margin) / 1e6)} or more."
+        </li>
+        <li>
+          <b>"Find your blind spot."</b>
+          " After nine scenes, learn which angles and speeds fool you."
+        </li>
+      </ol>
+    </section>
+    <Sample/>
+  </div>
+}
+
+view Sample() {
+  // It starts at the meeting, which is all that's seen by someone who has asked for less motion.
+  var elapsed: Int = sample.meeting_time
+
+  live span = replay_span(sample_shown)
+  live sway = 22.0 * (F64(@elapsed - sample.meeting_time) / 7000.0).sin()
+  live camera = Camera { lift: 1.0, turn: -24.0 + @sway, span: @span }
+
+  task play {
+    if device.prefers_stillness() { return }
+    var last_frame = await Window.next_frame()
+    loop {
+      now = await Window.next_frame()
+      @elapsed += device.frame_gap(last_frame, now)
+      last_frame = now
+    }
+  }
+
+  <svg
+    class="picture tower"
+    viewBox={@camera.view_box()}
+    role="img"
+    aria-label="Seven paths rise through time, and two of them run into each other"
+  >
+    <Tower
+      scene={sample}
+      shown={sample_shown}
+      focus={sample.answer}
+      camera={@camera}
+      time={@elapsed % @span}
+    />
+  </svg>
+}
