@@ -1,5 +1,6 @@
 // The page's frame, which shows one screen at a time and hears the keyboard.
 import widgets/shortcuts { Command }
+import widgets/toasts
 import ./game
 import ./rules/plan { levels, scene_count }
 import ./views/play { Play }
@@ -65,5 +66,6 @@ view Page() {
         :ready | :playing => <Play round={game.shift.round} is_waiting={game.screen == :ready}/>
       }
     </main>
+    <toasts.ToastList/>
   </div>
 }

@@ -11,6 +11,7 @@ pub type Screen = title | ready | playing | replay | summary | review(index: Int
 
 pub var screen = Screen.title
 pub var shift = Shift(linked_number() else random_number())
+pub var is_from_link = linked_number() is not none
 pub var is_new_best = false
 
 live saved = storage.slot("which-shelves-will-meet.history", History {})

@@ -1,5 +1,7 @@
 // The screen at the end of a shift.
+import browser
 import widgets/tabs
+import widgets/toasts
 import ../game
 import ../rules/plan { scene_count }
 import ../rules/shift { Shift }
@@ -9,6 +11,15 @@ import ./blind_spots { BlindSpots }
 import ./scene_table { SceneTable }
 
 type Period = latest | recent
+
+fn challenge(shift: Shift) {
+  link = "{window.location.origin}{window.location.pathname}?shift={shift.number}"
+  if await Clipboard.write("I scored {shift.score().with_commas()} on these nine scenes: {link}") {
+    toasts.show("Copied your score, with a link to the same nine scenes.", kind: :success)
+  } else {
+    toasts.show("This browser wouldn't copy the link. It's {link}", duration: 0s)
+  }
+}
 
 pub view Summary(shift: Shift) {
   var period = Period.latest
@@ -45,6 +56,7 @@ pub view Summary(shift: Shift) {
         </div>
       </dl>
       <div class="row">
+        <button on.click={await challenge(shift)}>"Challenge a friend"</button>
         <button class="primary" on.click={game.start_another()}>"New shift"</button>
       </div>
     </header>

@@ -71,9 +71,13 @@ test "a player who never calls has no average, and no one weakness" {
   expect text_of(tab, "h4") == "All angles fooled you equally. | All speeds fooled you equally."
 }
 
-test "a new shift starts from nothing" {
+test "a shift can be shared, and a new one starts from nothing" {
   set_time_limit(180s)
   tab = finished()
+  tab.click("Challenge a friend")
+  message = tab.copied() else panic("nothing was copied")
+  expect message.starts_with("I scored 4,425 on these nine scenes: http")
+    and message.ends_with("/?shift=7")
   tab.click("New shift")
 
   expect text_of(tab, ".announcement strong") == "Scene 1" and text_of(tab, ".score b") == "0"

@@ -20,7 +20,9 @@ pub view Title() {
         "Robot shelves glide across the warehouse, dead straight and at steady speeds. Find the two that are headed for the same spot at the same moment."
       </p>
       <div class="row">
-        <button class="primary" autofocus on.click={game.start()}>"Start the shift"</button>
+        <button class="primary" autofocus on.click={game.start()}>
+          if game.is_from_link { "Start shift {game.shift.number}" } else { "Start a shift" }
+        </button>
         if game.history.best_score > 0 {
           <p class="score">"Your best " <b>{game.history.best_score.with_commas()}</b></p>
         }

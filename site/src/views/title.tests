@@ -30,3 +30,10 @@ test "a returning player sees their best score" {
 
   expect text_of(tab, ".score") == "Your best 5,120"
 }
+
+test "a link names its shift, and a broken one gives an ordinary start" {
+  expect open_tab("/?shift=7").is_visible("Start shift 7")
+  for broken in ["", "-1", "1000000", "seven", "99999999999999999999"] {
+    expect open_tab("/?shift={broken}").is_visible("Start a shift")
+  }
+}
