@@ -1,8 +1,10 @@
 // The page's frame, which shows one screen at a time and hears the keyboard.
+import icons { Icon }
 import widgets/shortcuts { Command }
 import widgets/toasts
 import ./game
 import ./rules/plan { levels, scene_count }
+import ./sound
 import ./views/play { Play }
 import ./views/replay { Replay }
 import ./views/scoreboard { Scoreboard }
@@ -48,6 +50,14 @@ view Page() {
     <header>
       <h1>"Which Shelves Will Meet"</h1>
       if game.screen != :title { <Scoreboard shift={game.shift}/> }
+      <button
+        class="icon ghost"
+        aria-label="Sound"
+        aria-pressed={sound.is_on}
+        on.click={sound.toggle()}
+      >
+        <Icon name={if sound.is_on { icons.volume_2 } else { icons.volume_x }}/>
+      </button>
     </header>
     <main>
       match game.screen {

@@ -55,7 +55,7 @@ test "a shelf can be held and let go by a tap, its button or its letter" {
   tab = begin(7)
   tab.click(css(".shelf.paint-2"))
   expect text_of(tab, "h2") == "Which will C meet?" and tab.count(css(".paint-2 .ring")) == 1
-  expect text_of(tab, "[aria-pressed=true]") == "C"
+  expect text_of(tab, ".keypad [aria-pressed=true]") == "C"
   tab.click("Shelf C")
   expect text_of(tab, "h2") == "Which two will meet?" and tab.count(css(".ring")) == 0
   tab.key_down("d")
@@ -105,4 +105,13 @@ test "a scene waits for a player who has gone to another tab" {
   wait(500ms)
 
   expect text_of(tab, "h2") == "Which two will meet?"
+}
+
+test "the sound stays off once it's been turned off" {
+  tab = open_tab("/")
+  expect tab.attribute("Sound", "aria-pressed") == "true"
+  tab.click("Sound")
+  tab.reload()
+
+  expect tab.attribute("Sound", "aria-pressed") == "false"
 }

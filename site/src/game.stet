@@ -6,6 +6,7 @@ import ./rules/history { History }
 import ./rules/plan { ShiftNumber }
 import ./rules/shift { Shift }
 import ./rules/tally { judgments }
+import ./sound
 
 pub type Screen = title | ready | playing | replay | summary | review(index: Int)
 
@@ -20,7 +21,10 @@ pub live history = @saved.value
 fn linked_number() -> ShiftNumber? { ShiftNumber.of(try (try router.query("shift")).to_int()) }
 fn random_number() -> ShiftNumber { Random.below(1_000_000) }
 
-pub fn start() { play_scene() }
+pub fn start() {
+  sound.wake()
+  play_scene()
+}
 
 pub fn start_another() {
   @shift = Shift(random_number())
@@ -28,7 +32,14 @@ pub fn start_another() {
 }
 
 pub fn tap(index: Size) {
-  if @screen == :playing { @shift.tap(index) }
+  if @screen != :playing or @shift.round.ending is not none { return }
+  was_held = @shift.round.held
+  @shift.tap(index)
+  if @shift.round.verdict() is some(verdict) {
+    sound.play(if verdict == :spotted { :spotted } else { :fooled })
+  } else if @shift.round.held != was_held {
+    sound.play(if was_held is none { :hold } else { :let_go })
+  }
 }
 
 pub fn let_go() { @shift.let_go() }
@@ -57,7 +68,9 @@ action play_scene() {
   @screen = :playing
   while not @shift.round.is_at_rest() {
     now = await Window.next_frame()
+    was_open = @shift.round.ending is none
     @shift.advance(device.frame_gap(last_frame, now))
+    if was_open and @shift.round.ending is not none { sound.play(:too_late) }
     last_frame = now
   }
 
