@@ -1,4 +1,4 @@
-import test_tabs { css, open_tab, wait }
+import test_tabs { css, open_blank_tab, open_tab, wait }
 import ./player { begin, call, centers, name, numbers, text_of, the_collision, wait_for_shelves }
 import ./rules/approach { corners }
 import ./rules/plan { scene_of }
@@ -114,4 +114,33 @@ test "the sound stays off once it's been turned off" {
   tab.reload()
 
   expect tab.attribute("Sound", "aria-pressed") == "false"
+}
+
+test "on a phone the floor is turned, and a finger only has to land near a shelf" {
+  set_time_limit(120s)
+  tab = open_blank_tab()
+  tab.resize(390, 760)
+  tab.add_touch_screen()
+  tab.visit("/?shift=7")
+  tab.set_frame_rate(4)
+  tab.tap("Start shift 7")
+  wait_for_shelves(tab)
+  expect tab.attribute(css(".picture"), "viewBox") == "0 0 740 1040"
+
+  // C starts at (590, 767) in the turned picture, so this is half a meter outside its outline.
+  tab.finger_down(css(".picture"), 590.0, 812.0)
+  tab.finger_up()
+  expect text_of(tab, "h2") == "Which will C meet?"
+  tab.tap(css(".shelf.paint-3"))
+  wait(4s)
+
+  expect tab.has_text(css(".verdict"), "Spotted!") and not tab.overflows_horizontally(css("html"))
+  next = tab.bounding_box("Next scene")
+  expect next.y + next.height <= 760.0
+}
+
+test "nothing that a player does at random makes the page fail" {
+  set_time_limit(180s)
+  tab = begin(7, frame_rate: 4)
+  tab.run_random_steps(150)
 }

@@ -42,6 +42,9 @@ body { background: var(--night); }
 .page > main { padding: 0 0 1rem; }
 .page button.primary { color: var(--night); background: var(--safety); font-weight: 700; }
 
+/* The look's grays are neutral, and these suit the floor's blue. */
+.page button:not(.primary, .plain, .link, [role="tab"], table *) { background: var(--line); }
+
 .score { margin: 0; color: var(--faint); white-space: nowrap; }
 .score b { color: var(--ink); font-size: 1.25rem; }
 
@@ -71,6 +74,8 @@ body { background: var(--night); }
 
 @media (max-width: 900px) and (orientation: portrait) {
   .screen { grid-template-columns: minmax(0, 1fr); gap: 0.6rem; }
+  .screen .picture { max-height: max(100dvh - 16rem, 22rem); }
+  .screen .panel { gap: 0.6rem; padding-block: 0.7rem; }
 }
 
 @media (max-width: 900px) and (orientation: landscape) {

@@ -31,3 +31,8 @@
 
 .keypad button:disabled { opacity: 0.35; }
 .keypad button[aria-pressed="true"] { opacity: 1; box-shadow: 0 0 0 3px var(--panel), 0 0 0 6px white; }
+
+@media (max-width: 900px) and (orientation: portrait) {
+  .keypad { display: flex; gap: 0.3rem; }
+  .keypad button { flex: 1; min-width: 0; padding: 0; }
+}

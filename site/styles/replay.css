@@ -39,3 +39,9 @@
 .close-up.upright { rotate: 90deg; }
 .close-up polygon { fill: var(--paint); fill-opacity: 0.85; }
 .close-up polyline { stroke: white; stroke-width: 2; vector-effect: non-scaling-stroke; }
+
+/* The panel is below the picture here, so the way on is kept in reach. */
+@media (max-width: 900px) and (orientation: portrait) {
+  .replay { padding-bottom: 3.25rem; }
+  .replay .panel > button { position: fixed; z-index: 1; inset: auto 0.6rem 0.5rem; box-shadow: 0 0 1rem 0.5rem var(--night); }
+}

@@ -28,6 +28,7 @@
 .worst .meter span { background: var(--bad); }
 
 .summary table { --row-background: var(--panel); white-space: nowrap; }
+.summary table :is(td, th):nth-child(2) { padding-inline: 1rem 0; }
 .good { color: var(--good); }
 .bad { color: var(--bad); }
 

@@ -22,8 +22,10 @@
 .mark { --tone: #c4d2e4; }
 .mark.lit { --tone: white; }
 .mark.collision { --tone: var(--bad); }
-.gap { stroke: var(--tone); stroke-width: 4; }
-.leader { stroke: var(--tone); stroke-opacity: 0.5; }
+.gap { stroke: var(--tone); stroke-width: 3; opacity: 0.6; }
+.lit .gap { stroke-width: 5; opacity: 1; }
+.leader { stroke: var(--tone); stroke-opacity: 0.25; }
+.lit .leader { stroke-opacity: 0.8; }
 .plumb { stroke: var(--tone); stroke-dasharray: 3 6; opacity: 0; }
 .lit .plumb { opacity: 0.6; }
 .core { fill: var(--bad); stroke: white; stroke-width: 2; }
@@ -42,4 +44,7 @@
 @media (max-width: 700px) {
   .tag text, .ruler text { font-size: 25px; }
   .flag .letter { font-size: 26px; }
+
+  /* There's only room to tag the collision and the pair in focus. The list has the rest. */
+  .tag:not(.lit, .collision), .mark:not(.lit, .collision) .leader { display: none; }
 }

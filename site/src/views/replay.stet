@@ -170,7 +170,11 @@ pub view Replay(round: Round, children: view()) {
       children()
       <Findings round={round} shown={@shown} focus={@focus} on.choose={show(value)}/>
       <p class="hint">
-        "Height is time, so only paths that touch in the air collide. Drag to turn the floor."
+        if @is_stretched {
+          "Height is time, so only paths that touch in the air collide. Drag to turn the floor."
+        } else {
+          "From above, many paths cross. Stretch them to see when each shelf gets there."
+        }
       </p>
     </aside>
   </div>

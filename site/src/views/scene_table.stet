@@ -1,6 +1,7 @@
 // The summary's table of the nine scenes, from which any of them can be replayed.
 import fields
 import extra/data_table
+import ../device
 import ../game
 import ../rules/report { crossing_of }
 import ../rules/round { Round }
@@ -29,15 +30,15 @@ fn line_of(index: Int, round: Round) -> Line {
 pub view SceneTable(rounds: List<Round>) {
   live lines = List.filled_by(rounds.size, index => line_of(index, rounds[index]))
   live columns = [
-    data_table.column("scene", "Scene"),
-    data_table.column("call", "Your call"),
-    data_table.column("shelves", "Shelves", numeric: true),
-    data_table.column("degrees", "Collision angle", numeric: true),
-    data_table.column("gap", "Speed gap", numeric: true),
-    data_table.column("time", "Time", numeric: true),
-    data_table.column("points", "Points", numeric: true),
+    data_table.column("scene", "Scene", width: 90),
+    data_table.column("call", "Your call", width: 165),
+    data_table.column("shelves", "Shelves", hidden: device.is_upright),
+    data_table.column("degrees", "Collision angle", hidden: device.is_upright),
+    data_table.column("gap", "Speed gap", hidden: device.is_upright),
+    data_table.column("time", "Time", hidden: device.is_upright),
+    data_table.column("points", "Points", width: 75),
   ]
-  live table = data_table.table(@lines, line => "{line.scene}", @columns, is_paged: false)
+  live table = data_table.table(@lines, line => "{line.scene}", @columns)
 
   <data_table.Table table={@table} label="Scenes" cards={false}>
     view cell(line, field) {

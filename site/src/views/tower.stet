@@ -95,12 +95,12 @@ view Ruler(camera: Camera) {
   </g>
 }
 
-const tag_size = Point { x: 176.0, y: 36.0 }
+const tag_size = Point { x: 164.0, y: 36.0 }
 
 // A mark where each highlighted pair is closest, with a tag that says by how much it missed.
 view Marks(shown: List<Highlight>, focus: Pair, camera: Camera) {
   live spots = shown.map(found => camera.project(found.approach.middle(), found.approach.time))
-  live places = tags.spread(@spots.map(spot => beside(spot, camera)), tag_size)
+  live places = tags.spread(@spots.map(spot => beside(spot, camera)), tag_size, camera.height() - 220.0)
 
   for i, found in shown key i {
     (spot, place, time) = (@spots[i], @places[i], found.approach.time)
@@ -108,7 +108,7 @@ view Marks(shown: List<Highlight>, focus: Pair, camera: Camera) {
       (camera.project(found.approach.from, time), camera.project(found.approach.to, time))
     <g class="mark" class.collision={found.is_collision} class.lit={found.pair == focus}>
       <polyline class="plumb" points={listed([spot, camera.project(found.approach.middle(), 0)])}/>
-      <polyline class="leader" points={listed([spot, place])}/>
+      <polyline class="leader" points={listed([spot, place - Point { x: tag_size.x / 2.0 }])}/>
       if found.is_collision {
         <circle class="burst" cx={spot.x} cy={spot.y} r="26"/>
         <circle class="core" cx={spot.x} cy={spot.y} r="7"/>
@@ -137,10 +137,12 @@ view Marks(shown: List<Highlight>, focus: Pair, camera: Camera) {
   }
 }
 
-// A tag goes on the side of its mark that's away from the crowd in the middle.
+// The tags line up along the right edge, away from the ruler and the crowd in the middle.
 fn beside(spot: Point, camera: Camera) -> Point {
-  x = if spot.x < camera.width() / 2.0 { spot.x - 170.0 } else { spot.x + 170.0 }
-  Point { x: x.clamp(tag_size.x / 2.0, camera.width() - tag_size.x / 2.0), y: spot.y + 40.0 }
+  Point {
+    x: camera.width() - tag_size.x / 2.0 - 2.0,
+    y: min(spot.y + 40.0, camera.height() - tag_size.y),
+  }
 }
 
 fn caption(found: Highlight) -> Text {
