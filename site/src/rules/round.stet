@@ -1,6 +1,7 @@
 // One scene being played: its clock, the player's taps, the brakes and the points.
 import ./pair { Pair }
 import ./scene { Scene }
+import ./shelf { Spot, covers }
 import ./warehouse { braking_time, deadline, last_stop }
 
 pub const most_points = 1000
@@ -64,6 +65,16 @@ pub fn Round.tap(edit self, index: Size) {
     call.has(index) and old @held is some(other) and other != index and call.has(other)
   }
 
+  claim if old @held is some(other) and other != index and index < @scene.shelves.size {
+    @ending is some(ending)
+      and ending.call == Pair.between(other, index)
+      and ending.time == @elapsed
+  }
+
+  claim if old @held is none and old @ending is none and index < @scene.shelves.size {
+    @held == index
+  }
+
   if @ending is not none or index >= @scene.shelves.size { return }
   match @held {
     none => @held = index
@@ -76,7 +87,11 @@ pub fn Round.tap(edit self, index: Size) {
   }
 }
 
-pub fn Round.let_go(edit self) { @held = none }
+pub fn Round.let_go(edit self) {
+  claim identical(self, Round { ..old self, held: none })
+
+  @held = none
+}
 
 pub fn Round.call(self) -> Pair? { @ending?.call }
 
@@ -133,4 +148,11 @@ pub fn points_at(time: CallTime) -> Int {
 pub proof fn earlier_calls_earn_more(early: CallTime, late: CallTime) {
   claim if early <= late { points_at(early) >= points_at(late) }
   claim if early + 10 <= late { points_at(early) > points_at(late) }
+}
+
+// Whatever the player does, no two shelves are ever seen to touch during a round.
+pub proof fn the_brakes_always_work(round: Round, pair: Pair, spot: Spot) {
+  require pair.high < round.scene.shelves.size
+  require covers(round.scene.shelves[pair.low], round.course_time(), spot)
+  claim not covers(round.scene.shelves[pair.high], round.course_time(), spot)
 }

@@ -39,6 +39,21 @@ pub spec fn covers(shelf: Shelf, time: Int, spot: Spot) -> Bool {
     and (facing.x * y - facing.y * x).abs() <= shelf.half_width * scale
 }
 
+// The outline reaches all four of the corners that are drawn, so no claim about it is met by a
+// shelf that's smaller than it looks.
+pub proof fn covers_its_corners(shelf: Shelf, time: Int, is_front: Bool, is_right: Bool) {
+  claim covers(shelf, time, corner(shelf, time, is_front, is_right))
+}
+
+spec fn corner(shelf: Shelf, time: Int, is_front: Bool, is_right: Bool) -> Spot {
+  ahead = if is_front { shelf.half_length } else { -shelf.half_length }
+  aside = if is_right { shelf.half_width } else { -shelf.half_width }
+  Spot {
+    x: shelf.start.x + shelf.velocity.x * time + shelf.facing.x * ahead - shelf.facing.y * aside,
+    y: shelf.start.y + shelf.velocity.y * time + shelf.facing.y * ahead + shelf.facing.x * aside,
+  }
+}
+
 // How far a spot is from the shelf's center along an axis, times that axis's length.
 pub spec fn offset_along(axis: Vector, shelf: Shelf, time: Int, spot: Spot) -> Int {
   axis.x * (spot.x - (shelf.start.x + shelf.velocity.x * time))

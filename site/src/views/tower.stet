@@ -100,7 +100,8 @@ const tag_size = Point { x: 164.0, y: 36.0 }
 // A mark where each highlighted pair is closest, with a tag that says by how much it missed.
 view Marks(shown: List<Highlight>, focus: Pair, camera: Camera) {
   live spots = shown.map(found => camera.project(found.approach.middle(), found.approach.time))
-  live places = tags.spread(@spots.map(spot => beside(spot, camera)), tag_size, camera.height() - 220.0)
+  live places =
+    tags.spread(@spots.map(spot => beside(spot, camera)), tag_size, camera.height() - 220.0)
 
   for i, found in shown key i {
     (spot, place, time) = (@spots[i], @places[i], found.approach.time)
