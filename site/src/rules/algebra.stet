@@ -21,7 +21,8 @@ pub proof fn box_bounds_its_points(
   scale = fx * fx + fy * fy
   (along, across) = (fx * x + fy * y, fx * y - fy * x)
   (cosine, sine) = (fx * ax + fy * ay, fx * ay - fy * ax)
-  prove scale > 0
+
+  // The point's shadow on the axis is the sum of the shadows of its two parts.
   prove (ax * x + ay * y) * scale == along * cosine + across * sine
   bounded_sum(ax * x + ay * y, scale, along, cosine, length, across, sine, width)
 }
@@ -42,7 +43,6 @@ proof fn bounded_sum(
 
   prove (a * b).abs() <= length * scale * b.abs()
   prove (c * d).abs() <= width * scale * d.abs()
-  prove sum.abs() * scale <= (length * b.abs() + width * d.abs()) * scale
 }
 
 // A line is at least as long as its shadow on an axis, which is the Cauchy-Schwarz inequality.
@@ -53,24 +53,17 @@ pub proof fn shadow_is_shorter(ax: Int, ay: Int, length: Int, x: Int, y: Int, ga
 
   shadow = ax * x + ay * y
   aside = ax * y - ay * x
+
+  // By Pythagoras, the line's square is its shadow's square and something more.
   prove (ax * ax + ay * ay) * (x * x + y * y) == shadow * shadow + aside * aside
   square_grows(gap * length, shadow)
   square_grows(0, aside.abs())
   mul_monotonic(ax * ax + ay * ay, length * length, x * x + y * y)
-  factor_cancels(length * length, gap * gap, x * x + y * y)
 }
 
 proof fn square_grows(small: Int, large: Int) {
   require 0 <= small <= large
   claim small * small <= large * large
-
-  mul_monotonic(small, large, small)
-  mul_monotonic(small, large, large)
-}
-
-proof fn factor_cancels(factor: Int, small: Int, large: Int) {
-  require factor > 0 and factor * small <= factor * large
-  claim small <= large
 }
 
 // What changes at a steady rate is lowest at the start or at the end.

@@ -3,7 +3,7 @@
 // Seen from one shelf, the other slides along a straight line. So if a corridor of some width lies
 // between them at the start and at the end, it lies between them all along.
 import ./algebra
-import ./shelf { Shelf, Spot, covers, exact_reach, offset_along, stays_within_reach }
+import ./shelf { Shelf, Spot, covers, exact_reach, stays_within_reach }
 import ./vector { Vector }
 
 // From the start to `until`, no part of one shelf comes within `gap` of any part of the other.
@@ -84,8 +84,6 @@ proof fn corridor_keeps_apart(axis: Vector, length: Int, a: Shelf, b: Shelf, gap
     )
     stays_within_reach(a, time, p, axis)
     stays_within_reach(b, time, q, axis)
-    prove axis.x * (q.x - p.x) + axis.y * (q.y - p.y)
-      == lead(axis, a, b, time) + offset_along(axis, b, time, q) - offset_along(axis, a, time, p)
     algebra.shadow_is_shorter(axis.x, axis.y, length, q.x - p.x, q.y - p.y, gap)
   }
 }

@@ -55,7 +55,7 @@ spec fn corner(shelf: Shelf, time: Int, is_front: Bool, is_right: Bool) -> Spot 
 }
 
 // How far a spot is from the shelf's center along an axis, times that axis's length.
-pub spec fn offset_along(axis: Vector, shelf: Shelf, time: Int, spot: Spot) -> Int {
+spec fn offset_along(axis: Vector, shelf: Shelf, time: Int, spot: Spot) -> Int {
   axis.x * (spot.x - (shelf.start.x + shelf.velocity.x * time))
     + axis.y * (spot.y - (shelf.start.y + shelf.velocity.y * time))
 }
