@@ -51,6 +51,17 @@ test "each shelf is drawn with the outline that was checked" {
   }
 }
 
+test "each letter rides on its own shelf" {
+  tab = begin(7)
+  wait(3s)
+  for index, center in centers(tab) {
+    at = ["x", "y"].map(
+      axis => tab.attribute(css(".letter", text: name(index)), axis)?.to_float() else 0.0
+    )
+    expect (Point { x: at[0] - 20.0, y: at[1] - 20.0 } * 2.0 - center).length() < 0.2
+  }
+}
+
 test "a shelf can be held and let go by a tap, its button or its letter" {
   tab = begin(7)
   tab.click(css(".shelf.paint-2"))

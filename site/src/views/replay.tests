@@ -94,6 +94,32 @@ test "the paths rise with time, and lie on the floor again when they're flattene
   expect tab.is_visible("Stretch") and tab.is_disabled("Turn left")
 }
 
+test "a tube's walls run beside its middle, and the ruler measures its height" {
+  tab = replay_after((2, 3))
+  (foot, top) = ends(tab, ".paint-2 .spine")
+  for nth in 1..=4 {
+    wall = numbers(tab, ".course.paint-2 polygon:nth-of-type({nth})", "points")
+    edge = Point { x: wall[6] - wall[0], y: wall[7] - wall[1] }
+    expect (edge - (top - foot)).length() < 0.05
+  }
+
+  // Twelve seconds take up 410 units, so the ten between the first mark and the last take 341.7.
+  [first, last] = ["first", "last"].map(end => numbers(tab, ".ruler text:{end}-of-type", "y")[0])
+    else panic("two marks")
+  expect (first - last).is_near(341.67, 0.01)
+}
+
+test "a close-up shows the two outlines where they're closest" {
+  tab = replay_after((2, 3))
+
+  // After 9.274 s, A is at (11.42, 3.84) and B is at (14.67, 3.48).
+  for (index, center) in [(0, Point { x: 11.42, y: 3.84 }), (1, Point { x: 14.67, y: 3.48 })] {
+    outline = numbers(tab, ".close-up .paint-{index}", "points")
+    middle = Point { x: outline[0] + outline[4], y: outline[1] + outline[5] } / 2.0
+    expect (middle - center).length() < 0.015
+  }
+}
+
 test "choosing a pair lights it up and goes to its closest moment" {
   tab = replay_after((2, 3))
   tab.click(css(".findings li:nth-child(2) button"))
