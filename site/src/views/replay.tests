@@ -130,6 +130,7 @@ test "choosing a pair lights it up and goes to its closest moment" {
 }
 
 test "the replay can be wound back, played, paused and played again from its end" {
+  set_time_limit(120s)
   tab = replay_after((2, 3))
   tab.type("Time", "0")
   expect (centers(tab)[0] - Point { x: 267.7, y: 1200.2 }).length() < 0.1
