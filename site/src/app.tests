@@ -1,5 +1,7 @@
 import test_tabs { css, open_blank_tab, open_tab, wait }
-import ./player { begin, call, centers, name, numbers, text_of, the_collision, wait_for_shelves }
+import ./player {
+  begin, call, centers, name, numbers, text_of, the_collision, time_drawn, wait_for_shelves,
+}
 import ./rules/approach { corners }
 import ./rules/plan { scene_of }
 import ./rules/point { Point }
@@ -30,6 +32,26 @@ test "shelves keep their speed and direction until the deadline, even while one 
       expect (center - first[i].toward(second[i], F64(seconds))).length() < 0.2
     }
   }
+}
+
+// The other tests use frames that are a whole number of milliseconds apart, and no real screen
+// does.
+test "the shelves' speed, the points and the deadline are the same on any screen" {
+  set_time_limit(180s)
+  rate = each(60, 144)
+  tab = begin(7, frame_rate: rate)
+  (start, frame) = (time_drawn(tab, scene_of(7, 0)), 1000 / rate + 2)
+  expect start <= 100
+
+  wait(Duration.from_ms(6000 - start))
+  now = time_drawn(tab, scene_of(7, 0))
+  expect (now - 6000).abs() <= frame
+  expect text_of(tab, ".countdown b") == "{100 + 900 * (8000 - now) / 8000} | 2.0 s"
+
+  wait(Duration.from_ms(2000 - frame))
+  expect text_of(tab, "h2") == "Which two will meet?"
+  wait(Duration.from_ms(2 * frame))
+  expect text_of(tab, "h2") == "The safety brakes are on"
 }
 
 test "each shelf is drawn with the outline that was checked" {
@@ -116,6 +138,7 @@ test "a scene waits for a player who has gone to another tab" {
   wait(500ms)
 
   expect text_of(tab, "h2") == "Which two will meet?"
+  expect 1400 <= time_drawn(tab, scene_of(7, 0)) <= 1750
 }
 
 test "the sound stays off once it's been turned off" {

@@ -1,6 +1,7 @@
-// A player for the page tests. It knows nothing but what the page draws.
+// A player for the page tests. It finds the collision from nothing but what the page draws.
 import test_tabs { BrowserTab, becomes_true, css, open_tab, wait }
 import ./rules/point { Point }
+import ./rules/scene { Scene }
 
 // The numbers in an attribute such as "matrix(1 0 0 1 20 30)" or "10,20 30,40".
 pub fn numbers(tab: BrowserTab, selector: Str, attribute: Str) -> List<F64> {
@@ -17,6 +18,21 @@ pub fn centers(tab: BrowserTab) -> List<Point> {
     matrix = numbers(tab, ".shelf.paint-{index}", "transform")
     Point { x: matrix[4], y: matrix[5] }
   })
+}
+
+// How far along their courses the shelves are drawn, in milliseconds. They all have to agree.
+pub fn time_drawn(tab: BrowserTab, scene: Scene) -> Int {
+  drawn = centers(tab)
+  (start, velocity) = (Point.of(scene.shelves[0].start), Point.of(scene.shelves[0].velocity))
+  time = ((drawn[0] / 100.0 - start).dot(velocity) / velocity.dot(velocity)).round()
+
+  expect drawn.size == scene.shelves.size
+  for index, shelf in scene.shelves {
+    wanted = Point.of(shelf.start) + Point.of(shelf.velocity) * time
+    expect (drawn[index] - wanted * 100.0).length() < 0.02
+  }
+
+  time.to_int_clamped()
 }
 
 pub fn wait_for_shelves(tab: BrowserTab) {

@@ -147,6 +147,17 @@ test "the replay can be wound back, played, paused and played again from its end
   expect text_of(tab, ".clock") == "1.0 s"
 }
 
+test "the replay plays in real time on a fast screen" {
+  set_time_limit(120s)
+  tab = replay_after((2, 3))
+  tab.type("Time", "0")
+  tab.set_frame_rate(144)
+  tab.click("Play")
+  wait(2s)
+
+  expect text_of(tab, ".clock") == "2.0 s"
+}
+
 test "winding the replay while it opens keeps that time, and still stretches the paths" {
   tab = begin(7)
   call(tab, (2, 3))
