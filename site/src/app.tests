@@ -73,6 +73,25 @@ test "each shelf is drawn with the outline that was checked" {
   }
 }
 
+test "each shelf's wheel tracks trail it by as far as it's seen to go in a second and a half" {
+  tab = begin(7)
+  before = centers(tab)
+  wait(1500ms)
+  for index, center in centers(tab) {
+    traveled = (center - before[index]).length()
+    wake = "g:nth-of-type({index + 1}) > .wake"
+    tail = numbers(tab, ".shelf.paint-{index} .outline", "x")[0]
+    expect numbers(tab, "g:nth-of-type({index + 1}):has(> .wake)", "transform")
+      == numbers(tab, ".shelf.paint-{index}", "transform")
+    expect tab.count(css("{wake} rect")) == 2
+    for side in ["first", "last"] {
+      [x, length] = ["x", "width"].map(it => numbers(tab, "{wake} rect:{side}-of-type", it)[0])
+        else panic("two numbers")
+      expect length.is_near(traveled, 0.05) and (x + length).is_near(tail, 0.001)
+    }
+  }
+}
+
 test "each letter rides on its own shelf" {
   tab = begin(7)
   wait(3s)
