@@ -2,6 +2,7 @@
 import icons { Icon }
 import widgets/shortcuts { Command }
 import widgets/toasts
+import ./device
 import ./game
 import ./rules/plan { levels, scene_count }
 import ./sound
@@ -11,6 +12,13 @@ import ./views/scoreboard { Scoreboard }
 import ./views/summary { Summary }
 import ./views/title { Title }
 import ./words { letter }
+
+// Only a FrameClock and `animate`, which eases the replay's camera, ever learn a frame's time.
+claim never uses Window.next_frame except [
+  device.FrameClock.start,
+  device.FrameClock.tick,
+  device.animate,
+]
 
 type Key = shelf(Size) | let_go
 

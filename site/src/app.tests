@@ -34,8 +34,7 @@ test "shelves keep their speed and direction until the deadline, even while one 
   }
 }
 
-// The other tests use frames that are a whole number of milliseconds apart, and no real screen
-// does.
+// Even these frames are whole milliseconds apart, so device.tests tries the fractions.
 test "the shelves' speed, the points and the deadline are the same on any screen" {
   set_time_limit(180s)
   rate = each(60, 144)

@@ -11,10 +11,25 @@ task follow_the_window {
   }
 }
 
+// Times whatever moves at a steady speed. It keeps the frames' own times to itself, since a page
+// test's are whole milliseconds, and so wouldn't show it if other code dropped their fractions.
+pub type FrameClock { last_frame: F64 }
+
+pub fn FrameClock.start() -> FrameClock { FrameClock { last_frame: await Window.next_frame() } }
+
+// Waits for the next frame, and returns the milliseconds since the last.
+pub fn FrameClock.tick(edit self) -> Size {
+  claim last Window.next_frame() returned now and identical(@last_frame, now)
+  claim result == frame_gap(old @last_frame, @last_frame)
+
+  before = replace(edit @last_frame, await Window.next_frame())
+  frame_gap(before, @last_frame)
+}
+
 // The milliseconds between two frames. A hidden tab gets no frames, so a long gap counts as a short
 // one, and the page waits for whoever has looked away. Each time is rounded by itself, so that no
 // fractions are lost along the way.
-pub fn frame_gap(before: F64, now: F64) -> Size {
+fn frame_gap(before: F64, now: F64) -> Size {
   (now.round() - before.round()).to_int_clamped(0, 250)
 }
 

@@ -64,14 +64,13 @@ action play_scene() {
   // seen.
   @screen = :ready
   await sleep(1200ms)
-  var last_frame = await Window.next_frame()
+  var clock = await device.FrameClock.start()
   @screen = :playing
   while not @shift.round.is_at_rest() {
-    now = await Window.next_frame()
+    gap = await clock.tick()
     was_open = @shift.round.ending is none
-    @shift.advance(device.frame_gap(last_frame, now))
+    @shift.advance(gap)
     if was_open and @shift.round.ending is not none { sound.play(:too_late) }
-    last_frame = now
   }
 
   if @shift.is_on_last_scene() { save_shift() }

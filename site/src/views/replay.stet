@@ -93,11 +93,10 @@ pub view Replay(round: Round, children: view()) {
   task run_the_clock {
     run while @is_running
 
-    var last_frame = await Window.next_frame()
+    var clock = await device.FrameClock.start()
     while @time < @span {
-      now = await Window.next_frame()
-      @time = min(@time + device.frame_gap(last_frame, now), @span)
-      last_frame = now
+      gap = await clock.tick()
+      @time = min(@time + gap, @span)
     }
 
     @is_running = false

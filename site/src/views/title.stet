@@ -56,11 +56,10 @@ view Sample() {
 
   task play {
     if device.prefers_stillness() { return }
-    var last_frame = await Window.next_frame()
+    var clock = await device.FrameClock.start()
     loop {
-      now = await Window.next_frame()
-      @elapsed += device.frame_gap(last_frame, now)
-      last_frame = now
+      gap = await clock.tick()
+      @elapsed += gap
     }
   }
 
