@@ -29,6 +29,7 @@ pub type Round {
   claim if @ending?.call is some(call) { call.high < @scene.shelves.size }
 
 pub fn Round.new(take scene: Scene) -> Round {
+  claim identical(result.scene, scene)
   claim result.elapsed == 0 and result.held is none and result.ending is none
 
   Round { scene, elapsed: 0, held: none, ending: none }
@@ -43,6 +44,11 @@ pub fn Round.advance(edit self, milliseconds: Size) {
 
   claim if @ending is none {
     @elapsed == old @elapsed + milliseconds and @held == old @held
+  }
+
+  // The brakes run on the same clock, so every round comes to rest.
+  claim if @ending is some(ending) {
+    @elapsed == min(old @elapsed + milliseconds, ending.time + braking_time)
   }
 
   claim @call() == (old self).call()
@@ -60,7 +66,8 @@ pub fn Round.advance(edit self, milliseconds: Size) {
 // makes the call, which is final.
 pub fn Round.tap(edit self, index: Size) {
   claim identical(@scene, old @scene) and @elapsed == old @elapsed
-  claim if old @ending is not none { identical(self, old self) }
+  claim if old @ending is not none or index >= @scene.shelves.size { identical(self, old self) }
+  claim if old @held == index { @held is none and @ending is none }
   claim if @call() is some(call) and old @ending is none {
     call.has(index) and old @held is some(other) and other != index and call.has(other)
   }
@@ -121,6 +128,7 @@ fn braking_distance(time: Int) -> Int {
 
 pub fn Round.verdict(self) -> Verdict? {
   claim (result == :spotted) == (@call() == @scene.answer)
+  claim (result == :too_late) == (@ending?.time == deadline)
   claim (result is none) == (@ending is none)
 
   call = (try @ending).call else return :too_late
@@ -141,6 +149,8 @@ pub fn Round.points(self) -> Int {
 // What the right call earns at this time.
 pub fn points_at(time: CallTime) -> Int {
   claim least_points <= result <= most_points
+  claim if time == 0 { result == 1000 }
+  claim if time == 8000 { result == 100 }
 
   least_points + (most_points - least_points) * (deadline - time) / deadline
 }
@@ -155,4 +165,38 @@ pub proof fn the_brakes_always_work(round: Round, pair: Pair, spot: Spot) {
   require pair.high < round.scene.shelves.size
   require covers(round.scene.shelves[pair.low], round.course_time(), spot)
   claim not covers(round.scene.shelves[pair.high], round.course_time(), spot)
+}
+
+// A claim can't call a method that edits, so these stand for a round after each of its two steps.
+pub spec fn advanced(round: Round, milliseconds: Size) -> Round {
+  var after = copy round
+  after.advance(milliseconds)
+  after
+}
+
+pub spec fn tapped(round: Round, index: Size) -> Round {
+  var after = copy round
+  after.tap(index)
+  after
+}
+
+// However a stretch of time is cut into frames, it leaves a round the same.
+pub proof fn frames_make_no_difference(round: Round, first: Size, second: Size, both: Size) {
+  require both == first + second
+  claim identical(advanced(advanced(round, first), second), advanced(round, both))
+}
+
+// Even while they brake, the shelves never go backward or faster than their own speed.
+pub proof fn shelves_never_jump(round: Round, milliseconds: Size) {
+  claim 0 <= advanced(round, milliseconds).course_time() - round.course_time() <= milliseconds
+
+  after = advanced(round, milliseconds)
+  if after.ending is some(ending) {
+    braking_is_gradual(max(round.elapsed - ending.time, 0), after.elapsed - ending.time)
+  }
+}
+
+proof fn braking_is_gradual(early: Int, late: Int) {
+  require 0 <= early <= late <= braking_time
+  claim 0 <= braking_distance(late) - braking_distance(early) <= late - early
 }
