@@ -5,7 +5,7 @@ import ./device
 import ./rules/history { History }
 import ./rules/plan { ShiftNumber }
 import ./rules/shift { Shift }
-import ./rules/tally { judgments }
+import ./rules/tally { all_judgments }
 import ./sound
 
 pub type Screen = title | ready | playing | replay | summary | review(index: Int)
@@ -78,7 +78,7 @@ action play_scene() {
 }
 
 fn save_shift() {
-  (score, judged) = (@shift.score(), @shift.rounds().flat_map(judgments))
+  (score, judged) = (@shift.score(), all_judgments(@shift.rounds()))
   @is_new_best = score > @history.best_score and not @history.shifts.is_empty()
   @saved.change(it => it.add(score, judged))
 }

@@ -40,7 +40,26 @@ pub fn Crossing.of(a: Shelf, b: Shelf) -> Crossing {
 pub fn speed(shelf: Shelf) -> F64 { Point.of(shelf.velocity).length() * 1000.0 }
 
 pub fn Crossing.kind(self) -> Kind {
+  claim is_in_angle_band(self, result.angle) and is_in_speed_band(self, result.speed)
+
   Kind { angle: angle_band(@degrees), speed: speed_band(@speed_gap) }
+}
+
+// What each band's `range` tells the player.
+pub spec fn is_in_angle_band(crossing: Crossing, band: AngleBand) -> Bool {
+  match band {
+    :merging => crossing.degrees < 60
+    :square => 60 <= crossing.degrees <= 119
+    :oncoming => crossing.degrees >= 120
+  }
+}
+
+pub spec fn is_in_speed_band(crossing: Crossing, band: SpeedBand) -> Bool {
+  match band {
+    :matched => crossing.speed_gap < 25
+    :uneven => 25 <= crossing.speed_gap <= 54
+    :lopsided => crossing.speed_gap >= 55
+  }
 }
 
 table angle_band(degrees: Int) -> AngleBand {

@@ -1,6 +1,6 @@
 // Works out which crossing angles and speed differences fool the player.
 import json { Json }
-import ./crossing { AngleBand, Crossing, Kind, SpeedBand }
+import ./crossing { AngleBand, Crossing, Kind, SpeedBand, is_in_angle_band, is_in_speed_band }
 import ./report { crossing_of }
 import ./round { Round }
 
@@ -25,6 +25,15 @@ pub fn judgments(round: Round) -> List<Judgment> {
     result.size == 2 and result[0].mark == :missed and result[1].mark == :false_alarm
   }
 
+  // Each is filed under the pair that it's about.
+  claim if round.ending is not none {
+    result[0].crossing == crossing_of(round.scene, round.scene.answer)
+  }
+
+  claim if round.call() is some(call) and call != round.scene.answer {
+    result[1].crossing == crossing_of(round.scene, call)
+  }
+
   ending = round.ending else return []
   real = crossing_of(round.scene, round.scene.answer)
   match ending.call {
@@ -37,9 +46,26 @@ pub fn judgments(round: Round) -> List<Judgment> {
   }
 }
 
+// What the summary counts, and the history keeps, for these rounds.
+pub fn all_judgments(rounds: [Round]) -> List<Judgment> {
+  claim every round in rounds {
+    every judgment in judgments(round) { result.has(judgment) }
+  }
+
+  claim result.count(it => it.mark == :spotted) == rounds.count(it => it.verdict() == :spotted)
+  claim result.count(it => it.mark == :missed)
+    == rounds.count(it => it.verdict() == :fooled or it.verdict() == :too_late)
+  claim result.count(it => it.mark == :false_alarm) == rounds.count(it => it.verdict() == :fooled)
+
+  rounds.flat_map(judgments)
+}
+
 pub data Tally { spotted: Size, missed: Size, false_alarms: Size }
 
 pub fn Tally.of(judged: [Judgment]) -> Tally {
+  claim result.total() == judged.size
+  claim result.mistakes() == judged.count(it => it.mark != :spotted)
+
   Tally {
     spotted: judged.count(it => it.mark == :spotted),
     missed: judged.count(it => it.mark == :missed),
@@ -53,15 +79,61 @@ pub fn Tally.total(self) -> Int { @mistakes() + @spotted }
 // From 0 to 1, and 0 if nothing was judged.
 pub fn Tally.share_fooled(self) -> F64 { F64(@mistakes()) / F64(max(@total(), 1)) }
 
+// Whether the tally counts exactly the judgments whose crossings pass the test.
+spec fn counts(tally: Tally, judged: [Judgment], is_in: fn(Crossing) -> Bool) -> Bool {
+  tally.spotted == judged.count(it => is_in(it.crossing) and it.mark == :spotted)
+    and tally.missed == judged.count(it => is_in(it.crossing) and it.mark == :missed)
+    and tally.false_alarms == judged.count(it => is_in(it.crossing) and it.mark == :false_alarm)
+}
+
+// Whether no judgment is left out of the three tallies, or counted in two.
+spec fn count_each_once(tallies: [Tally], judged: [Judgment]) -> Bool {
+  tallies.size == 3
+    and tallies[0].spotted + tallies[1].spotted + tallies[2].spotted
+      == judged.count(it => it.mark == :spotted)
+    and tallies[0].missed + tallies[1].missed + tallies[2].missed
+      == judged.count(it => it.mark == :missed)
+    and tallies[0].false_alarms + tallies[1].false_alarms + tallies[2].false_alarms
+      == judged.count(it => it.mark == :false_alarm)
+}
+
 pub fn by_angle(judged: [Judgment]) -> List<Tally> {
-  AngleBand.all.map(band => Tally.of(judged.filter(it => it.crossing.kind().angle == band)))
+  claim count_each_once(result, judged)
+  claim every band: AngleBand {
+    counts(result[Int(band)], judged, it => is_in_angle_band(it, band))
+  }
+
+  AngleBand.all.map(band => of_angle(judged, band))
+}
+
+fn of_angle(judged: [Judgment], band: AngleBand) -> Tally {
+  claim counts(result, judged, it => is_in_angle_band(it, band))
+
+  Tally.of(judged.filter(it => it.crossing.kind().angle == band))
 }
 
 pub fn by_speed(judged: [Judgment]) -> List<Tally> {
-  SpeedBand.all.map(band => Tally.of(judged.filter(it => it.crossing.kind().speed == band)))
+  claim count_each_once(result, judged)
+  claim every band: SpeedBand {
+    counts(result[Int(band)], judged, it => is_in_speed_band(it, band))
+  }
+
+  SpeedBand.all.map(band => of_speed(judged, band))
+}
+
+fn of_speed(judged: [Judgment], band: SpeedBand) -> Tally {
+  claim counts(result, judged, it => is_in_speed_band(it, band))
+
+  Tally.of(judged.filter(it => it.crossing.kind().speed == band))
 }
 
 pub fn of_kind(judged: [Judgment], kind: Kind) -> Tally {
+  claim counts(
+    result,
+    judged,
+    it => is_in_angle_band(it, kind.angle) and is_in_speed_band(it, kind.speed),
+  )
+
   Tally.of(judged.filter(it => it.crossing.kind() == kind))
 }
 

@@ -5,7 +5,7 @@ import widgets/toasts
 import ../game
 import ../rules/plan { scene_count }
 import ../rules/shift { Shift }
-import ../rules/tally { judgments }
+import ../rules/tally { all_judgments }
 import ../words { seconds }
 import ./blind_spots { BlindSpots }
 import ./scene_table { SceneTable }
@@ -25,11 +25,7 @@ pub view Summary(shift: Shift) {
   var period = Period.latest
 
   live rounds = shift.rounds()
-  live judged = if @period == :latest {
-    @rounds.flat_map(judgments)
-  } else {
-    game.history.judgments()
-  }
+  live judged = if @period == :latest { all_judgments(@rounds) } else { game.history.judgments() }
 
   live call_times =
     @rounds.filter(round => round.verdict() == :spotted).filter_map(round => round.ending?.time)
