@@ -12,6 +12,12 @@ pub fn History.add(edit self, score: Int, take judged: List<Judgment>) {
   claim @best_score == max(old @best_score, score)
   claim @shifts.size == min(old @shifts.size + 1, shifts_kept)
 
+  // The new shift goes last, and only the oldest are forgotten.
+  claim @shifts.last() == judged
+  claim every back in 1..@shifts.size {
+    @shifts[@shifts.size - 1 - back] == (old @shifts)[old @shifts.size - back]
+  }
+
   @best_score = max(@best_score, score)
   @shifts.push(judged)
   if @shifts.size > shifts_kept { @shifts.remove_range(0, @shifts.size - shifts_kept) }

@@ -137,8 +137,22 @@ pub fn of_kind(judged: [Judgment], kind: Kind) -> Tally {
   Tally.of(judged.filter(it => it.crossing.kind() == kind))
 }
 
+// Whether a greater share of the first tally's judgments were mistakes. The two fractions are
+// compared as odds, wrong to right, and so in another way than the code does.
+spec fn fooled_more(a: Tally, b: Tally) -> Bool {
+  (a.missed + a.false_alarms) * b.spotted > (b.missed + b.false_alarms) * a.spotted
+}
+
+spec fn has_mistake(tally: Tally) -> Bool { tally.missed > 0 or tally.false_alarms > 0 }
+
+spec fn fooled_most(tally: Tally, all: [Tally]) -> Bool {
+  has_mistake(tally) and every other in all { not fooled_more(other, tally) }
+}
+
 // Whether this band fooled the player, and no other did so a greater share of the time.
 pub fn is_worst(tally: Tally, all: [Tally]) -> Bool {
+  claim result == fooled_most(tally, all)
+
   // Nobody is told that they're fooled by something that they always got right.
   claim if result { tally.missed > 0 or tally.false_alarms > 0 }
 
@@ -148,5 +162,48 @@ pub fn is_worst(tally: Tally, all: [Tally]) -> Bool {
 
 // The places of the worst bands. There are several in a tie, and none if there were no mistakes.
 pub fn worst(all: [Tally]) -> List<Int> {
+  claim every place: Int {
+    result.has(place) == (0 <= place < all.size and fooled_most(all[place], all))
+  }
+
+  claim every i in 1..result.size { result[i - 1] < result[i] }
+
+  // Nobody who was fooled is told that nothing fooled them.
+  claim result.is_empty() == every tally in all { not has_mistake(tally) }
+
+  proof some_band_is_worst(all)
   List.filled_by(all.size, i => Int(i)).filter(i => is_worst(all[i], all))
+}
+
+// The place of a band that no other beats, if any had a mistake.
+spec fn leader(all: [Tally]) -> Int? {
+  claim if result is some(place) { 0 <= place < all.size }
+
+  newest = try all.last()
+  earlier = leader(all[..all.size - 1])
+  if earlier is some(place) and not fooled_more(newest, all[place]) { return place }
+  if has_mistake(newest) { all.size - 1 } else { none }
+}
+
+proof fn some_band_is_worst(all: [Tally]) {
+  claim if leader(all) is some(place) {
+    fooled_most(all[place], all)
+  } else {
+    every tally in all { not has_mistake(tally) }
+  }
+
+  if all.last() is some(newest) {
+    earlier = all[..all.size - 1]
+    some_band_is_worst(earlier)
+    if leader(earlier) is some(place) and fooled_more(newest, all[place]) {
+      prove every other in earlier { not fooled_more(other, newest) } by {
+        shares_are_ordered(other, all[place], newest)
+      }
+    }
+  }
+}
+
+proof fn shares_are_ordered(low: Tally, middle: Tally, high: Tally) {
+  require not fooled_more(low, middle) and fooled_more(high, middle)
+  claim not fooled_more(low, high)
 }

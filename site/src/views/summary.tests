@@ -32,6 +32,9 @@ test "the summary says which angles and speeds fooled the player" {
   expect text_of(tab, ".angles .count") == "fooled 2 of 3 | fooled 1 of 3 | fooled 1 of 4"
   expect text_of(tab, ".angles .details") == "2 missed | 1 missed | 1 false alarm"
   expect text_of(tab, ".speeds .count") == "fooled 1 of 4 | fooled 1 of 3 | fooled 2 of 3"
+  expect text_of(tab, ".angles small:not(.details)") == "under 60° | 60° to 119° | 120° and up"
+  expect text_of(tab, ".speeds small:not(.details)")
+    == "under 0.25 m/s | 0.25 to 0.54 m/s | 0.55 m/s and up"
   expect (tab.attribute(css(".worst:first-child .meter span"), "style") else "").contains("67%")
 }
 
