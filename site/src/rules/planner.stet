@@ -4,8 +4,9 @@ import random { Rng }
 import ./clearance { are_clear }
 import ./crossing { Kind, all_kinds }
 import ./pair { Pair, all_pairs }
-import ./scene { Scene, stays_in_view }
+import ./scene { Scene }
 import ./shelf { Shelf }
+import ./sight { stays_in_view }
 import ./vector { Vector, meter, second }
 import ./warehouse { depth, horizon, last_stop, width }
 

@@ -1,12 +1,10 @@
 // A floor full of shelves that has been checked pair by pair. The fields can't be set from outside,
 // so `Scene.checked` is the only way to get one.
-import ./clearance { are_clear, keep_apart }
+import ./clearance { are_apart, are_clear, keep_apart }
 import ./pair { Pair }
 import ./shelf { Shelf, Spot, covers }
-import ./warehouse { horizon, is_on_floor, last_stop, margin, stopping_gap }
-
-// A center that's this far from the edges has its whole shelf in view.
-const in_view = 900_000
+import ./sight { is_gone_for_good, is_seen_whole, leaves_in_time, stays_in_view }
+import ./warehouse { floor_has, horizon, last_stop, margin, stopping_gap }
 
 pub type Scene {
   pub readonly shelves: List<Shelf>,
@@ -25,6 +23,8 @@ pub type Scene {
         or keep_apart(@shelves[low], @shelves[high], margin, horizon)
     }
   }
+  // Every shelf can be seen until it's stopped, and has left by the time that the check ends.
+  claim every shelf in @shelves { is_seen_whole(shelf) and is_gone_for_good(shelf) }
 
 spec fn arrive_together(a: Shelf, b: Shelf, time: Int) -> Bool {
   a.start.x + a.velocity.x * time == b.start.x + b.velocity.x * time
@@ -33,8 +33,10 @@ spec fn arrive_together(a: Shelf, b: Shelf, time: Int) -> Bool {
 
 // Returns none unless the shelves keep every rule of a scene.
 pub fn Scene.checked(take shelves: List<Shelf>, answer: Pair, meeting_time: Size) -> Scene? {
+  claim if result is some(scene) { scene.shelves == shelves and scene.answer == answer }
+
   if answer.high >= shelves.size or not (last_stop < meeting_time <= horizon) { return none }
-  if not shelves.all(stays_in_view) { return none }
+  if not shelves.all(shelf => stays_in_view(shelf) and leaves_in_time(shelf)) { return none }
 
   (first, second) = (shelves[answer.low], shelves[answer.high])
   if first.center_at(meeting_time) != second.center_at(meeting_time) { return none }
@@ -50,11 +52,6 @@ pub fn Scene.checked(take shelves: List<Shelf>, answer: Pair, meeting_time: Size
   Scene { shelves, answer, meeting_time }
 }
 
-// Whether the shelf can be seen and tapped from the start until the brakes have stopped it.
-pub fn stays_in_view(shelf: Shelf) -> Bool {
-  is_on_floor(shelf, 0, in_view) and is_on_floor(shelf, last_stop, in_view)
-}
-
 spec fn touch(a: Shelf, b: Shelf, time: Int, spot: Spot) -> Bool {
   covers(a, time, spot) and covers(b, time, spot)
 }
@@ -67,6 +64,15 @@ pub proof fn only_the_answer_touches(scene: Scene, pair: Pair, time: Int, spot: 
 
   // And no two shelves touch before the brakes have stopped them.
   claim time > last_stop
+}
+
+// However long they ran, no decoy would come within 0.4 m of another shelf while it's on the floor.
+// The distance is written out, so that a smaller `margin` can't meet this.
+pub proof fn decoys_always_clear(scene: Scene, pair: Pair, time: Int, p: Spot, q: Spot) {
+  require pair.high < scene.shelves.size and pair != scene.answer and time >= 0
+  require covers(scene.shelves[pair.low], time, p) and covers(scene.shelves[pair.high], time, q)
+  require time <= 60_000 or floor_has(p) or floor_has(q)
+  claim are_apart(p, q, 400_000)
 }
 
 // Nobody is told that they're right about a pair that would have missed.

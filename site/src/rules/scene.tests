@@ -44,6 +44,21 @@ test "a shelf that would leave the floor before it's stopped is refused" {
     is none
 }
 
+test "a shelf that's so long that it hangs over the edge is refused" {
+  shelf = gliding(1000, 12_500, 500, 0)
+  expect Scene.checked(three_shelves() + [shelf], first_two, 10_000) is not none
+
+  long = Shelf { ..shelf, half_length: 1100 }
+  expect Scene.checked(three_shelves() + [long], first_two, 10_000) is none
+}
+
+test "a second collision is refused, even one that comes after the pair check's minute" {
+  // The gap of 3.6 m closes by 5 cm a second, so they touch after 72 s, in the middle of the floor.
+  crawlers = [gliding(1000, 12_500, 100, 0), gliding(6000, 12_500, 50, 0)]
+
+  expect Scene.checked(three_shelves() + crawlers, first_two, 10_000) is none
+}
+
 test "a shelf exits when its center reaches the edge" {
   expect warehouse.exit_time(gliding(2000, 8000, 1000, 0)) == 18_000
   expect warehouse.exit_time(gliding(2000, 8000, 0, -500)) == 16_000

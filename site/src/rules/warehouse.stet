@@ -1,5 +1,5 @@
 // The size of the floor, and the timetable that every scene follows.
-import ./shelf { Shelf }
+import ./shelf { Shelf, Spot }
 import ./vector { meter, second }
 
 pub const width = 20 * meter
@@ -26,6 +26,8 @@ pub fn is_on_floor(shelf: Shelf, time: Int, inset: Int) -> Bool {
   center = shelf.center_at(time)
   inset <= center.x <= width - inset and inset <= center.y <= depth - inset
 }
+
+pub spec fn floor_has(spot: Spot) -> Bool { 0 <= spot.x <= width and 0 <= spot.y <= depth }
 
 // The last moment at which the shelf's center is on the floor.
 pub fn exit_time(shelf: Shelf) -> Int {
