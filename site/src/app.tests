@@ -1,6 +1,7 @@
 import test_tabs { css, open_blank_tab, open_tab, wait }
 import ./player {
-  begin, call, centers, name, numbers, text_of, the_collision, time_drawn, wait_for_shelves,
+  begin, call, centers, name, numbers, text_of, skip_to_last_scene, the_collision, time_drawn,
+  wait_for_shelves,
 }
 import ./rules/approach { corners }
 import ./rules/plan { scene_of }
@@ -115,6 +116,26 @@ test "a shelf can be held and let go by a tap, its button or its letter" {
   expect text_of(tab, "h2") == "Which will D meet?"
   tab.press("escape")
   expect text_of(tab, "h2") == "Which two will meet?"
+}
+
+test "a press on a shelf's corner takes that shelf, even within reach of another" {
+  set_time_limit(180s)
+  tab = begin(12, frame_rate: 4)
+
+  // This moves the test to Chromium, which knows what's on top.
+  expect tab.bounding_box(css(".picture")).width > 800.0
+  skip_to_last_scene(tab)
+  wait(4750ms)
+
+  // D is now brushing past I, which is drawn later and takes presses up to 120 cm from its center.
+  scene = scene_of(12, 8)
+  corner = corners(scene.shelves[3], time_drawn(tab, scene))[1] * 100.0
+  spot = centers(tab)[3].toward(corner, 0.9)
+  expect (spot - centers(tab)[8]).length() < 110.0
+  tab.point_at(css(".picture"), 20.0 + spot.x / 2.0, 20.0 + spot.y / 2.0)
+  tab.pointer_down()
+
+  expect text_of(tab, "h2") == "Which will D meet?"
 }
 
 test "other keys and the right button choose nothing" {

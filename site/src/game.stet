@@ -15,6 +15,11 @@ pub var shift = Shift(linked_number() else random_number())
 pub var is_from_link = linked_number() is not none
 pub var is_new_best = false
 
+// No shelf moves before it can be seen, and no answer is shown while a call can still be made.
+tested claim if @screen == :ready { @shift.round.elapsed == 0 and @shift.round.held is none }
+tested claim if @screen is :replay | :summary | :review(_) { @shift.round.is_at_rest() }
+tested claim if @screen is :summary | :review(_) { @shift.is_on_last_scene() }
+
 live saved = storage.slot("which-shelves-will-meet.history", History {})
 pub live history = @saved.value
 

@@ -88,6 +88,16 @@ pub fn move_on(tab: BrowserTab) {
   tab.click(css(".replay button.primary"))
 }
 
+pub fn skip_to_last_scene(tab: BrowserTab) {
+  for _ in 0..8 {
+    wait_for_shelves(tab)
+    call(tab, (0, 1))
+    move_on(tab)
+  }
+
+  wait_for_shelves(tab)
+}
+
 // Plays shift 7 to its summary. These are its collision courses, and what the player does.
 //
 //     1  110°  0.14  spots it at 2 s

@@ -2,7 +2,7 @@
 // or style they come from. test/pixels.sh runs them, since a Python helper has to read the
 // screenshots.
 import test_tabs { BoundingBox, BrowserTab, browser_only, css, wait }
-import ../player { begin, call, move_on, time_drawn, wait_for_shelves }
+import ../player { begin, call, skip_to_last_scene, time_drawn }
 import ../rules/plan { scene_of }
 import ../rules/scene { Scene }
 
@@ -118,24 +118,14 @@ fn flaws(tab: BrowserTab, name: Str, scene: Scene, brightest: Int, chosen: [Int]
 }
 
 // Shift 7's last scene has ten shelves, of both sizes, and the narrowest gaps.
-fn last_scene(tab: BrowserTab) -> Scene {
-  for _ in 0..8 {
-    wait_for_shelves(tab)
-    call(tab, (0, 1))
-    move_on(tab)
-  }
-
-  wait_for_shelves(tab)
-  scene_of(7, 8)
-}
-
 test "moving shelves fill their outlines, and the floor shows everywhere else" {
   browser_only()
   set_time_limit(180s)
   (screen, width, height, ratio) = each(("desktop", 1280, 800, 1.0), ("phone", 390, 760, 2.0))
   tab = begin(7, frame_rate: 4)
   tab.resize(width, height, pixel_ratio: ratio)
-  scene = last_scene(tab)
+  skip_to_last_scene(tab)
+  scene = scene_of(7, 8)
   wait(7s)
 
   expect flaws(tab, "moving-{screen}", scene, brightest_lit) == Flaws {}
@@ -145,7 +135,8 @@ test "the gaps still show through the rings of a call, once the lights are out" 
   browser_only()
   set_time_limit(180s)
   tab = begin(7, frame_rate: 4)
-  scene = last_scene(tab)
+  skip_to_last_scene(tab)
+  scene = scene_of(7, 8)
   wait(7500ms)
   (first, second) = (scene.answer.low, scene.answer.high)
   call(tab, (first, second))

@@ -133,6 +133,21 @@ test "earlier shifts can be counted in, and a replay doesn't count a shift twice
   expect tab.count(css(".judgment")) == 13
 }
 
+test "two tabs that finish at the same time both count" {
+  set_time_limit(180s)
+  tabs = [begin(7, frame_rate: 4), begin(12, frame_rate: 4)]
+  for _ in 0..9 {
+    for tab in tabs { wait_for_shelves(tab) }
+    for tab in tabs { call(tab, (0, 1)) }
+    for tab in tabs { move_on(tab) }
+  }
+
+  for tab in tabs {
+    tab.click("Last 2 shifts")
+    expect tab.count(css(".judgment.spotted, .judgment.missed")) == 18
+  }
+}
+
 test "a higher score is a new best" {
   set_time_limit(180s)
   tab = begin(7, frame_rate: 4)
