@@ -55,6 +55,8 @@ proof fn outline_is_near_its_center(shelf: Shelf) {
     }
   } by {
     stays_within_reach(shelf, time, spot, east)
+
+    // The same goes for the other axis.
     stays_within_reach(shelf, time, spot, south)
   }
 }

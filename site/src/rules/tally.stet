@@ -192,18 +192,5 @@ proof fn some_band_is_worst(all: [Tally]) {
     every tally in all { not has_mistake(tally) }
   }
 
-  if all.last() is some(newest) {
-    earlier = all[..all.size - 1]
-    some_band_is_worst(earlier)
-    if leader(earlier) is some(place) and fooled_more(newest, all[place]) {
-      prove every other in earlier { not fooled_more(other, newest) } by {
-        shares_are_ordered(other, all[place], newest)
-      }
-    }
-  }
-}
-
-proof fn shares_are_ordered(low: Tally, middle: Tally, high: Tally) {
-  require not fooled_more(low, middle) and fooled_more(high, middle)
-  claim not fooled_more(low, high)
+  if not all.is_empty() { some_band_is_worst(all[..all.size - 1]) }
 }
