@@ -4,10 +4,11 @@ Robot shelves glide across a warehouse on straight courses. Many paths cross, bu
 
 It's a web page of HTML and SVG, written in Stet. Stet's pages are experimental, and this one has been tried only in Chromium.
 
-    stet run --watch    # serves it at http://127.0.0.1:8080, and needs Node 22.15 or later
-    stet prove          # proves the claims
-    stet test           # runs the tests, some of them in Chromium
-    stet release        # writes the site to site/dist
+    stet run --watch       # serves it at http://127.0.0.1:8080, and needs Node 22.15 or later
+    stet prove             # proves the claims
+    stet test              # runs the tests, some of them in Chromium
+    stet test --scripts    # also runs the pixel tests, which need Python 3
+    stet release           # writes the site to site/dist
 
 ## How to play
 
@@ -15,36 +16,48 @@ It's a web page of HTML and SVG, written in Stet. Stet's pages are experimental,
 - **The replay** tips the floor over and makes time its height, so that each shelf sweeps out a tube and only two of the tubes touch. Choose a pair to see how narrowly it missed, drag to turn the floor, or wind the clock.
 - **The summary** comes after nine scenes, which grow from four shelves to ten. Each mix of three crossing angles and three speed gaps is the answer once. You count as fooled by a collision course that you didn't call in time, and by a safe pair that you did call.
 
-Your best score and your last 20 shifts are kept in the browser, but a shift that's half played isn't. `?shift=7` in the address always gives the same nine scenes, which is how "Challenge a friend" works. A scene's clock waits while its tab is hidden.
+Your best score and your last 20 shifts are kept in the browser, but a shift that's half played isn't. `?shift=7` in the address always gives the same nine scenes, which is how "Challenge a friend" works. A scene's clock moves once a frame, and waits while its tab is hidden: a gap between frames counts for a quarter of a second at most.
 
 ## The rules that it keeps
 
-These are proved, for every scene and at every whole millisecond. The page draws no other moments.
+### Proved
 
-- **There's exactly one collision course.** The answer's two centers reach the same spot at the same moment, and no other pair touches in the first minute.
+These hold for every scene, and at every whole millisecond of its clock. The page draws no other moments.
+
+- **There's exactly one collision course.** The answer's two centers reach the same spot at the same moment. No other pair touches in the first minute, and after that every shelf has left the floor for good.
 - **Every decoy pair clears by 0.4 m or more** for that minute, from any point of one shelf's outline to any point of the other's. That's half a shelf's width.
-- **No shelf changes speed or direction** until the player has answered or the eight seconds are up.
-- **The brakes always work.** No two shelves touch during a round, whatever the player does.
-- **Only the right pair scores, and earlier calls earn more.** A call that's 10 ms earlier always does. A call is final, and can't be made after the deadline.
+- **Every shelf is wholly on the floor** from the start until the brakes have stopped it.
+- **No shelf changes speed or direction** until the player has answered or the eight seconds are up. It makes no difference how that time is cut into frames.
+- **The brakes always work.** No two shelves touch during a round, whatever the player does, and braking never moves a shelf backward.
+- **Only the right pair scores, and earlier calls earn more.** The shift's score changes only when a tap completes the right pair in time, and then by 100 to 1,000 points. A call that's 10 ms earlier on the scene's clock always earns more, though two calls in one frame tie. A call is final, and no scene can be skipped or played twice in a shift.
+- **The summary counts fairly.** Each finished scene counts its collision course once, as spotted or missed, and a wrong call also counts the pair that was called. Each of those judgments is counted once by angle and once by speed, in the band whose range it's in.
+- **The bands picked as worst are exactly those with the greatest share of mistakes,** ties included. None is picked if there were no mistakes, and at least one is if there were.
+- **The history keeps the best score and the newest 20 shifts.**
 
-The first two hold because every scene is checked pair by pair when it's made. What's proved is that the check never passes a bad scene, and there's no other way to make one. A layout that fails is thrown away.
+The first three hold because every scene is checked, pair by pair, when it's made. What's proved is that the check never passes a bad scene, and there's no other way to make one. A layout that fails is thrown away.
 
-These are only tested:
+The proofs stop at the values in site/src/rules. They don't say that a layout is ever found, that the page passes on the right taps and times, or what it draws. Just one thing is proved of the page: a frame's time reaches only `FrameClock`, which turns it into milliseconds by `frame_gap`, and the replay's easing.
 
-- That a layout is always found, that many of its paths cross, that its shelves stay in view until they stop, and that they've left the floor within the minute.
-- That the page draws the outlines and courses that were checked. A test player who sees only the drawing finds the one collision in each scene of two shifts.
-- The gaps, angles and speeds that the replay shows, and its picture. A gap is measured while both shelves are on the floor.
-- The summary's counts, chart, table and sentences, and what's saved.
+### Only tested
 
-Nothing checks how the sounds sound.
+- **The layouts.** That one is always found, and that many of its paths cross.
+- **That the margin is visible.** Screenshots of one ten-shelf scene, on a desktop and a phone, are compared with the checked outlines to within a pixel, or about 2 cm. Each shelf has to reach its outline, and the floor has to show everywhere else, under nothing but faint lights, wheel tracks and a chosen shelf's ring.
+- **That the page draws the courses that were checked,** and wheel tracks as long as a second and a half of travel. A test player who sees only the drawing finds the one collision in each scene of two shifts.
+- **That the clock keeps real time.** `frame_gap` stays within a millisecond of it, from 24 to 1,500 frames a second and with uneven frames. The page's speed, points and deadline are read back at 60 and 144, though the test browser rounds those frames to whole milliseconds.
+- **The controls and the screens.** That a tap or a key takes the right shelf, and that no answer is shown before the round is over.
+- **The replay.** Its gaps, angles and speeds, and the shapes in its picture. A gap is measured while both shelves are on the floor.
+- **The summary.** Measuring a pair's angle and speed gap, turning the counts into a chart, a table and sentences, and saving the history, even from two tabs at once.
+
+Nothing checks the replay's pixels, or how the sounds sound.
 
 ## The code
 
 | In site/src | |
 |-|-|
-| rules/ | Plain types and functions. Begin with scene.stet and round.stet, which have the claims above. clearance.stet is the pair check, and planner.stet proposes the layouts |
+| rules/ | Plain types and functions. Begin with scene.stet, round.stet, shift.stet and tally.stet, which have most of the claims above. clearance.stet is the pair check, and planner.stet proposes the layouts |
 | game.stet | Which screen is up, and the shift that's being played |
 | views/ | The screens and their drawings. Their styles are in site/styles |
 | player.tests | The test player |
+| views/floor.tests | The pixel tests, which test/pixels.sh runs. host/screenshots.py reads their screenshots |
 
 The page uses Stet's look, icons, data table, tabs, toasts, shortcuts and gestures. It leaves out extra/zoomable, which pans a flat picture where the replay has to turn a solid one, and widgets/tooltips, since the chart's marks are named by SVG's own titles and a scene's figures are all in its replay.
