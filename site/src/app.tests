@@ -138,6 +138,22 @@ test "a press on a shelf's corner takes that shelf, even within reach of another
   expect text_of(tab, "h2") == "Which will D meet?"
 }
 
+test "a press that just misses a shelf's corner takes that shelf, and not one that's further off" {
+  set_time_limit(180s)
+  tab = begin(12, frame_rate: 4)
+  skip_to_last_scene(tab)
+  wait(4750ms)
+
+  // This is 3 cm off D's corner, and over 40 cm from any part of I.
+  scene = scene_of(12, 8)
+  corner = corners(scene.shelves[3], time_drawn(tab, scene))[1] * 100.0
+  spot = centers(tab)[3].toward(corner, 1.04)
+  tab.point_at(css(".picture"), 20.0 + spot.x / 2.0, 20.0 + spot.y / 2.0)
+  tab.pointer_down()
+
+  expect text_of(tab, "h2") == "Which will D meet?"
+}
+
 test "other keys and the right button choose nothing" {
   tab = begin(7)
   for key in ["e", "ctrl+a", "1"] { tab.press(key) }
