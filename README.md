@@ -12,7 +12,7 @@ It's a web page of HTML and SVG, written in Stet. Stet's pages are experimental,
 
 ## How to play
 
-- **Tap two shelves,** or type their letters. Tapping a shelf again lets it go, as does Escape. You get one call, and eight seconds. A right call earns from 1,000 points down to 100, and a wrong or late one earns nothing.
+- **Tap two shelves,** or type their letters. A tap that just misses goes to the nearest shelf. Tapping a shelf again lets it go, as does Escape. You get one call, and eight seconds. A right call earns from 1,000 points down to 100, and a wrong or late one earns nothing.
 - **The replay** tips the floor over and makes time its height, so that each shelf sweeps out a tube and only two of the tubes touch. Choose a pair to see how narrowly it missed, drag to turn the floor, or wind the clock.
 - **The summary** comes after nine scenes, which grow from four shelves to ten. Each mix of three crossing angles and three speed gaps is the answer once. You count as fooled by a collision course that you didn't call in time, and by a safe pair that you did call.
 

@@ -127,7 +127,7 @@ test "a press on a shelf's corner takes that shelf, even within reach of another
   skip_to_last_scene(tab)
   wait(4750ms)
 
-  // D is now brushing past I, which is drawn later and takes presses up to 120 cm from its center.
+  // D is now brushing past I, which is drawn later and whose center is within reach.
   scene = scene_of(12, 8)
   corner = corners(scene.shelves[3], time_drawn(tab, scene))[1] * 100.0
   spot = centers(tab)[3].toward(corner, 0.9)

@@ -42,6 +42,11 @@ pub fn between(a: Shelf, b: Shelf, time: Int) -> Approach {
   best
 }
 
+// How far a point is from the nearest side of a shelf, in meters.
+pub fn distance_to(shelf: Shelf, time: Int, point: Point) -> F64 {
+  (nearest_on(corners(shelf, time), point) - point).length()
+}
+
 fn nearest_on(outline: [Point], point: Point) -> Point {
   var best = outline[0]
   for i, start in outline {

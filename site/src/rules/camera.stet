@@ -51,6 +51,15 @@ pub fn Camera.project(self, point: Point, time: Int) -> Point {
   }
 }
 
+// The point of the floor under a pixel of the picture's element, while the camera looks straight
+// down. The picture is as large as fits in the element, and in its middle.
+pub fn Camera.floor_under(self, pixel: Point, element_size: Point) -> Point {
+  zoom = min(element_size.x / @width(), element_size.y / @height())
+  offset = (pixel - element_size / 2.0) / (zoom * overhead_scale)
+
+  floor_size / 2.0 + if @is_upright { Point { x: offset.y, y: -offset.x } } else { offset }
+}
+
 // An SVG transform under which a drawing in centimeters lies flat at that moment's height.
 pub fn Camera.plane(self, time: Int) -> Text {
   origin = @project(Point {}, time)

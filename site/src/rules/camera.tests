@@ -17,6 +17,17 @@ test "on a tall screen the floor is turned, and not mirrored" {
   expect drawn(camera, 0.0, 14.0, 0) == "20 20"
 }
 
+test "a pixel leads back to the point that's drawn there, whatever room is left round the picture" {
+  camera = Camera { is_upright: each(false, true) }
+  room = each(Point {}, Point { x: 90.0 }, Point { y: 35.0 })
+  element_size = Point { x: camera.width(), y: camera.height() } * 0.4 + room * 2.0
+
+  for spot in floor_corners() + [Point { x: 3.0, y: 11.5 }] {
+    pixel = camera.project(spot, 0) * 0.4 + room
+    expect (camera.floor_under(pixel, element_size) - spot).length() < 1e-9
+  }
+}
+
 test "once it's lifted, later is straight up, at a steady rate" {
   camera = Camera { lift: 1.0, turn: 40.0, span: 10_000 }
 

@@ -1,6 +1,7 @@
 // The screen on which a scene is played.
 import ../device
 import ../game
+import ../rules/aim
 import ../rules/camera { Camera }
 import ../rules/point { Point }
 import ../rules/round { Round, points_at }
@@ -11,10 +12,24 @@ import ./floor { Floor, Letter, Rack, Wake, half_size, placement }
 pub view Play(round: Round, is_waiting: Bool) {
   live camera = Camera { is_upright: device.is_upright }
 
+  // A shelf answers as soon as it's pressed, since it may have glided away by the end of a click.
+  fn press(event: PointerEvent) {
+    if event.button != 0 { return }
+    size = Point { x: event.width, y: event.height }
+    spot = @camera.floor_under(Point { x: event.x, y: event.y }, size)
+    game.tap(aim.shelf_near(spot, round.scene.shelves, round.course_time()) else return)
+  }
+
   <div class="screen play">
     <div class="stage" class.braking={round.ending is not none}>
       <Countdown round={round}/>
-      <svg class="picture" viewBox={@camera.view_box()} role="img" aria-label="The warehouse floor">
+      <svg
+        class="picture"
+        viewBox={@camera.view_box()}
+        role="img"
+        aria-label="The warehouse floor"
+        on.pointerdown={press(event)}
+      >
         <Floor camera={@camera}/>
         if not is_waiting { <Traffic round={round} camera={@camera}/> }
       </svg>
@@ -62,24 +77,19 @@ view Countdown(round: Round) {
   </div>
 }
 
-// A shelf answers as soon as it's pressed, since it may have glided away by the end of a click.
 view Traffic(round: Round, camera: Camera) {
   live time = round.course_time()
 
   <g transform={camera.plane(0)}>
-    // Each shelf also takes a press that's near it, but never one that's on another shelf.
+    // The unseen circles give the mouse a pointing hand wherever a press would take a shelf.
     for index, shelf in round.scene.shelves key index {
       <g transform={placement(shelf, @time)}>
         <g class="wake"><Wake shelf={shelf}/></g>
-        <circle class="reach" r="120" on.pointerdown={press(event, index)}/>
+        <circle class="reach" r={aim.reach * 100.0}/>
       </g>
     }
     for index, shelf in round.scene.shelves key index {
-      <g
-        class="shelf paint-{index}"
-        transform={placement(shelf, @time)}
-        on.pointerdown={press(event, index)}
-      >
+      <g class="shelf paint-{index}" transform={placement(shelf, @time)}>
         if is_chosen(round, index) { <circle class="ring" r={half_size(shelf).0 + 34.0}/> }
         <Rack shelf={shelf}/>
       </g>
@@ -88,10 +98,6 @@ view Traffic(round: Round, camera: Camera) {
   for index, shelf in round.scene.shelves key index {
     <Letter index={index} at={camera.project(Point.of(shelf.center_at(@time)), 0)}/>
   }
-}
-
-fn press(event: PointerEvent, index: Size) {
-  if event.button == 0 { game.tap(index) }
 }
 
 view Keypad(round: Round, is_open: Bool) {
