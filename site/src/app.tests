@@ -118,6 +118,13 @@ test "a shelf can be held and let go by a tap, its button or its letter" {
   expect text_of(tab, "h2") == "Which two will meet?"
 }
 
+test "a letter can be typed as the capital that's on its shelf" {
+  tab = begin(7)
+  tab.press("shift+c")
+
+  expect text_of(tab, "h2") == "Which will C meet?"
+}
+
 test "a press on a shelf's corner takes that shelf, even within reach of another" {
   set_time_limit(180s)
   tab = begin(12, frame_rate: 4)
