@@ -125,6 +125,18 @@ test "a letter can be typed as the capital that's on its shelf" {
   expect text_of(tab, "h2") == "Which will C meet?"
 }
 
+test "every letter names its shelf in either case, unless it's part of a browser's shortcut" {
+  index = each(0..10)
+  key = each(name(index), name(index).lower_ascii())
+  (shift, ctrl, alt, meta) =
+    (each(false, true), each(false, true), each(false, true), each(false, true))
+  var listener = shortcuts.Listener()
+
+  // Caps Lock gives a capital without Shift, and on some systems a small letter with it.
+  heard = listener.press(KeyEvent { key, shift, ctrl, alt, meta }, commands)
+  expect heard == if ctrl or alt or meta { none } else { Key.shelf(index) }
+}
+
 test "a press on a shelf's corner takes that shelf, even within reach of another" {
   set_time_limit(180s)
   tab = begin(12, frame_rate: 4)
