@@ -28,7 +28,10 @@ fn all_commands() -> List<Command<Key>> {
   var all: List<Command<Key>> = [Command { id: :let_go, label: "Let go", keys: "escape" }]
   for index in 0..levels[scene_count - 1].shelf_count {
     name = letter(index)
-    all.push(Command { id: :shelf(index), label: "Shelf {name}", keys: name.lower_ascii() })
+    for modifier in ["", "shift+"] {
+      keys = "{modifier}{name.lower_ascii()}"
+      all.push(Command { id: :shelf(index), label: "Shelf {name}", keys })
+    }
   }
 
   all
