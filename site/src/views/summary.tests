@@ -1,8 +1,9 @@
 // The table of scenes needs Chromium, where a whole shift takes a while even at four frames a
 // second.
-import test_tabs { BrowserTab, css }
+import test_tabs { BrowserTab, css, open_tab, wait }
 import ../player {
-  begin, call, move_on, numbers, play_shift_seven, text_of, the_collision, wait_for_shelves,
+  begin, call, move_on, numbers, play_shift_seven, skip_to_last_scene, text_of, the_collision,
+  wait_for_shelves,
 }
 
 with test_tabs
@@ -146,6 +147,19 @@ test "two tabs that finish at the same time both count" {
     tab.click("Last 2 shifts")
     expect tab.count(css(".judgment.spotted, .judgment.missed")) == 18
   }
+}
+
+test "a shift is kept even if its tab is closed straight after the last call" {
+  set_time_limit(180s)
+  tab = begin(7, frame_rate: 4)
+  skip_to_last_scene(tab)
+  call(tab, (2, 5))
+  expect text_of(tab, ".score b") == "2,000"
+  tab.hide()
+  wait(1m)
+  tab.close()
+
+  expect text_of(open_tab("/"), ".score") == "Your best 2,000"
 }
 
 test "a higher score is a new best" {
