@@ -23,6 +23,11 @@ tested claim if @screen is :summary | :review(_) { @shift.is_on_last_scene() }
 live saved = storage.slot("which-shelves-will-meet.history", History {})
 pub live history = @saved.value
 
+// A shift is in the history from the moment that its score is final, since the tab may then close.
+tested claim if @shift.is_decided() {
+  @history.best_score >= @shift.score() and @history.shifts.has(all_judgments(@shift.rounds()))
+}
+
 fn linked_number() -> ShiftNumber? { ShiftNumber.of(try (try router.query("shift")).to_int()) }
 fn random_number() -> ShiftNumber { Random.below(1_000_000) }
 

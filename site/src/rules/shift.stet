@@ -51,6 +51,9 @@ pub fn Shift.let_go(edit self) {
 pub fn Shift.scene_number(self) -> Int { @earlier.size + 1 }
 pub fn Shift.is_on_last_scene(self) -> Bool { @scene_number() == scene_count }
 
+// Whether the score is final. The last scene's shelves may still be braking.
+pub fn Shift.is_decided(self) -> Bool { @is_on_last_scene() and @round.ending is not none }
+
 pub fn Shift.rounds(self) -> List<Round> {
   claim result.size == @scene_number() and identical(result[@earlier.size], @round)
   claim every i, round in @earlier { identical(result[i], round) }
