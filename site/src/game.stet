@@ -46,7 +46,7 @@ pub fn tap(index: Size) {
   was_held = @shift.round.held
   @shift.tap(index)
   if @shift.round.verdict() is some(verdict) {
-    sound.play(if verdict == :spotted { :spotted } else { :fooled })
+    conclude(if verdict == :spotted { :spotted } else { :fooled })
   } else if @shift.round.held != was_held {
     sound.play(if was_held is none { :hold } else { :let_go })
   }
@@ -80,11 +80,16 @@ action play_scene() {
     gap = await clock.tick()
     was_open = @shift.round.ending is none
     @shift.advance(gap)
-    if was_open and @shift.round.ending is not none { sound.play(:too_late) }
+    if was_open and @shift.round.ending is not none { conclude(:too_late) }
   }
 
-  if @shift.is_on_last_scene() { save_shift() }
   @screen = :replay
+}
+
+// This runs once a scene, as the brakes come on.
+fn conclude(cue: sound.Cue) {
+  if @shift.is_decided() { save_shift() }
+  sound.play(cue)
 }
 
 fn save_shift() {
