@@ -1,7 +1,7 @@
 import test_tabs { css, open_blank_tab, open_tab, wait }
 import ./player {
-  begin, call, centers, name, numbers, text_of, skip_to_last_scene, the_collision, time_drawn,
-  wait_for_shelves,
+  begin, call, centers, move_on, name, numbers, text_of, skip_to_last_scene, the_collision,
+  time_drawn, wait_for_shelves,
 }
 import ./rules/approach { corners }
 import ./rules/plan { scene_of }
@@ -213,6 +213,15 @@ test "a scene waits for a player who has gone to another tab" {
 
   expect text_of(tab, "h2") == "Which two will meet?"
   expect 1400 <= time_drawn(tab, scene_of(7, 0)) <= 1750
+}
+
+test "a reload doesn't throw away a half-played shift without asking" {
+  tab = begin(7)
+  call(tab, (2, 3))
+  move_on(tab)
+  tab.reload()
+
+  expect tab.browser_messages() == ["Leave site?"]
 }
 
 test "the sound stays off once it's been turned off" {
