@@ -16,7 +16,7 @@ It's a web page of HTML and SVG, written in Stet. Stet's pages are experimental,
 - **The replay** tips the floor over and makes time its height, so that each shelf sweeps out a tube and only two of the tubes touch. Choose a pair to see how narrowly it missed, drag to turn the floor, or wind the clock.
 - **The summary** comes after nine scenes, which grow from four shelves to ten. Each mix of three crossing angles and three speed gaps is the answer once. You count as fooled by a collision course that you didn't call in time, and by a safe pair that you did call.
 
-Your best score and your last 20 shifts are kept in the browser, but a shift that's half played isn't. `?shift=7` in the address always gives the same nine scenes, which is how "Challenge a friend" works. A scene's clock moves once a frame, and waits while its tab is hidden: a gap between frames counts for a quarter of a second at most.
+Your best score and your last 20 shifts are kept in the browser, but a shift that's half played isn't, so the browser is told to ask before you leave one. `?shift=7` in the address always gives the same nine scenes, which is how "Challenge a friend" works. A scene's clock moves once a frame, and waits while its tab is hidden: a gap between frames counts for a quarter of a second at most.
 
 ## The rules that it keeps
 

@@ -28,6 +28,13 @@ tested claim if @shift.is_decided() {
   @history.best_score >= @shift.score() and @history.shifts.has(all_judgments(@shift.rounds()))
 }
 
+// Only a whole shift is saved.
+task ask_before_leaving {
+  run while @shift.is_half_played()
+
+  await router.ask_before_leaving("Leave this shift? Its scenes so far won't be kept.")
+}
+
 fn linked_number() -> ShiftNumber? { ShiftNumber.of(try (try router.query("shift")).to_int()) }
 fn random_number() -> ShiftNumber { Random.below(1_000_000) }
 

@@ -54,6 +54,10 @@ pub fn Shift.is_on_last_scene(self) -> Bool { @scene_number() == scene_count }
 // Whether the score is final. The last scene's shelves may still be braking.
 pub fn Shift.is_decided(self) -> Bool { @is_on_last_scene() and @round.ending is not none }
 
+pub fn Shift.is_half_played(self) -> Bool {
+  (not @earlier.is_empty() or @round.ending is not none) and not @is_decided()
+}
+
 pub fn Shift.rounds(self) -> List<Round> {
   claim result.size == @scene_number() and identical(result[@earlier.size], @round)
   claim every i, round in @earlier { identical(result[i], round) }
