@@ -88,6 +88,17 @@ test "a shift can be shared, and a new one starts from nothing" {
   expect tab.count(css(".lamps .waiting")) == 8
 }
 
+test "the address doesn't go on naming a linked shift once another has begun" {
+  set_time_limit(180s)
+  tab = finished()
+  expect tab.address() == "/?shift=7"
+  tab.click("New shift")
+  expect tab.address() == "/" and text_of(tab, ".announcement strong") == "Scene 1"
+  tab.reload()
+
+  expect tab.is_visible("Start a shift")
+}
+
 test "the table lists each scene's call, crossing and points" {
   set_time_limit(180s)
   tab = finished()
