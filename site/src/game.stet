@@ -44,6 +44,8 @@ pub fn start() {
 }
 
 pub fn start_another() {
+  // A link's shift number would otherwise stay in the address.
+  router.replace("/")
   @shift = Shift(random_number())
   play_scene()
 }
