@@ -40,3 +40,10 @@ test "whichever pair is called, it's shown once, beside the four narrowest misse
     expect shown.count(pair => pair == call) == 1 and usual.all(pair => shown.has(pair))
   }
 }
+
+test "calling a pair that only moves apart doesn't push a near miss off the list" {
+  scene = scene_of(0, 3)
+  shown = highlights(scene, Pair.between(0, 3))
+
+  expect highlights(scene, none).size == 5 and shown.size == 6
+}
