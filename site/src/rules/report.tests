@@ -1,4 +1,4 @@
-import ./plan { scene_of }
+import ./plan { SceneIndex, ShiftNumber, scene_of }
 import ./samples { gliding, scene_of_three, three_shelves }
 
 test "the collision comes first, and then the misses from the narrowest" {
@@ -46,4 +46,24 @@ test "calling a pair that only moves apart doesn't push a near miss off the list
   shown = highlights(scene, Pair.between(0, 3))
 
   expect highlights(scene, none).size == 5 and shown.size == 6
+}
+
+test "in any scene, the four narrowest near misses are shown, and a call only adds its own pair" (
+  shift: ShiftNumber,
+  index: SceneIndex,
+) {
+  set_time_limit(120s)
+  scene = scene_of(shift, index)
+  decoys = all_pairs(scene.shelves.size)
+    .filter(pair => pair != scene.answer)
+    .map(pair => (pair, closest(scene.shelves[pair.low], scene.shelves[pair.high])))
+    .sorted_by(it => it.1.gap().ordered_bits())
+  near = decoys.filter(it => it.1.time > 0 and it.1.gap() <= 2.5).map(it => it.0)
+  narrowest = near[..min(near.size, 4)]
+
+  // The calls that compete for a place, and the widest.
+  for (call, _) in decoys[..min(decoys.size, 6)].list() + decoys[decoys.size - 1..].list() {
+    misses = decoys.map(it => it.0).filter(pair => narrowest.has(pair) or pair == call)
+    expect highlights(scene, call).map(found => found.pair) == [scene.answer] + misses
+  }
 }
