@@ -21,11 +21,11 @@ pub fn highlights(scene: Scene, call: Pair?) -> List<Highlight> {
     .map(pair => miss(scene, pair))
   misses.sort_by(found => found.approach.gap().ordered_bits())
 
-  var shown: List<Highlight> = [collision(scene)]
+  var shown: List<Highlight> = [collision(scene)], near_misses = 0
   for found in misses {
-    if found.pair == call or (is_near_miss(found) and shown.size <= misses_shown) {
-      shown.push(found)
-    }
+    is_among_narrowest = is_near_miss(found) and near_misses < misses_shown
+    if is_among_narrowest { near_misses += 1 }
+    if is_among_narrowest or found.pair == call { shown.push(found) }
   }
 
   shown
