@@ -55,6 +55,18 @@ test "a wrong call is shown its own gap first" {
   expect (left - right).length().is_near(1.77, 0.015)
 }
 
+// In the first scene of shift 327, A and B would pass within 1.56 m after 24.7 s, off the floor.
+test "a pair that's still closing at the floor's edge isn't said to clear by the gap that's left" {
+  tab = begin(327)
+  call(tab, (0, 1))
+  wait_for_replay(tab)
+
+  expect text_of(tab, ".verdict p")
+    == "A and B are 2.97 m apart, and still closing, when one leaves the floor. It was B and D that would have met."
+  expect text_of(tab, "[aria-pressed=true] .edge") == "and still closing when one leaves the floor"
+  expect tab.count(css(".edge")) == 1
+}
+
 test "a scene with no call says which pair it was" {
   tab = begin(7)
   wait_for_replay(tab)
