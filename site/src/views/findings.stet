@@ -25,12 +25,14 @@ pub view Verdict(round: Round, shown: List<Highlight>) {
       }
       some(called) => {
         <h2>"Not those two"</h2>
-        <p>
-          "{pair_name(called.pair)} clear by {meters(called.approach.gap())}. It was {answer} that would have met."
-        </p>
+        <p>"{how_it_missed(called)} It was {answer} that would have met."</p>
       }
     }
   </div>
+}
+
+fn how_it_missed(found: Highlight) -> Text {
+  "{pair_name(found.pair)} clear by {meters(found.approach.gap())}."
 }
 
 pub view Findings(round: Round, shown: List<Highlight>, focus: Pair, on.choose: Highlight) {
