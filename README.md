@@ -45,7 +45,7 @@ The proofs stop at the values in site/src/rules. They don't say that a layout is
 - **That the page draws the courses that were checked,** and wheel tracks as long as a second and a half of travel. A test player who sees only the drawing finds the one collision in each scene of two shifts.
 - **That the clock keeps real time.** `frame_gap` stays within a millisecond of it, from 24 to 1,500 frames a second and with uneven frames. The page's speed, points and deadline are read back at 60 and 144, though the test browser rounds those frames to whole milliseconds.
 - **The controls and the screens.** That a tap or a key takes the right shelf, and that no answer is shown before the round is over.
-- **The replay.** Its gaps, angles and speeds, and the shapes in its picture. A gap is measured while both shelves are on the floor.
+- **The replay.** Its gaps, angles and speeds, and the shapes in its picture. A gap is measured while both shelves' centers are on the floor, and the replay says so if it was still narrowing when one left.
 - **The summary.** Measuring a pair's angle and speed gap, turning the counts into a chart, a table and sentences, and saving the history, even from two tabs at once.
 
 Nothing checks the replay's pixels, or how the sounds sound.

@@ -23,9 +23,11 @@ pub fn corners(shelf: Shelf, time: Int) -> List<Point> {
 pub fn closest(a: Shelf, b: Shelf) -> Approach {
   // The gap narrows and then widens, so a binary search can find where it stops narrowing.
   last = min(exit_time(a), exit_time(b))
-  time = last.partition_point(at => between(a, b, at + 1).gap() < between(a, b, at).gap() - 1e-9)
+  between(a, b, last.partition_point(time => are_closing(a, b, time)))
+}
 
-  between(a, b, time)
+pub fn are_closing(a: Shelf, b: Shelf, time: Int) -> Bool {
+  between(a, b, time + 1).gap() < between(a, b, time).gap() - 1e-9
 }
 
 // Between two outlines that don't touch, the shortest line always ends at a corner of one.

@@ -1,5 +1,5 @@
 // What the replay of a scene points out: its collision, and its narrowest misses.
-import ./approach { Approach, closest }
+import ./approach { Approach, are_closing, closest }
 import ./crossing { Crossing }
 import ./pair { Pair, all_pairs }
 import ./point { Point }
@@ -11,7 +11,14 @@ const misses_shown = 4
 // In meters. Shelves that stay further apart than this haven't had a near miss.
 const widest_miss = 2.5
 
-pub data Highlight { pair: Pair, approach: Approach, crossing: Crossing, is_collision: Bool }
+pub data Highlight {
+  pair: Pair,
+  approach: Approach,
+  crossing: Crossing,
+  is_collision: Bool = false,
+  // Whether the gap was still narrowing when one of the two left the floor.
+  is_cut_short: Bool = false,
+}
 
 // The collision comes first, and then the misses from the narrowest. The pair that the player
 // called is always among them, however widely it missed.
@@ -57,6 +64,8 @@ fn collision(scene: Scene) -> Highlight {
 }
 
 fn miss(scene: Scene, pair: Pair) -> Highlight {
-  approach = closest(scene.shelves[pair.low], scene.shelves[pair.high])
-  Highlight { pair, approach, crossing: crossing_of(scene, pair), is_collision: false }
+  (a, b) = (scene.shelves[pair.low], scene.shelves[pair.high])
+  approach = closest(a, b)
+  is_cut_short = are_closing(a, b, approach.time)
+  Highlight { pair, approach, crossing: crossing_of(scene, pair), is_cut_short }
 }

@@ -32,7 +32,12 @@ pub view Verdict(round: Round, shown: List<Highlight>) {
 }
 
 fn how_it_missed(found: Highlight) -> Text {
-  "{pair_name(found.pair)} clear by {meters(found.approach.gap())}."
+  (names, gap) = (pair_name(found.pair), meters(found.approach.gap()))
+  if found.is_cut_short {
+    "{names} are {gap} apart, and still closing, when one leaves the floor."
+  } else {
+    "{names} clear by {gap}."
+  }
 }
 
 pub view Findings(round: Round, shown: List<Highlight>, focus: Pair, on.choose: Highlight) {
@@ -54,6 +59,9 @@ pub view Findings(round: Round, shown: List<Highlight>, focus: Pair, on.choose: 
             if found.is_collision { "meet" } else { {meters(found.approach.gap())} }
           </span>
           <small>{crossing(found.crossing)}</small>
+          if found.is_cut_short {
+            <small class="edge">"and still closing when one leaves the floor"</small>
+          }
         </button>
       </li>
     }
