@@ -1,5 +1,5 @@
 // A phone, or a window that's zoomed in, has to offer all that a large window does.
-import test_tabs { BrowserTab, css, wait }
+import test_tabs { BoundingBox, BrowserTab, css, wait }
 import ./player { begin, call, move_on, numbers, skip_to_last_scene, wait_for_replay }
 
 with test_tabs
@@ -45,4 +45,63 @@ test "the whole floor shows on a phone that's on its side" {
   floor = tab.bounding_box(css(".floor"))
 
   expect floor.y + floor.height <= 300.0
+}
+
+const windows = [
+  (1280, 720), (1000, 400), (820, 1100), (740, 300), (640, 360), (568, 320), (430, 800), (360, 640),
+  (320, 480),
+]
+
+fn is_in_window(box: BoundingBox, width: Int, height: Int) -> Bool {
+  box.x > -1.0
+    and box.y > -1.0
+    and box.x + box.width < F64(width + 1)
+    and box.y + box.height < F64(height + 1)
+}
+
+fn overlap(a: BoundingBox, b: BoundingBox) -> Bool {
+  a.x < b.x + b.width and b.x < a.x + a.width and a.y < b.y + b.height and b.y < a.y + a.height
+}
+
+test "in any window, the whole floor and the countdown show during play" {
+  set_time_limit(120s)
+  tab = begin(7, frame_rate: 4)
+  for (width, height) in windows {
+    tab.resize(width, height)
+    for box in tab.bounding_boxes(css(".floor, .countdown > *")) {
+      expect is_in_window(box, width, height)
+    }
+  }
+}
+
+test "in any window, Tab brings each of the replay's controls into plain view" {
+  set_time_limit(300s)
+  tab = replay_in_window(1280, 720)
+  controls = css(".replay :is(button, input)")
+  count = tab.bounding_boxes(controls).size
+
+  for (width, height) in windows {
+    tab.resize(width, height)
+    expect tab.bounding_boxes(controls).size == count
+    tab.focus("Sound")
+    for _ in 0..count {
+      tab.press("tab")
+      focused = tab.bounding_box(css(".replay :focus"))
+      middle = BoundingBox { ..focused, y: focused.y + focused.height / 2.0, height: 0.0 }
+      expect is_in_window(middle, width, height)
+      expect tab.bounding_boxes(controls).count(box => overlap(box, focused)) == 1
+    }
+  }
+}
+
+test "in any window, nothing in the summary is cut off at the side" {
+  set_time_limit(300s)
+  tab = begin(7, frame_rate: 4)
+  skip_to_last_scene(tab)
+  move_on(tab)
+
+  for (width, height) in windows {
+    tab.resize(width, height)
+    expect not tab.overflows_horizontally(css("html, .summary .panel, :has(> table), td"))
+  }
 }
