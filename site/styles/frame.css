@@ -59,9 +59,10 @@ body { background: var(--night); }
 .stage { position: relative; }
 
 .picture {
+  --tallest: max(100dvh - var(--bar) - 4rem, 16rem);
   display: block;
   width: 100%;
-  max-height: max(100dvh - var(--bar) - 4rem, 16rem);
+  max-height: var(--tallest);
   user-select: none;
   -webkit-user-select: none;
   -webkit-tap-highlight-color: transparent;
@@ -74,7 +75,7 @@ body { background: var(--night); }
 
 @media (max-width: 900px) and (orientation: portrait) {
   .screen { grid-template-columns: minmax(0, 1fr); gap: 0.6rem; }
-  .screen .picture { max-height: max(100dvh - 16rem, 22rem); }
+  .screen .picture { --tallest: max(100dvh - 16rem, 22rem); }
   .screen .panel { gap: 0.6rem; padding-block: 0.7rem; }
 }
 

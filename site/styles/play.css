@@ -1,5 +1,8 @@
 /* The screen on which a scene is played. */
-.play .picture { touch-action: manipulation; }
+
+/* There's no time to scroll, so the floor fits under the countdown however low the window is. */
+.play .picture { max-height: min(var(--tallest), 100dvh - var(--bar) - 3rem); touch-action: manipulation; }
+
 .play .shelf, .reach { cursor: pointer; }
 .reach { fill: transparent; }
 .wake { pointer-events: none; transition: opacity 0.7s; }
