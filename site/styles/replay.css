@@ -3,6 +3,13 @@
 .controls input { flex: 1; min-width: 0; accent-color: var(--safety); }
 .clock { min-width: 3.3rem; font-size: 1.1rem; white-space: nowrap; }
 .stretch { min-width: 5.2rem; }
+.turns { display: flex; gap: 0.6rem; }
+
+/* The bar has no room for these here, so they go in the sky above the stretched floor. */
+@media (max-width: 800px) {
+  .turns { position: absolute; top: 100%; left: 0.5rem; }
+  .turns:has(:disabled) { visibility: hidden; }
+}
 
 /* A finger that moves sideways turns the floor, and one that moves up or down still scrolls. */
 .turnable { cursor: grab; touch-action: pan-y; }
@@ -43,5 +50,6 @@
 /* The panel is below the picture here, so the way on is kept in reach. */
 @media (max-width: 900px) and (orientation: portrait) {
   .replay { padding-bottom: 3.25rem; }
+  html:has(.replay) { scroll-padding-bottom: 4.5rem; }
   .replay .panel > button { position: fixed; z-index: 1; inset: auto 0.6rem 0.5rem; box-shadow: 0 0 1rem 0.5rem var(--night); }
 }

@@ -130,22 +130,24 @@ pub view Replay(round: Round, children: view()) {
           on.input={scrub(value)}
         />
         <b class="clock">{seconds(@time)}</b>
-        <button
-          class="icon wide-only"
-          aria-label="Turn left"
-          disabled={not @is_stretched}
-          on.click={turn_to(@turn + 30.0)}
-        >
-          <Icon name={icons.rotate_cw}/>
-        </button>
-        <button
-          class="icon wide-only"
-          aria-label="Turn right"
-          disabled={not @is_stretched}
-          on.click={turn_to(@turn - 30.0)}
-        >
-          <Icon name={icons.rotate_ccw}/>
-        </button>
+        <span class="turns">
+          <button
+            class="icon"
+            aria-label="Turn left"
+            disabled={not @is_stretched}
+            on.click={turn_to(@turn + 30.0)}
+          >
+            <Icon name={icons.rotate_cw}/>
+          </button>
+          <button
+            class="icon"
+            aria-label="Turn right"
+            disabled={not @is_stretched}
+            on.click={turn_to(@turn - 30.0)}
+          >
+            <Icon name={icons.rotate_ccw}/>
+          </button>
+        </span>
         <button class="stretch" on.click={stretch(not @is_stretched)}>
           if @is_stretched { "Flatten" } else { "Stretch" }
         </button>
