@@ -1,13 +1,16 @@
 // What the page needs to know about the screen that it's on.
 
 const upright = "(max-width: 700px) and (orientation: portrait)"
+const narrow = "(max-width: 760px)"
 
 pub var is_upright = Window.matches_media(upright)
+pub var is_narrow = Window.matches_media(narrow)
 
 task follow_the_window {
   loop {
     await Window.wait_for(["resize"])
     @is_upright = Window.matches_media(upright)
+    @is_narrow = Window.matches_media(narrow)
   }
 }
 

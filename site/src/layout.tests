@@ -48,8 +48,8 @@ test "the whole floor shows on a phone that's on its side" {
 }
 
 const windows = [
-  (1280, 720), (1000, 400), (820, 1100), (740, 300), (640, 360), (568, 320), (430, 800), (360, 640),
-  (320, 480),
+  (1280, 720), (1000, 400), (820, 1100), (761, 400), (740, 300), (640, 360), (568, 320), (430, 800),
+  (360, 640), (320, 480),
 ]
 
 fn is_in_window(box: BoundingBox, width: Int, height: Int) -> Bool {

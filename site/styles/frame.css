@@ -89,6 +89,6 @@ body { background: var(--night); }
   .page { padding-inline: 0.6rem; }
   .page > header { gap: 0.75rem; }
   .page > header:has(.lamps) h1 { position: absolute; clip-path: inset(50%); }
-  .lamps { margin-right: auto; gap: 4px; }
+  .lamps { min-width: 0; margin-right: auto; gap: 4px; }
   .lamps li { width: 16px; }
 }

@@ -30,13 +30,13 @@ fn line_of(index: Int, round: Round) -> Line {
 pub view SceneTable(rounds: List<Round>) {
   live lines = List.filled_by(rounds.size, index => line_of(index, rounds[index]))
   live columns = [
-    data_table.column("scene", "Scene", width: 90),
-    data_table.column("call", "Your call", width: 165),
-    data_table.column("shelves", "Shelves", hidden: device.is_upright),
-    data_table.column("degrees", "Collision angle", hidden: device.is_upright),
-    data_table.column("gap", "Speed gap", hidden: device.is_upright),
-    data_table.column("time", "Time", hidden: device.is_upright),
-    data_table.column("points", "Points", width: 75),
+    data_table.column("scene", "Scene", width: if device.is_narrow { none } else { 90 }),
+    data_table.column("call", "Your call", width: if device.is_narrow { none } else { 165 }),
+    data_table.column("shelves", "Shelves", hidden: device.is_narrow),
+    data_table.column("degrees", "Collision angle", hidden: device.is_narrow),
+    data_table.column("gap", "Speed gap", hidden: device.is_narrow),
+    data_table.column("time", "Time", hidden: device.is_narrow),
+    data_table.column("points", "Points", width: if device.is_narrow { none } else { 75 }),
   ]
   live table = data_table.table(@lines, line => "{line.scene}", @columns)
 
