@@ -193,6 +193,23 @@ test "dragging turns the floor, until the pointer is let go" {
   expect after != before and numbers(tab, ".floor", "transform") == after
 }
 
+// How far the floor is turned in the picture, in degrees.
+fn turn_of(tab: BrowserTab) -> F64 {
+  matrix = numbers(tab, ".floor", "transform")
+  (0.0 - matrix[2]).atan2(matrix[0]).to_degrees()
+}
+
+test "two quick presses of a Turn button turn the floor twice" {
+  tab = replay_after((2, 3))
+  before = turn_of(tab)
+  tab.click("Turn left")
+  wait(200ms)
+  tab.click("Turn left")
+  wait(2s)
+
+  expect (turn_of(tab) - before).is_near(60.0, 0.01)
+}
+
 test "with less motion asked for, the replay jumps to its end" {
   tab = begin(7)
   tab.set_reduced_motion(true)
