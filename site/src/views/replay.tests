@@ -210,6 +210,21 @@ test "two quick presses of a Turn button turn the floor twice" {
   expect (turn_of(tab) - before).is_near(60.0, 0.01)
 }
 
+test "each press of a Turn button counts, however soon it comes, even while the replay opens" {
+  set_time_limit(120s)
+  (first_wait, between) = (each(0ms, 500ms, 2500ms), each(0ms, 200ms, 1s))
+  tab = begin(7)
+  call(tab, (2, 3))
+  wait(900ms + first_wait)
+  for side in ["left", "left", "right", "left", "left"] {
+    tab.click("Turn {side}")
+    wait(between)
+  }
+
+  wait(3s)
+  expect turn_of(tab).is_near(-24.0 + 3.0 * 30.0, 0.01)
+}
+
 test "with less motion asked for, the replay jumps to its end" {
   tab = begin(7)
   tab.set_reduced_motion(true)
