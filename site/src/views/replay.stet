@@ -21,6 +21,9 @@ pub view Replay(round: Round, children: view()) {
   var time = round.course_time()
   var lift = 0.0
   var turn = usual_turn
+
+  // Where a turn that's under way will end, which is what the next press adds to.
+  var wanted_turn = usual_turn
   var is_stretched = true
   var is_running = false
   var pointers = gestures.Pointers.new()
@@ -42,7 +45,7 @@ pub view Replay(round: Round, children: view()) {
     @is_running = false
     line = found.approach.to - found.approach.from
     glide_to(found.approach.time)
-    turn_to(if found.is_collision { @turn } else { @camera.turn_to_face(line) })
+    if not found.is_collision { turn_to(@camera.turn_to_face(line)) }
     stretch(@is_stretched)
   }
 
@@ -59,6 +62,7 @@ pub view Replay(round: Round, children: view()) {
   action turn_to(end: F64) {
     restart if running
 
+    @wanted_turn = end
     start = @turn
     await device.animate(900, share => @turn = start + (end - start) * share)
   }
@@ -107,6 +111,7 @@ pub view Replay(round: Round, children: view()) {
     if not @is_stretched { return }
     turn_to.stop()
     @turn -= motion.dx * 240.0 / event.width
+    @wanted_turn = @turn
   }
 
   <div class="screen replay">
@@ -135,7 +140,7 @@ pub view Replay(round: Round, children: view()) {
             class="icon"
             aria-label="Turn left"
             disabled={not @is_stretched}
-            on.click={turn_to(@turn + 30.0)}
+            on.click={turn_to(@wanted_turn + 30.0)}
           >
             <Icon name={icons.rotate_cw}/>
           </button>
@@ -143,7 +148,7 @@ pub view Replay(round: Round, children: view()) {
             class="icon"
             aria-label="Turn right"
             disabled={not @is_stretched}
-            on.click={turn_to(@turn - 30.0)}
+            on.click={turn_to(@wanted_turn - 30.0)}
           >
             <Icon name={icons.rotate_ccw}/>
           </button>

@@ -191,6 +191,12 @@ test "dragging turns the floor, until the pointer is let go" {
   tab.point_at(css(".tower"), 300.0, 100.0)
 
   expect after != before and numbers(tab, ".floor", "transform") == after
+
+  // A button goes on from where the drag left it.
+  dragged = turn_of(tab)
+  tab.click("Turn right")
+  wait(2s)
+  expect turn_of(tab).is_near(dragged - 30.0, 0.01)
 }
 
 // How far the floor is turned in the picture, in degrees.
