@@ -1,5 +1,6 @@
 import test_tabs { open_blank_tab, open_tab, wait }
 import ../player { centers, text_of }
+import ../rules/point { Point }
 
 with test_tabs
 
@@ -36,4 +37,14 @@ test "a link names its shift, and a broken one gives an ordinary start" {
   for broken in ["", "-1", "1000000", "seven", "99999999999999999999"] {
     expect open_tab("/?shift={broken}").is_visible("Start a shift")
   }
+}
+
+test "the first screen doesn't give away a scene of the shift that it starts" {
+  tab = open_blank_tab()
+  tab.set_reduced_motion(true)
+  tab.visit("/?shift=41")
+  scene = scene_of(41, 4)
+  meeting = Point.of(scene.shelves[scene.answer.low].center_at(scene.meeting_time)) * 100.0
+
+  expect centers(tab).size == 7 and centers(tab).all(center => (center - meeting).length() > 1.0)
 }
