@@ -1,6 +1,6 @@
 // A shift is nine scenes, which get harder. Its number fixes all of them, so it can be shared.
 import random
-import ./crossing { all_kinds }
+import ./crossing { Kind, all_kinds }
 import ./planner { Level, lay_out }
 import ./scene { Scene }
 
@@ -27,4 +27,10 @@ pub fn scene_of(shift: ShiftNumber, index: SceneIndex) -> Scene {
   dealer.shuffle(edit kinds)
   var rng = random.stream(shift, index)
   lay_out(edit rng, levels[index], kinds[index])
+}
+
+// A scene to explain the game with. Its seed isn't any shift's number, so it gives nothing away.
+pub fn sample_scene() -> Scene {
+  var rng = random.new(-1)
+  lay_out(edit rng, levels[4], Kind { angle: :square, speed: :uneven })
 }

@@ -2,14 +2,14 @@
 import ../device
 import ../game
 import ../rules/camera { Camera }
-import ../rules/plan { scene_of }
+import ../rules/plan { sample_scene }
 import ../rules/report { highlights, replay_span }
 import ../rules/vector { second }
 import ../rules/warehouse { deadline, margin }
 import ../words { meters }
 import ./tower { Tower }
 
-const sample = scene_of(41, 4)
+const sample = sample_scene()
 const sample_shown = highlights(sample, none)[..3].list()
 
 pub view Title() {

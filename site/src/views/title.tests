@@ -1,5 +1,6 @@
 import test_tabs { open_blank_tab, open_tab, wait }
 import ../player { centers, text_of }
+import ../rules/plan { scene_of }
 import ../rules/point { Point }
 
 with test_tabs
