@@ -15,6 +15,15 @@ test "an answer that doesn't meet is refused" {
   expect Scene.checked([], first_two, 10_000) is none
 }
 
+test "an answer that would only meet beyond the floor's edge is refused" {
+  // The first two meet at (19, 8), and the others at (27, 8).
+  inside = [gliding(2000, 8000, 1000, 0), gliding(2000, 4600, 1000, 200)]
+  expect Scene.checked(inside, first_two, 17_000) is not none
+
+  outside = [gliding(2000, 8000, 1000, 0), gliding(2000, 3000, 1000, 200)]
+  expect Scene.checked(outside, first_two, 25_000) is none
+}
+
 test "a decoy has to clear by the margin, outline to outline" {
   var shelves = three_shelves()
   shelves[2] = gliding(16_000, 9210, -1200, 0)
