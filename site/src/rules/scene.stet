@@ -14,6 +14,8 @@ pub type Scene {
   claim @answer.high < @shelves.size and last_stop < @meeting_time <= horizon
   // The answer's two shelves are headed for the very same spot at the very same moment.
   claim arrive_together(@shelves[@answer.low], @shelves[@answer.high], @meeting_time)
+  // That spot is on the floor.
+  claim floor_has(center_of(@shelves[@answer.low], @meeting_time))
   // The brakes have room to stop them.
   claim keep_apart(@shelves[@answer.low], @shelves[@answer.high], stopping_gap, last_stop)
   // Every other pair clears by the margin.
@@ -29,6 +31,10 @@ pub type Scene {
 spec fn arrive_together(a: Shelf, b: Shelf, time: Int) -> Bool {
   a.start.x + a.velocity.x * time == b.start.x + b.velocity.x * time
     and a.start.y + a.velocity.y * time == b.start.y + b.velocity.y * time
+}
+
+spec fn center_of(shelf: Shelf, time: Int) -> Spot {
+  Spot { x: shelf.start.x + shelf.velocity.x * time, y: shelf.start.y + shelf.velocity.y * time }
 }
 
 // Returns none unless the shelves keep every rule of a scene.
@@ -78,20 +84,16 @@ pub proof fn decoys_always_clear(scene: Scene, pair: Pair, time: Int, p: Spot, q
 // Nobody is told that they're right about a pair that would have missed.
 pub proof fn the_answer_touches(scene: Scene) {
   claim any spot: Spot {
-    touch(
-      scene.shelves[scene.answer.low],
-      scene.shelves[scene.answer.high],
-      scene.meeting_time,
-      spot,
-    )
+    floor_has(spot)
+      and touch(
+        scene.shelves[scene.answer.low],
+        scene.shelves[scene.answer.high],
+        scene.meeting_time,
+        spot,
+      )
   }
 
   (first, second) = (scene.shelves[scene.answer.low], scene.shelves[scene.answer.high])
   time = scene.meeting_time
-  center = Spot {
-    x: first.start.x + first.velocity.x * time,
-    y: first.start.y + first.velocity.y * time,
-  }
-
-  prove touch(first, second, time, center)
+  prove touch(first, second, time, center_of(first, time))
 }
