@@ -12,6 +12,7 @@ pub fn shelf_near(spot: Point, shelves: [Shelf], time: Int) -> Size? {
     return none
   }
 
-  List.filled_by(shelves.size, index => index)
+  List
+    .filled_by(shelves.size, index => index)
     .min_by(index => distance_to(shelves[index], time, spot).ordered_bits())
 }
