@@ -24,7 +24,7 @@ Your best score and your last 20 shifts are kept in the browser, but a shift tha
 
 These hold for every scene, and at every whole millisecond of its clock. The page draws no other moments.
 
-- **There's exactly one collision course.** The answer's two centers reach the same spot at the same moment. No other pair touches in the first minute, and after that every shelf has left the floor for good.
+- **There's exactly one collision course.** The answer's two centers reach the same spot of the floor at the same moment. No other pair touches in the first minute, and after that every shelf has left the floor for good.
 - **Every decoy pair clears by 0.4 m or more** for that minute, from any point of one shelf's outline to any point of the other's. That's half a shelf's width.
 - **Every shelf is wholly on the floor** from the start until the brakes have stopped it.
 - **No shelf changes speed or direction** until the player has answered or the eight seconds are up. It makes no difference how that time is cut into frames.

@@ -4,7 +4,7 @@ import ./clearance { are_apart, are_clear, keep_apart }
 import ./pair { Pair }
 import ./shelf { Shelf, Spot, covers }
 import ./sight { is_gone_for_good, is_seen_whole, leaves_in_time, stays_in_view }
-import ./warehouse { floor_has, horizon, last_stop, margin, stopping_gap }
+import ./warehouse { floor_has, horizon, is_on_floor, last_stop, margin, stopping_gap }
 
 pub type Scene {
   pub readonly shelves: List<Shelf>,
@@ -46,6 +46,7 @@ pub fn Scene.checked(take shelves: List<Shelf>, answer: Pair, meeting_time: Size
 
   (first, second) = (shelves[answer.low], shelves[answer.high])
   if first.center_at(meeting_time) != second.center_at(meeting_time) { return none }
+  if not is_on_floor(first, meeting_time, 0) { return none }
   if not are_clear(first, second, stopping_gap, last_stop) { return none }
 
   for high in 0..shelves.size {
