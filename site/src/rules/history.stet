@@ -10,7 +10,9 @@ pub History is Json
 
 pub fn History.add(edit self, score: Int, take judged: List<Judgment>) {
   claim @best_score == max(old @best_score, score)
-  claim @shifts.size == min(old @shifts.size + 1, shifts_kept)
+
+  // The number is written out, so that a smaller `shifts_kept` can't meet this.
+  claim @shifts.size == min(old @shifts.size + 1, 20)
 
   // The new shift goes last, and only the oldest are forgotten.
   claim @shifts.last() == judged
