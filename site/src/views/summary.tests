@@ -145,6 +145,18 @@ test "earlier shifts can be counted in, and a replay doesn't count a shift twice
   expect tab.count(css(".judgment")) == 13
 }
 
+test "the keyboard can find out an earlier shift's angles and speed gaps" {
+  set_time_limit(180s)
+  tab = begin(7, frame_rate: 4)
+  remember(tab, 5000)
+  play_shift_seven(tab)
+  tab.press_in("This shift", "right")
+  expect tab.count(css(".judgment")) == 13
+  tab.press_in(css("summary"), "enter")
+
+  expect tab.texts(css(".marks li"))[0] == "Collision missed: 150°, speeds 0.10 m/s apart"
+}
+
 test "two tabs that finish at the same time both count" {
   set_time_limit(180s)
   tabs = [begin(7, frame_rate: 4), begin(12, frame_rate: 4)]
