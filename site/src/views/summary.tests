@@ -157,6 +157,21 @@ test "the keyboard can find out an earlier shift's angles and speed gaps" {
   expect tab.texts(css(".marks li"))[0] == "Collision missed: 150°, speeds 0.10 m/s apart"
 }
 
+test "whatever a mark says on hover can also be read on the page, for either period" {
+  set_time_limit(180s)
+  tab = begin(7, frame_rate: 4)
+  remember(tab, 5000)
+  play_shift_seven(tab)
+
+  for (period, count) in [("This shift", 10), ("Last 2 shifts", 13)] {
+    tab.click(period)
+    if tab.count(css("details:not([open])")) > 0 { tab.press_in(css("summary"), "enter") }
+    on_hover = List.filled_by(count, i => tab.name_of(css(":nth-child({i + 1} of .judgment)")))
+    expect tab.count(css(".summary :has(> title)")) == count
+    expect tab.texts(css(".marks li")) == on_hover
+  }
+}
+
 test "two tabs that finish at the same time both count" {
   set_time_limit(180s)
   tabs = [begin(7, frame_rate: 4), begin(12, frame_rate: 4)]
