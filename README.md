@@ -60,4 +60,4 @@ Nothing checks the replay's pixels, or how the sounds sound.
 | player.tests | The test player |
 | views/floor.tests | The pixel tests. test/pixels.sh runs them, so `stet test` itself lists them as not tested. host/screenshots.py reads their screenshots |
 
-The page uses Stet's look, icons, data table, tabs, toasts, shortcuts and gestures. It leaves out extra/zoomable, which pans a flat picture where the replay has to turn a solid one, and widgets/tooltips, since the chart's marks are named by SVG's own titles and a scene's figures are all in its replay.
+The page uses Stet's look, icons, data table, tabs, toasts, shortcuts and gestures. It leaves out extra/zoomable, which pans a flat picture where the replay has to turn a solid one, and widgets/tooltips, since the chart's marks are named by SVG's own titles, and listed under it for a keyboard or a finger.

@@ -14,7 +14,7 @@
 .figures dt { color: var(--faint); font-weight: 400; }
 .figures dd { margin: 0; font-size: 1.5rem; font-weight: 700; white-space: nowrap; }
 
-.blind-spots { display: grid; grid-template-columns: minmax(0, 4fr) minmax(0, 3fr); gap: 2rem; align-items: center; }
+.blind-spots { display: grid; grid-template-columns: minmax(0, 4fr) minmax(0, 3fr); gap: 1rem 2rem; align-items: center; }
 .bands h4 { margin: 0 0 0.6rem; font-size: 1.1rem; }
 .bands ul { display: grid; gap: 0.5rem; margin: 0; padding: 0; list-style: none; }
 .bands ul + h4 { margin-top: 1.5rem; }
@@ -26,6 +26,10 @@
 .meter { height: 8px; border-radius: 4px; background: var(--line); overflow: hidden; }
 .meter span { display: block; height: 100%; background: var(--faint); }
 .worst .meter span { background: var(--bad); }
+
+.marks { grid-column: 1 / -1; margin: 0; color: var(--faint); }
+.marks ol { columns: 21rem; margin: 0.5rem 0 0; padding: 0; list-style: none; }
+.marks li { margin: 0; }
 
 .summary table { --row-background: var(--panel); white-space: nowrap; }
 .summary table :is(td, th):nth-child(2) { padding-inline: 1rem 0; }

@@ -2,6 +2,7 @@
 import ../diagnosis
 import ../rules/crossing { AngleBand, SpeedBand }
 import ../rules/tally { Judgment, Tally, by_angle, by_speed, is_worst }
+import ../words
 import ./protractor { Protractor }
 
 pub view BlindSpots(judged: List<Judgment>) {
@@ -24,6 +25,12 @@ pub view BlindSpots(judged: List<Judgment>) {
         }
       </ul>
     </div>
+    <details class="marks">
+      <summary>"List the chart's marks"</summary>
+      <ol>
+        for i, judgment in judged key i { <li>{words.judgment(judgment)}</li> }
+      </ol>
+    </details>
   </div>
 }
 

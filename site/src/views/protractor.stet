@@ -53,7 +53,7 @@ pub view Protractor(judged: List<Judgment>) {
       for i, judgment in judged key i {
         at = polar(judgment.crossing.degrees, radius(judgment.crossing.speed_gap))
         <g class="judgment {judgment.mark.name}" transform="translate({written(at)})">
-          <title>"{judgment.mark.label}: {words.crossing(judgment.crossing)}"</title>
+          <title>{words.judgment(judgment)}</title>
           <Symbol mark={judgment.mark}/>
         </g>
       }
