@@ -12,7 +12,6 @@ pub fn shelf_near(spot: Point, shelves: [Shelf], time: Int) -> Size? {
     return none
   }
 
-  List
-    .filled_by(shelves.size, index => index)
-    .min_by(index => distance_to(shelves[index], time, spot).ordered_bits())
+  places = List.filled_by(shelves.size, index => index)
+  places.min_by(index => distance_to(shelves[index], time, spot).ordered_bits())
 }
