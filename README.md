@@ -10,6 +10,16 @@ It's a web page of HTML and SVG, written in Stet. Stet's pages are experimental,
     stet test --scripts    # also runs the pixel tests, which need Python 3
     stet release           # writes the site to site/dist
 
+## Open questions for the owner
+
+The spec doesn't settle these. Each says what the page does today, and then the alternative.
+
+1. **Should a shift that's played again count?** Its link deals the same scenes, so someone who has seen the answers can set a best score and pad their history. It could count only the first time, which means saving the shifts' numbers.
+2. **Should a half-played shift be resumed?** The browser is told to ask before it's left, but a phone may drop the tab without asking. It could be saved after each scene, with a rule for a scene that was left while it ran.
+3. **Should a hidden tab pause the clock?** It does, so a player can stop to think for free, and below four frames a second the shelves run slow. With a clock that ran on, looking away would lose the scene.
+4. **Should calls be timed more finely than a frame?** Two calls in one frame earn the same, which hides 2 points at 60 frames a second. They could be timed by the tap itself.
+5. **Should the replay follow a pair beyond the floor?** It measures a gap until one shelf's center leaves, and says if they were still closing. Following them could take a minute of height, and squash the rest of the picture.
+
 ## How to play
 
 - **Tap two shelves,** or type their letters. A tap that just misses goes to the nearest shelf. Tapping a shelf again lets it go, as does Escape. You get one call, and eight seconds. A right call earns from 1,000 points down to 100, and a wrong or late one earns nothing.
@@ -36,7 +46,7 @@ These hold for every scene, and at every whole millisecond of its clock. The pag
 
 The first three hold because every scene is checked, pair by pair, when it's made. What's proved is that the check never passes a bad scene, and there's no other way to make one. A layout that fails is thrown away.
 
-The proofs stop at the values in site/src/rules. They don't say that a layout is ever found, that the page passes on the right taps and times, or what it draws. Just one thing is proved of the page: a frame's time reaches only `FrameClock`, which turns it into milliseconds by `frame_gap`, and the replay's easing.
+The proofs stop at the values in site/src/rules. They don't say that a layout is ever found, that the page passes on the right taps and times, or what it draws. Just two things are enforced in the page. A frame's time reaches only `FrameClock`, which turns it into milliseconds by `frame_gap`, and the replay's easing. And only a `Shift` may call `scene_of`, which deals a shift's scenes.
 
 ### Only tested
 
@@ -44,9 +54,9 @@ The proofs stop at the values in site/src/rules. They don't say that a layout is
 - **That the margin is visible.** Screenshots of one ten-shelf scene, on a desktop and a phone, are compared with the checked outlines to within a pixel, or about 2 cm. Each shelf has to reach its outline, and the floor has to show everywhere else, under nothing but faint lights, wheel tracks and a chosen shelf's ring.
 - **That the page draws the courses that were checked,** and wheel tracks as long as a second and a half of travel. A test player who sees only the drawing finds the one collision in each scene of two shifts.
 - **That the clock keeps real time.** `frame_gap` stays within a millisecond of it, from 24 to 1,500 frames a second and with uneven frames. The page's speed, points and deadline are read back at 60 and 144, though the test browser rounds those frames to whole milliseconds.
-- **The controls and the screens.** That a tap or a key takes the right shelf, and that no answer is shown before the round is over.
-- **The replay.** Its gaps, angles and speeds, and the shapes in its picture. A gap is measured while both shelves' centers are on the floor, and the replay says so if it was still narrowing when one left.
-- **The summary.** Measuring a pair's angle and speed gap, turning the counts into a chart, a table and sentences, and saving the history, even from two tabs at once.
+- **The controls and the screens.** That a tap takes the nearest shelf and a letter its own, and that no answer is shown before the round is over. In ten sizes of window, down to 320 pixels wide or 300 high, the whole floor shows, Tab reaches each of the replay's controls, and the summary fits.
+- **The replay.** Its gaps, angles and speeds, and the shapes in its picture. It lists the four narrowest misses of 2.5 m or less, leaving out pairs that only move apart, and also the pair that was called. A gap is measured while both shelves' centers are on the floor, and the replay says so if it was still narrowing when one left.
+- **The summary.** Measuring a pair's angle and speed gap, turning the counts into a chart, a table and sentences, and saving the history as soon as a shift's score is final. Two tabs that finish together both count, though a browser can lose one of two saves that are only milliseconds apart.
 
 Nothing checks the replay's pixels, or how the sounds sound.
 
@@ -58,6 +68,7 @@ Nothing checks the replay's pixels, or how the sounds sound.
 | game.stet | Which screen is up, and the shift that's being played |
 | views/ | The screens and their drawings. Their styles are in site/styles |
 | player.tests | The test player |
+| layout.tests | What has to show in a small window |
 | views/floor.tests | The pixel tests. test/pixels.sh runs them, so `stet test` itself lists them as not tested. host/screenshots.py reads their screenshots |
 
 The page uses Stet's look, icons, data table, tabs, toasts, shortcuts and gestures. It leaves out extra/zoomable, which pans a flat picture where the replay has to turn a solid one, and widgets/tooltips, since the chart's marks are named by SVG's own titles, and listed under it for a keyboard or a finger.
