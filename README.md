@@ -10,23 +10,18 @@ It's a web page of HTML and SVG, written in Stet. Stet's pages are experimental,
     stet test --scripts    # also runs the pixel tests, which need Python 3
     stet release           # writes the site to site/dist
 
-## Open questions for the owner
-
-The spec doesn't settle these. Each says what the page does today, and then the alternative.
-
-1. **Should a shift that's played again count?** Its link deals the same scenes, so someone who has seen the answers can set a best score and pad their history. It could count only the first time, which means saving the shifts' numbers.
-2. **Should a half-played shift be resumed?** The browser is told to ask before it's left, but a phone may drop the tab without asking. It could be saved after each scene, with a rule for a scene that was left while it ran.
-3. **Should a hidden tab pause the clock?** It does, so a player can stop to think for free, and below four frames a second the shelves run slow. With a clock that ran on, looking away would lose the scene.
-4. **Should calls be timed more finely than a frame?** Two calls in one frame earn the same, which hides 2 points at 60 frames a second. They could be timed by the tap itself.
-5. **Should the replay follow a pair beyond the floor?** It measures a gap until one shelf's center leaves, and says if they were still closing. Following them could take a minute of height, and squash the rest of the picture.
-
 ## How to play
 
 - **Tap two shelves,** or type their letters. A tap that just misses goes to the nearest shelf. Tapping a shelf again lets it go, as does Escape. You get one call, and eight seconds. A right call earns from 1,000 points down to 100, and a wrong or late one earns nothing.
 - **The replay** tips the floor over and makes time its height, so that each shelf sweeps out a tube and only two of the tubes touch. Choose a pair to see how narrowly it missed, drag to turn the floor, or wind the clock.
 - **The summary** comes after nine scenes, which grow from four shelves to ten. Each mix of three crossing angles and three speed gaps is the answer once. You count as fooled by a collision course that you didn't call in time, and by a safe pair that you did call.
 
-Your best score and your last 20 shifts are kept in the browser, but a shift that's half played isn't, so the browser is told to ask before you leave one. `?shift=7` in the address always gives the same nine scenes, which is how "Challenge a friend" works. A scene's clock moves once a frame, and waits while its tab is hidden: a gap between frames counts for a quarter of a second at most.
+Your best score and your last 20 shifts are kept in the browser. `?shift=7` in the address always gives the same nine scenes, which is how "Challenge a friend" works.
+
+- **A half-played shift can't be resumed.** The browser is told to ask before you leave one, though a phone may drop the tab without asking.
+- **A hidden tab pauses the scene.** A gap between frames counts for a quarter of a second at most, so below four frames a second the shelves run slow.
+- **Calls are timed by the frame.** Two calls in one frame earn the same.
+- **Gaps end at the floor's edge.** The replay measures a pair's gap until one shelf's center leaves the floor, and says so if they were still closing.
 
 ## The rules that it keeps
 
@@ -55,7 +50,7 @@ The proofs stop at the values in site/src/rules. They don't say that a layout is
 - **That the page draws the courses that were checked,** and wheel tracks as long as a second and a half of travel. A test player who sees only the drawing finds the one collision in each scene of two shifts.
 - **That the clock keeps real time.** `frame_gap` stays within a millisecond of it, from 24 to 1,500 frames a second and with uneven frames. The page's speed, points and deadline are read back at 60 and 144, though the test browser rounds those frames to whole milliseconds.
 - **The controls and the screens.** That a tap takes the nearest shelf and a letter its own, and that no answer is shown before the round is over. In ten sizes of window, down to 320 pixels wide or 300 high, the whole floor shows, Tab reaches each of the replay's controls, and the summary fits.
-- **The replay.** Its gaps, angles and speeds, and the shapes in its picture. It lists the four narrowest misses of 2.5 m or less, leaving out pairs that only move apart, and also the pair that was called. A gap is measured while both shelves' centers are on the floor, and the replay says so if it was still narrowing when one left.
+- **The replay.** Its gaps, angles and speeds, and the shapes in its picture. It lists the four narrowest misses of 2.5 m or less, leaving out pairs that only move apart, and also the pair that was called.
 - **The summary.** Measuring a pair's angle and speed gap, turning the counts into a chart, a table and sentences, and saving the history as soon as a shift's score is final. Two tabs that finish together both count, though a browser can lose one of two saves that are only milliseconds apart.
 
 Nothing checks the replay's pixels, or how the sounds sound.
