@@ -13,12 +13,17 @@ import ./views/summary { Summary }
 import ./views/title { Title }
 import ./words { letter }
 
+with sound.Speaker = sound.BrowserSpeaker {}
+
 // Only a FrameClock and `animate`, which eases the replay's camera, ever learn a frame's time.
 claim never uses Window.next_frame except [
   device.FrameClock.start,
   device.FrameClock.tick,
   device.animate,
 ]
+
+// Every tone goes through `play`, which knows whether the sound is on.
+claim never uses sound.Speaker.start_tone except [sound.play]
 
 type Key = shelf(Size) | let_go
 

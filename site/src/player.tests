@@ -2,6 +2,15 @@
 import test_tabs { BrowserTab, becomes_true, css, open_tab, wait }
 import ./rules/point { Point }
 import ./rules/scene { Scene }
+import ./sound { Speaker }
+
+// With this, a test can list the tones that were started, and doesn't need Chromium for them.
+pub data FakeSpeaker {}
+
+pub FakeSpeaker is Speaker {
+  fn wake(self) {}
+  fn start_tone(self, _hertz: F64, _delay: Duration) {}
+}
 
 // The numbers in an attribute such as "matrix(1 0 0 1 20 30)" or "10,20 30,40".
 pub fn numbers(tab: BrowserTab, selector: Str, attribute: Str) -> List<F64> {

@@ -4,17 +4,19 @@ import storage
 
 pub type Cue = hold | let_go | spotted | fooled | too_late
 
+// A test can't hear the browser, so it puts its own speaker here.
+pub port Speaker {
+  wake()
+  start_tone(hertz: F64, delay: Duration)
+}
+
 live muted = storage.slot("which-shelves-will-meet.muted", false)
 pub live is_on = not @muted.value
-
-var audio: AudioContext? = none
 
 pub fn toggle() { @muted.set(not @muted.value) }
 
 // A browser allows sound only after a click or a key press, so this is called from one.
-pub fn wake() {
-  if @audio is none and window.supports("AudioContext") { @audio = AudioContext() }
-}
+pub fn wake() { Speaker.wake() }
 
 // The pitches of each cue's notes, in hertz.
 fn melody(cue: Cue) -> List<F64> {
@@ -28,11 +30,23 @@ fn melody(cue: Cue) -> List<F64> {
 }
 
 pub fn play(cue: Cue) {
-  context = @audio else return
   if not @is_on { return }
-  for i, frequency in melody(cue) {
-    start = context.current_time + 0.09 * F64(i)
-    tone = OscillatorNode(context, frequency: frequency, type: :triangle)
+  for i, hertz in melody(cue) { Speaker.start_tone(hertz, 90ms * i) }
+}
+
+var audio: AudioContext? = none
+
+pub data BrowserSpeaker {}
+
+pub BrowserSpeaker is Speaker {
+  fn wake(self) {
+    if sound.audio is none and window.supports("AudioContext") { sound.audio = AudioContext() }
+  }
+
+  fn start_tone(self, hertz: F64, delay: Duration) {
+    context = sound.audio else return
+    start = context.current_time + F64(delay.ms()) / 1000.0
+    tone = OscillatorNode(context, frequency: hertz, type: :triangle)
     volume = GainNode(context)
     volume.gain.set_value_at_time(0.14, start)
     volume.gain.exponential_ramp_to_value_at_time(0.001, start + 0.3)
