@@ -1,3 +1,4 @@
+import crc { crc32 }
 import ./approach { between, closest }
 import ./crossing { Crossing, speed }
 import ./pair { all_pairs }
@@ -76,4 +77,24 @@ test "many paths cross in every scene" (shift: ShiftNumber, index: SceneIndex) {
     all_pairs(shelves.size).count(pair => paths_cross(shelves[pair.low], shelves[pair.high]))
 
   expect crossings >= shelves.size - 1
+}
+
+fn fingerprint(shifts: [ShiftNumber]) -> u32 {
+  var sum: u32 = 0
+  for scene in shifts.flat_map(shift => whole_shift(shift)) {
+    var numbers: List<Int> = [scene.answer.low, scene.answer.high, scene.meeting_time]
+    for shelf in scene.shelves {
+      for it in [shelf.start, shelf.velocity, shelf.facing] { numbers.extend([it.x, it.y]) }
+      numbers.extend([shelf.half_length, shelf.half_width])
+    }
+
+    sum = crc32(sum, numbers.map(number => "{number}").join(" "))
+  }
+
+  sum
+}
+
+// Links have been shared, so this figure must never be brought up to date.
+test "a link deals the scenes that it always has" {
+  expect fingerprint([0, 1, 7, 8, 12, 41, 327, 2027, 123_456, 999_999]) == 1_289_968_271
 }
