@@ -1,6 +1,7 @@
 // A shift counts only the first time that it's played.
 import json
-import test_tabs { BrowserTab, open_tab, wait }
+import random
+import test_tabs { BrowserTab, css, open_blank_tab, open_tab, wait }
 import ./player { FakeSpeaker, begin, call, move_on, text_of, wait_for_shelves }
 import ./rules/history { History }
 import ./rules/plan { scene_of }
@@ -54,4 +55,55 @@ test "a shift that's played again from memory leaves the record for an honest on
 
   honest = spot_all(8, 2s)
   expect best_shown(honest) == "New best! | 6,975" and honest.is_visible("Last 2 shifts")
+}
+
+// A tab that's open on a shift's link. `is_first` is none until its first scene has ended.
+data Play { tab: BrowserTab, shift: Int, is_first: Bool? = none, score: Int = 0 }
+
+test "however plays overlap or are left, just the first of each shift counts, if it's finished" {
+  set_time_limit(300s)
+  var rng = random.new(each(0..12)), plays = List<Play>(), seen = Set<Int>(), expected = (0, 0)
+  watcher = open_blank_tab()
+
+  for _ in 0..24 {
+    if plays.size < 3 {
+      shift = 7 + rng.below(4)
+      plays.push(Play { tab: open_tab("/?shift={shift}"), shift })
+      plays[plays.size - 1].tab.set_frame_rate(4)
+    }
+
+    var play = plays.swap_remove(rng.below(plays.size))
+    (tab, is_left) = (play.tab, rng.below(5) == 0)
+    (time, points) = [(0s, 1000), (1s, 887), (2s, 775)][rng.below(3)]
+    if play.is_first is none {
+      tab.click(css("button.primary"))
+      if is_left {
+        wait(3s)
+        tab.close()
+        continue
+      }
+
+      if rng.below(3) == 0 {
+        wait(10s)
+      } else {
+        spot(tab, play.shift, 1, time)
+        play.score = points
+      }
+
+      play.is_first = not seen.has(play.shift)
+      seen.add(play.shift)
+      plays.push(play)
+    } else {
+      if not is_left {
+        spot_the_rest(tab, play.shift, time)
+        if play.is_first == true {
+          expected = (max(expected.0, play.score + 8 * points), expected.1 + 1)
+        }
+      }
+
+      tab.close()
+    }
+
+    expect record(watcher) == expected
+  }
 }
