@@ -4,6 +4,7 @@ import storage
 import ./device
 import ./rules/history { History }
 import ./rules/plan { ShiftNumber }
+import ./rules/seen { Seen }
 import ./rules/shift { Shift }
 import ./rules/tally { all_judgments }
 import ./sound
@@ -15,6 +16,9 @@ pub var shift = Shift(linked_number() else random_number())
 pub var is_from_link = linked_number() is not none
 pub var is_new_best = false
 
+// This is settled as each shift's first scene ends.
+pub var is_repeat = false
+
 // No shelf moves before it can be seen, and no answer is shown while a call can still be made.
 tested claim if @screen == :ready { @shift.round.elapsed == 0 and @shift.round.held is none }
 tested claim if @screen is :replay | :summary | :review(_) { @shift.round.is_at_rest() }
@@ -23,8 +27,11 @@ tested claim if @screen is :summary | :review(_) { @shift.is_on_last_scene() }
 live saved = storage.slot("which-shelves-will-meet.history", History {})
 pub live history = @saved.value
 
+// The numbers have their own slot, so that saving one can't undo another tab's finished shift.
+live saved_numbers = storage.slot("which-shelves-will-meet.seen", Seen())
+
 // A shift is in the history from the moment that its score is final, since the tab may then close.
-tested claim if @shift.is_decided() {
+tested claim if @shift.is_decided() and not @is_repeat {
   @history.best_score >= @shift.score() and @history.shifts.has(all_judgments(@shift.rounds()))
 }
 
@@ -97,11 +104,20 @@ action play_scene() {
 
 // This runs once a scene, as the brakes come on.
 fn conclude(cue: sound.Cue) {
+  if @shift.scene_number() == 1 { remember_shift() }
   if @shift.is_decided() { save_shift() }
   sound.play(cue)
 }
 
+fn remember_shift() {
+  number = @shift.number
+  @is_repeat = @saved_numbers.change(it => it.remember(number)) == :repeat
+}
+
 fn save_shift() {
+  @is_new_best = false
+  if @is_repeat { return }
+
   (score, judged) = (@shift.score(), all_judgments(@shift.rounds()))
   @is_new_best = score > @history.best_score and not @history.shifts.is_empty()
   @saved.change(it => it.add(score, judged))

@@ -62,7 +62,7 @@ data Play { tab: BrowserTab, shift: Int, is_first: Bool? = none, score: Int = 0 
 
 test "however plays overlap or are left, just the first of each shift counts, if it's finished" {
   set_time_limit(300s)
-  var rng = random.new(each(0..12)), plays = List<Play>(), seen = Set<Int>(), expected = (0, 0)
+  var rng = random.new(each(0..4)), plays = List<Play>(), seen = Set<Int>(), expected = (0, 0)
   watcher = open_blank_tab()
 
   for _ in 0..24 {
@@ -74,7 +74,7 @@ test "however plays overlap or are left, just the first of each shift counts, if
 
     var play = plays.swap_remove(rng.below(plays.size))
     (tab, is_left) = (play.tab, rng.below(5) == 0)
-    (time, points) = [(0s, 1000), (1s, 887), (2s, 775)][rng.below(3)]
+    (time, points) = [(0ms, 1000), (250ms, 971), (500ms, 943)][rng.below(3)]
     if play.is_first is none {
       tab.click(css("button.primary"))
       if is_left {

@@ -27,6 +27,9 @@ pub view Summary(shift: Shift) {
   live rounds = shift.rounds()
   live judged = if @period == :latest { all_judgments(@rounds) } else { game.history.judgments() }
 
+  // A shift that counts is the best so far even if the browser had no room to save it.
+  live best = max(game.history.best_score, if game.is_repeat { 0 } else { shift.score() })
+
   live call_times =
     @rounds.filter(round => round.verdict() == :spotted).filter_map(round => round.ending?.time)
 
@@ -48,7 +51,7 @@ pub view Summary(shift: Shift) {
           <dt>
             if game.is_new_best { "New best!" } else { "Your best" }
           </dt>
-          <dd>{max(game.history.best_score, shift.score()).with_commas()}</dd>
+          <dd>{@best.with_commas()}</dd>
         </div>
       </dl>
       <div class="row">
