@@ -29,6 +29,7 @@ pub live history = @saved.value
 
 // The numbers have their own slot, so that saving one can't undo another tab's finished shift.
 live saved_numbers = storage.slot("which-shelves-will-meet.seen", Seen())
+pub live seen = @saved_numbers.value
 
 // A shift is in the history from the moment that its score is final, since the tab may then close.
 tested claim if @shift.is_decided() and not @is_repeat {

@@ -45,16 +45,151 @@ fn spot_all(shift: Int, time: Duration) -> BrowserTab {
 
 fn best_shown(tab: BrowserTab) -> Text { text_of(tab, ".figures div:last-child *") }
 
+const not_counted = "Played before, so not counted"
+const wont_count = "You've seen these scenes, so this won't count."
+
+fn open_link(shift: Int) -> BrowserTab {
+  tab = open_tab("/?shift={shift}")
+  tab.set_frame_rate(4)
+  tab
+}
+
+// The first screen's button, and any warning that's beside it.
+fn offer(tab: BrowserTab) -> Text { text_of(tab, ".title button, .title .hint") }
+
+fn offer_for(shift: Int) -> Text {
+  tab = open_link(shift)
+  text = offer(tab)
+  tab.close()
+  text
+}
+
 test "a shift that's played again from memory leaves the record for an honest one to beat" {
   set_time_limit(300s)
-  expect text_of(spot_all(7, 4s), "h2") == "4,950 points"
+  first = spot_all(7, 4s)
+  expect text_of(first, "hgroup *") == "Shift 7 is over | 4,950 points"
+  expect offer_for(7) == "Play shift 7 again | {wont_count}" and offer_for(8) == "Start shift 8"
 
   repeat = spot_all(7, 1s)
-  expect text_of(repeat, "h2") == "7,983 points"
+  expect text_of(repeat, "hgroup *") == "Shift 7 is over | 7,983 points | {not_counted}"
   expect best_shown(repeat) == "Your best | 4,950" and record(repeat) == (4950, 1)
+  repeat.click("Challenge a friend")
+  message = repeat.copied() else panic("nothing was copied")
+  expect message.starts_with("I scored 7,983 on a repeat of these nine scenes: http")
+    and message.ends_with("/?shift=7")
 
   honest = spot_all(8, 2s)
   expect best_shown(honest) == "New best! | 6,975" and honest.is_visible("Last 2 shifts")
+}
+
+test "a shift is remembered once its first scene has ended, even if it's then left" {
+  set_time_limit(180s)
+  tab = begin(7, frame_rate: 4)
+  wait(3s)
+  tab.reload()
+  tab.click("Start shift 7")
+  wait_for_shelves(tab)
+  wait(8s)
+  expect text_of(tab, "h2") == "The safety brakes are on"
+  tab.reload()
+
+  tab.click("Play shift 7 again")
+  spot(tab, 7, 1, 4s)
+  spot_the_rest(tab, 7, 4s)
+  move_on(tab)
+  expect text_of(tab, "hgroup *") == "Shift 7 is over | 4,950 points | {not_counted}"
+  expect best_shown(tab) == "Your best | 0" and record(tab) == (0, 0)
+}
+
+test "of two tabs on one shift, the first to end a scene counts, though it finishes last" {
+  set_time_limit(180s)
+  (one, two) = (open_link(7), open_link(7))
+  expect offer(one) == "Start shift 7" and offer(two) == "Start shift 7"
+  one.click("Start shift 7")
+  spot(one, 7, 1, 4s)
+  two.click("Play shift 7 again")
+  spot(two, 7, 1, 1s)
+
+  spot_the_rest(two, 7, 1s)
+  move_on(two)
+  expect two.is_visible(not_counted) and record(two) == (0, 0)
+  spot_the_rest(one, 7, 4s)
+  move_on(one)
+  expect not one.is_visible(not_counted) and record(one) == (4950, 1)
+}
+
+test "a play is a repeat if another tab ends the scene first, though both began it unseen" {
+  set_time_limit(120s)
+  (one, two) = (begin(7, frame_rate: 4), begin(7, frame_rate: 4))
+  call(two, (0, 1))
+  call(one, (2, 3))
+  spot_the_rest(one, 7, 0s)
+  expect record(one) == (0, 0)
+  spot_the_rest(two, 7, 0s)
+
+  expect record(two) == (8000, 1)
+}
+
+const seen_key = "which-shelves-will-meet.seen"
+
+// Saves these numbers as another tab would, with the oldest first.
+fn remember(tab: BrowserTab, numbers: [Int], is_heard: Bool = true) {
+  listed = numbers.map(number => "{number}").join(",")
+  tab.store(:local, seen_key, "\{\"numbers\":[{listed}]}", is_heard: is_heard)
+}
+
+test "a tab that missed the news of another's play still doesn't count" {
+  set_time_limit(120s)
+  tab = begin(7, frame_rate: 4)
+  remember(tab, [7], is_heard: false)
+  call(tab, (2, 3))
+  spot_the_rest(tab, 7, 0s)
+
+  expect record(tab) == (0, 0)
+}
+
+test "the 501st shift pushes out the oldest, even if that was just repeated" {
+  remember(open_blank_tab(), List.filled_by(500, i => i + 1))
+  expect offer_for(1) == "Play shift 1 again | {wont_count}"
+  for shift in [1, 501] { call(begin(shift, frame_rate: 4), (0, 1)) }
+
+  expect offer_for(1) == "Start shift 1" and offer_for(2) == "Play shift 2 again | {wont_count}"
+}
+
+// What the page saved for shift 7, with every call right at 4 s, before it remembered numbers.
+fn old_save() -> Text {
+  crossings = [
+    (110, 14), (142, 79), (31, 45), (33, 80), (125, 34), (151, 8), (72, 34), (40, 8), (106, 69),
+  ]
+  judged = crossings.map(
+    ((
+      degrees,
+      gap,
+    )) => "\{\"crossing\":\{\"degrees\":{degrees},\"speed_gap\":{gap}},\"mark\":\"spotted\"}"
+  )
+  "\{\"best_score\":4950,\"shifts\":[[{judged.join(",")}]]}"
+}
+
+test "what was saved before numbers were remembered still opens, with none remembered" {
+  set_time_limit(180s)
+  tab = open_blank_tab()
+  tab.store(:local, history_key, old_save())
+  tab.visit("/?shift=7")
+  expect text_of(tab, ".score") == "Your best 4,950" and offer(tab) == "Start shift 7"
+  tab.close()
+
+  again = spot_all(7, 2s)
+  expect best_shown(again) == "New best! | 6,975" and record(again) == (6975, 2)
+}
+
+test "a first play counts even if the remembered numbers can't be read" {
+  set_time_limit(120s)
+  open_blank_tab().store(:local, seen_key, "[oops")
+  tab = begin(7, frame_rate: 4)
+  call(tab, (2, 3))
+  spot_the_rest(tab, 7, 0s)
+
+  expect record(tab) == (9000, 1) and offer_for(7) == "Play shift 7 again | {wont_count}"
 }
 
 // A tab that's open on a shift's link. `is_first` is none until its first scene has ended.
@@ -68,8 +203,7 @@ test "however plays overlap or are left, just the first of each shift counts, if
   for _ in 0..24 {
     if plays.size < 3 {
       shift = 7 + rng.below(4)
-      plays.push(Play { tab: open_tab("/?shift={shift}"), shift })
-      plays[plays.size - 1].tab.set_frame_rate(4)
+      plays.push(Play { tab: open_link(shift), shift })
     }
 
     var play = plays.swap_remove(rng.below(plays.size))

@@ -14,7 +14,8 @@ type Period = latest | recent
 
 fn challenge(shift: Shift) {
   link = "{window.location.origin}{window.location.pathname}?shift={shift.number}"
-  if await Clipboard.write("I scored {shift.score().with_commas()} on these nine scenes: {link}") {
+  scenes = if game.is_repeat { "a repeat of these nine scenes" } else { "these nine scenes" }
+  if await Clipboard.write("I scored {shift.score().with_commas()} on {scenes}: {link}") {
     toasts.show("Copied your score, with a link to the same nine scenes.", kind: :success)
   } else {
     toasts.show("This browser wouldn't copy the link. It's {link}", duration: 0s)
@@ -38,6 +39,7 @@ pub view Summary(shift: Shift) {
       <hgroup>
         <p>"Shift {shift.number} is over"</p>
         <h2 tabindex="-1" autofocus>"{shift.score().with_commas()} points"</h2>
+        if game.is_repeat { <p>"Played before, so not counted"</p> }
       </hgroup>
       <dl class="figures">
         <div><dt>"Spotted"</dt><dd>"{@call_times.size} of {scene_count}"</dd></div>

@@ -13,6 +13,8 @@ const sample = sample_scene()
 const sample_shown = highlights(sample, none)[..3].list()
 
 pub view Title() {
+  live is_seen = game.is_from_link and game.seen.has(game.shift.number)
+
   <div class="title">
     <section>
       <h2>"Many paths cross. " <em>"Only two shelves will meet."</em></h2>
@@ -20,9 +22,21 @@ pub view Title() {
         "Robot shelves glide across the warehouse, dead straight and at steady speeds. Find the two that are headed for the same spot at the same moment."
       </p>
       <div class="row">
-        <button class="primary" autofocus on.click={game.start()}>
-          if game.is_from_link { "Start shift {game.shift.number}" } else { "Start a shift" }
+        <button
+          class="primary"
+          autofocus
+          aria-describedby={if @is_seen { "seen" } else { none }}
+          on.click={game.start()}
+        >
+          if @is_seen {
+            "Play shift {game.shift.number} again"
+          } else if game.is_from_link {
+            "Start shift {game.shift.number}"
+          } else {
+            "Start a shift"
+          }
         </button>
+        if @is_seen { <p id="seen" class="hint">"You've seen these scenes, so this won't count."</p> }
         if game.history.best_score > 0 {
           <p class="score">"Your best " <b>{game.history.best_score.with_commas()}</b></p>
         }
