@@ -12,7 +12,9 @@ import ./sound
 pub type Screen = title | ready | playing | replay | summary | review(index: Int)
 
 pub var screen = Screen.title
-pub var shift = Shift(linked_number() else random_number())
+
+// Without a link, this is only a stand-in until `start` draws a number.
+pub var shift = Shift(linked_number() else 0)
 pub var is_from_link = linked_number() is not none
 pub var is_new_best = false
 
@@ -44,17 +46,31 @@ task ask_before_leaving {
 }
 
 fn linked_number() -> ShiftNumber? { ShiftNumber.of(try (try router.query("shift")).to_int()) }
-fn random_number() -> ShiftNumber { Random.below(1_000_000) }
+
+fn random_number(avoided: Seen) -> ShiftNumber {
+  claim not avoided.has(result)
+
+  loop {
+    number = Random.below(1_000_000)
+    if not avoided.has(number) { return number }
+  }
+}
+
+fn deal_at_random() {
+  @saved_numbers.read_again()
+  @shift = Shift(random_number(@seen))
+}
 
 pub fn start() {
   sound.wake()
+  if not @is_from_link { deal_at_random() }
   play_scene()
 }
 
 pub fn start_another() {
   // A link's shift number would otherwise stay in the address.
   router.replace("/")
-  @shift = Shift(random_number())
+  deal_at_random()
   play_scene()
 }
 

@@ -2,7 +2,7 @@
 import json
 import random
 import test_tabs { BrowserTab, css, open_blank_tab, open_tab, wait }
-import ./player { FakeSpeaker, begin, call, move_on, text_of, wait_for_shelves }
+import ./player { FakeSpeaker, begin, call, move_on, skip_to_last_scene, text_of, wait_for_shelves }
 import ./rules/history { History }
 import ./rules/plan { scene_of }
 import ./sound { Speaker }
@@ -240,4 +240,40 @@ test "however plays overlap or are left, just the first of each shift counts, if
 
     expect record(watcher) == expected
   }
+}
+
+// The numbers that are remembered once this tab has ended a first scene.
+fn numbers_after_a_call(tab: BrowserTab) -> List<Int> {
+  wait_for_shelves(tab)
+  call(tab, (0, 1))
+  text = tab.stored(:local, seen_key) else panic("nothing was remembered")
+  text.replace("[", ",").replace("]", ",").split(',').list().filter_map(word => word.to_int())
+}
+
+// A test's first tab draws the same random numbers on every run, beginning with this.
+const first_draw = 359_800
+
+test "a random shift passes over a remembered number, even one that came after the page opened" {
+  tab = open_tab("/")
+  is_remembered = each(false, true)
+  if is_remembered { remember(tab, [first_draw], is_heard: false) }
+  tab.click("Start a shift")
+  numbers = numbers_after_a_call(tab)
+
+  expect numbers[0] == first_draw and numbers.size == if is_remembered { 2 } else { 1 }
+}
+
+test "a new shift after a repeat passes over a remembered number too, and counts" {
+  set_time_limit(180s)
+  tab = begin(7, frame_rate: 4)
+  remember(tab, [7, first_draw])
+  skip_to_last_scene(tab)
+  move_on(tab)
+  expect tab.is_visible(not_counted)
+  tab.click("New shift")
+  [_, _, drawn] = numbers_after_a_call(tab) else panic("the new shift should have a new number")
+  spot_the_rest(tab, drawn, 0s)
+  move_on(tab)
+
+  expect not tab.is_visible(not_counted) and record(tab).1 == 1
 }
