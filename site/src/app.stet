@@ -42,6 +42,10 @@ fn all_commands() -> List<Command<Key>> {
   all
 }
 
+fn key_meant(edit listener: shortcuts.Listener, event: KeyEvent) -> Key? {
+  listener.press(event, commands)
+}
+
 // On a phone, the last screen may have been scrolled.
 task start_at_the_top {
   restart on game.screen
@@ -56,7 +60,7 @@ view Page() {
   fn hear(event: KeyEvent) {
     // A key that's held down would take hold of a shelf and let it go, over and over.
     if event.repeat or game.screen != :playing { return }
-    match @listener.press(event, commands) else return {
+    match key_meant(edit @listener, event) else return {
       :shelf(index) => game.tap(index)
       :let_go => game.let_go()
     }

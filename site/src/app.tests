@@ -6,6 +6,7 @@ import ./player {
 import ./rules/approach { corners }
 import ./rules/plan { scene_of }
 import ./rules/point { Point }
+import ./rules/shift { Shift }
 
 with test_tabs
 
@@ -133,8 +134,26 @@ test "every letter names its shelf in either case, unless it's part of a browser
   var listener = shortcuts.Listener()
 
   // Caps Lock gives a capital without Shift, and on some systems a small letter with it.
-  heard = listener.press(KeyEvent { key, shift, ctrl, alt, meta }, commands)
+  heard = key_meant(edit listener, KeyEvent { key, shift, ctrl, alt, meta })
   expect heard == if ctrl or alt or meta { none } else { Key.shelf(index) }
+}
+
+// A test tab has only a US keyboard, so these make the browser's events by hand.
+fn shelf_for(event: KeyEvent) -> Size? {
+  var listener = shortcuts.Listener()
+  if key_meant(edit listener, event) is some(:shelf(index)) { index } else { none }
+}
+
+test "a Russian key means the letter in its place, and a French one the letter that it types" {
+  var shift = Shift(7)
+  for (key, code) in [("с", "KeyC"), ("в", "KeyD")] {
+    if shelf_for(KeyEvent { key, code }) is some(index) { shift.tap(index) }
+  }
+
+  expect shift.round.verdict() == :spotted
+  expect shelf_for(KeyEvent { key: "Ф", code: "KeyA", shift: true }) == 0
+  expect shelf_for(KeyEvent { key: "a", code: "KeyQ" }) == 0
+  expect shelf_for(KeyEvent { key: "q", code: "KeyA" }) is none
 }
 
 test "a press on a shelf's corner takes that shelf, even within reach of another" {
