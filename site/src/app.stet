@@ -42,7 +42,12 @@ fn all_commands() -> List<Command<Key>> {
   all
 }
 
+// A key that types something outside ASCII means the letter at its place on a US keyboard.
 fn key_meant(edit listener: shortcuts.Listener, event: KeyEvent) -> Key? {
+  if not event.key.is_ascii() and event.code.strip_prefix("Key") is some(place) {
+    return listener.press(KeyEvent { ..event, key: place }, commands)
+  }
+
   listener.press(event, commands)
 }
 
