@@ -108,3 +108,26 @@ test "in any window, nothing in the summary is cut off at the side" {
     expect not tab.overflows_horizontally(css("html, .summary .panel, :has(> table), td"))
   }
 }
+
+// The verdict, the answer's row and the button that leads on all show whole, and apart.
+fn expect_the_outcome_shows(tab: BrowserTab, width: Int, height: Int) {
+  boxes = tab.bounding_boxes(css(".verdict, .findings .collision, .replay .primary"))
+  expect boxes.size == 3 and tab.bounding_box(css("html")).y == 0.0
+  for box in boxes {
+    expect is_in_window(box, width, height) and boxes.count(other => overlap(box, other)) == 1
+  }
+}
+
+test "on a phone, the button that leads on doesn't hide the answer" {
+  set_time_limit(180s)
+  tab = begin(2027, frame_rate: 4)
+  tab.resize(390, 800)
+  skip_to_last_scene(tab)
+  wait(3s)
+  call(tab, (0, 1))
+  wait_for_replay(tab)
+
+  expect tab.texts(css(".verdict h2, .replay .primary, .collision .names"))
+    == ["Not those two", "See what fools you", "A and I"]
+  expect_the_outcome_shows(tab, 390, 800)
+}
