@@ -131,3 +131,17 @@ test "on a phone, the button that leads on doesn't hide the answer" {
     == ["Not those two", "See what fools you", "A and I"]
   expect_the_outcome_shows(tab, 390, 800)
 }
+
+// In shift 327's first scene, a call of A and B gets the longest verdict that there is.
+test "on any tall phone, each kind of verdict shows with the answer and the way on" {
+  set_time_limit(180s)
+  (shift, pair) = each((7, some((2, 3))), (7, some((0, 1))), (7, none), (327, some((0, 1))))
+  tab = begin(shift, frame_rate: 4)
+  if pair is some(called) { call(tab, called) }
+  wait_for_replay(tab)
+
+  for (width, height) in [(390, 800), (360, 720), (375, 812), (412, 915), (430, 740), (600, 960)] {
+    tab.resize(width, height)
+    expect_the_outcome_shows(tab, width, height)
+  }
+}
