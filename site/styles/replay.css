@@ -50,6 +50,10 @@
 /* The panel is below the picture here, so the way on is kept in reach. */
 @media (max-width: 900px) and (orientation: portrait) {
   .replay { padding-bottom: 3.25rem; }
+
+  /* This leaves room for the two bars, the longest verdict, the answer's row and that button. */
+  .replay .picture { --tallest: max(100dvh - 22rem, 22rem); }
+
   html:has(.replay) { scroll-padding-bottom: 4.5rem; }
   .replay .panel > button { position: fixed; z-index: 1; inset: auto 0.6rem 0.5rem; box-shadow: 0 0 1rem 0.5rem var(--night); }
 }
