@@ -59,7 +59,7 @@ fn is_in_window(box: BoundingBox, width: Int, height: Int) -> Bool {
     and box.y + box.height < F64(height + 1)
 }
 
-fn overlap(a: BoundingBox, b: BoundingBox) -> Bool {
+pub fn overlap(a: BoundingBox, b: BoundingBox) -> Bool {
   a.x < b.x + b.width and b.x < a.x + a.width and a.y < b.y + b.height and b.y < a.y + a.height
 }
 
