@@ -1,7 +1,8 @@
 // Once a replay has opened, every letter can be read, and plainly belongs to its shelf.
-import test_tabs { css, wait }
+import test_tabs { BoundingBox, BrowserTab, css, wait }
 import ./layout { overlap }
 import ./player { FakeSpeaker, begin, call, skip_to_last_scene, wait_for_replay }
+import ./rules/point { Point }
 import ./sound { Speaker }
 
 with test_tabs, Speaker = FakeSpeaker {}
@@ -19,4 +20,64 @@ test "no letter covers another, on a desktop or a phone" {
 
   expect boxes.size == 10
   for box in boxes { expect boxes.count(other => overlap(box, other)) == 1 }
+}
+
+fn middle(box: BoundingBox) -> Point {
+  Point { x: box.x + box.width / 2.0, y: box.y + box.height / 2.0 }
+}
+
+fn holds(box: BoundingBox, point: Point) -> Bool {
+  box.x - 1.0 <= point.x <= box.x + box.width + 1.0
+    and box.y - 1.0 <= point.y <= box.y + box.height + 1.0
+}
+
+// `owners` selects what the letters name, which is the tubes' feet or, from above, the shelves.
+fn expect_plain_letters(tab: BrowserTab, owners: Str) {
+  homes = tab.bounding_boxes(css(owners)).map(middle)
+  discs = tab.bounding_boxes(css(".flag circle"))
+  letters = tab.bounding_boxes(css(".flag .letter"))
+  tags = tab.bounding_boxes(css(".tag rect"))
+  picture = tab.bounding_box(css(".picture"))
+  expect discs.size == homes.size and letters.size == homes.size
+
+  for i, disc in discs {
+    expect (middle(letters[i]) - middle(disc)).length() < 1.5 and holds(picture, middle(disc))
+    expect (discs + tags).count(other => overlap(disc, other)) == 1
+
+    // It sits on nothing that's another's, and is on its own or tied to it by a short line.
+    distances = homes.map(home => (home - middle(disc)).length() / disc.width)
+    expect distances.size.all_below(other => other == i or distances[other] > 0.5)
+    expect distances[i] < 3.0
+    if distances[i] > 0.5 {
+      stems = tab.bounding_boxes(css(".stem"))
+      expect stems.any(stem => holds(stem, homes[i]) and holds(stem, middle(disc)))
+    }
+  }
+
+  for tag in tags { expect holds(picture, middle(tag)) }
+}
+
+test "the letters stay plain from every side, and from above at any moment" {
+  set_time_limit(300s)
+  (shift, width, height) = each((2027, 1280, 800), (2027, 390, 800), (7, 390, 800), (12, 1280, 800))
+  tab = begin(shift, frame_rate: 4)
+  tab.resize(width, height)
+  skip_to_last_scene(tab)
+  call(tab, (0, 1))
+  wait_for_replay(tab)
+  for _ in 0..12 {
+    expect_plain_letters(tab, ".foot")
+    tab.click("Turn left")
+    wait(1500ms)
+  }
+
+  // The answer's two shelves are on the very same spot when they meet.
+  tab.click("Flatten")
+  tab.click(css(".findings .collision"))
+  wait(2s)
+  expect_plain_letters(tab, ".outline")
+  for time in 0..=12_000 by 1500 {
+    tab.type("Time", "{time}")
+    expect_plain_letters(tab, ".outline")
+  }
 }
