@@ -36,8 +36,12 @@ fn expect_plain_letters(tab: BrowserTab, owners: Str) {
   homes = tab.bounding_boxes(css(owners)).map(middle)
   discs = tab.bounding_boxes(css(".flag circle"))
   letters = tab.bounding_boxes(css(".flag .letter"))
-  tags = tab.bounding_boxes(css(".tag rect"))
   picture = tab.bounding_box(css(".picture"))
+
+  // A phone shows only these two tags, and the others have no box to measure.
+  tags = tab.bounding_boxes(
+    css(if picture.width < 700.0 { ".tag:is(.lit, .collision)" } else { ".tag" })
+  )
   expect discs.size == homes.size and letters.size == homes.size
 
   for i, disc in discs {

@@ -15,6 +15,9 @@
 .flag { fill: var(--paint); }
 .flag:not(.lit) circle { fill: color-mix(in srgb, var(--paint) 65%, var(--night)); }
 .flag .letter { font-size: 21px; }
+.flag.upright .letter { font-size: 30px; }
+.stem { fill: var(--paint); }
+.stem polyline { stroke: var(--paint); stroke-width: 4; }
 
 .ruler polyline { stroke: #9fb4cc; stroke-opacity: 0.3; }
 .ruler text { fill: var(--faint); font-size: 18px; dominant-baseline: central; }

@@ -31,6 +31,7 @@ pub fn Camera.height(self) -> F64 {
   if @is_upright { long_side } else { short_side }
 }
 
+pub fn Camera.size(self) -> Point { Point { x: @width(), y: @height() } }
 pub fn Camera.view_box(self) -> Text { "0 0 {@width()} {@height()}" }
 
 // Where a point of the floor is drawn at a given moment.

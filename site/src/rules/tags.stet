@@ -1,40 +1,71 @@
-// Keeps the replay's labels from covering each other.
+// Keeps the replay's letters and tags from covering each other.
+import math { tau }
 import ./point { Point }
 
-// Moves each label from where it's wanted until it's clear of those before it. It goes down, unless
-// it starts below `low` and so might leave the picture.
-pub fn spread(wanted: [Point], size: Point, low: F64) -> List<Point> {
-  require size.y > 0.0
+// The room that something takes up in the picture.
+pub data Patch { center: Point, size: Point }
 
-  var placed = List<Point>()
-  for start in wanted {
-    step = if start.y > low { -size.y - 4.0 } else { size.y + 4.0 }
-    var at = start
-    while placed.first_where(other => overlap(at, other, size)) is some(other) {
-      at.y = other.y + step
-    }
+fn overlap(a: Patch, b: Patch) -> Bool {
+  (a.center.x - b.center.x).abs() < (a.size.x + b.size.x) / 2.0
+    and (a.center.y - b.center.y).abs() < (a.size.y + b.size.y) / 2.0
+}
 
-    placed.push(at)
+fn is_clear(patch: Patch, of: [Patch]) -> Bool { not of.any(other => overlap(patch, other)) }
+
+fn is_inside(patch: Patch, picture: Point) -> Bool {
+  (low, high) = (patch.center - patch.size / 2.0, patch.center + patch.size / 2.0)
+  low.x >= 0.0 and low.y >= 0.0 and high.x <= picture.x and high.y <= picture.y
+}
+
+// Puts each letter as near to its home as it can be. It keeps off the other letters, and off their
+// homes too, where it would seem to name the wrong shelf.
+pub fn place_letters(homes: [Patch], picture: Point) -> List<Patch> {
+  var placed = List<Patch>()
+  for i, home in homes {
+    place = nearest(home, picture, patch => {
+      is_clear(patch, placed) and is_clear(patch, homes[..i]) and is_clear(patch, homes[i + 1..])
+    })
+
+    placed.push(place)
   }
 
   placed
 }
 
-fn overlap(a: Point, b: Point, size: Point) -> Bool {
-  (a.x - b.x).abs() < size.x and (a.y - b.y).abs() < size.y
+const directions = 16
+
+// This tries downward first, since the tubes rise.
+fn nearest(home: Patch, picture: Point, is_free: fn(Patch) -> Bool) -> Patch {
+  for distance in 0..picture.length().to_int_clamped() {
+    for direction in 0..directions {
+      angle = tau * F64(direction) / F64(directions)
+      offset = Point { x: angle.sin(), y: angle.cos() } * F64(distance)
+      patch = Patch { ..home, center: home.center + offset }
+      if is_inside(patch, picture) and is_free(patch) { return patch }
+    }
+  }
+
+  panic("a scene's letters can't fill the picture")
 }
 
-test "labels that would overlap are stacked, and others stay put" {
-  wanted = [
-    Point { y: 100.0 },
-    Point { x: 30.0, y: 110.0 },
-    Point { y: 95.0 },
-    Point { x: 200.0, y: 100.0 },
-  ]
-  placed = spread(wanted, Point { x: 80.0, y: 20.0 }, 500.0)
-  expect spread(wanted, Point { x: 80.0, y: 20.0 }, 50.0).map(at => at.y)
-    == [100.0, 76.0, 52.0, 100.0]
+// Moves each tag up or down from where it's wanted, until it's clear of what's `taken` and of the
+// tags before it. It goes down unless it starts low, or else whichever way stays in the picture.
+pub fn spread(wanted: [Patch], taken: [Patch], picture: Point) -> List<Patch> {
+  var all = taken.list()
+  for tag in wanted {
+    sign = if tag.center.y > picture.y - 220.0 { -1.0 } else { 1.0 }
+    moved = slide(tag, sign, all)
+    all.push(if is_inside(moved, picture) { moved } else { slide(tag, -sign, all) })
+  }
 
-  expect placed.map(at => at.y) == [100.0, 124.0, 148.0, 100.0]
-  expect placed.map(at => at.x) == wanted.map(at => at.x)
+  all[taken.size..]
+}
+
+fn slide(tag: Patch, sign: F64, taken: [Patch]) -> Patch {
+  var moved = tag
+  while taken.first_where(other => overlap(moved, other)) is some(other) {
+    moved.center.y = other.center.y + sign * ((other.size.y + tag.size.y) / 2.0 + 4.0)
+  }
+
+  moved
 }

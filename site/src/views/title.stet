@@ -36,7 +36,9 @@ pub view Title() {
             "Start a shift"
           }
         </button>
-        if @is_seen { <p id="seen" class="hint">"You've seen these scenes, so this won't count."</p> }
+        if @is_seen {
+          <p id="seen" class="hint">"You've seen these scenes, so this won't count."</p>
+        }
         if game.history.best_score > 0 {
           <p class="score">"Your best " <b>{game.history.best_score.with_commas()}</b></p>
         }

@@ -7,7 +7,7 @@ import ../rules/point { Point }
 import ../rules/report { Highlight }
 import ../rules/scene { Scene }
 import ../rules/shelf { Shelf }
-import ../rules/tags
+import ../rules/tags { Patch }
 import ../rules/vector { second }
 import ../rules/warehouse { exit_time }
 import ../words { letter, meters }
@@ -17,6 +17,7 @@ import ./floor { Floor, Letter, Rack, floor_depth, floor_width, placement }
 // up.
 pub view Tower(scene: Scene, shown: List<Highlight>, focus: Pair, camera: Camera, time: Int) {
   live ends = scene.shelves.map(shelf => min(exit_time(shelf), camera.span))
+  live flags = flags_of(scene, @ends, camera, time)
 
   <Floor camera={camera}/>
   <Ruler camera={camera}/>
@@ -38,23 +39,9 @@ pub view Tower(scene: Scene, shown: List<Highlight>, focus: Pair, camera: Camera
       </g>
     }
   </g>
-
-  // Seen from above, the letters ride on the shelves. They then move to the feet of the tubes,
-  // where they're out of the way of the near misses.
-  for index, shelf in scene.shelves key index {
-    moment = if camera.lift < 0.5 { time } else { 0 }
-    if moment > @ends[index] { continue }
-    at = camera.project(center(shelf, moment), moment)
-    <g
-      class="flag paint-{index}"
-      class.lit={focus.has(index)}
-      opacity={(2.0 * camera.lift - 1.0).abs()}
-    >
-      <circle cx={at.x} cy={at.y} r="15"/>
-      <Letter index={index} at={at}/>
-    </g>
-  }
-  <Marks shown={shown} focus={focus} camera={camera}/>
+  <Stems flags={@flags} camera={camera}/>
+  <Marks shown={shown} focus={focus} camera={camera} flags={@flags}/>
+  <Flags flags={@flags} focus={focus} camera={camera}/>
 }
 
 fn center(shelf: Shelf, time: Int) -> Point { Point.of(shelf.center_at(time)) }
@@ -95,13 +82,67 @@ view Ruler(camera: Camera) {
   </g>
 }
 
+// A shelf's letter, which is drawn at `place` and belongs at `home`.
+data Flag { key index: Size, home: Patch, place: Patch }
+
+// An upright picture is drawn small, so its letters are larger.
+fn flag_radius(camera: Camera) -> F64 {
+  if camera.is_upright { 18.0 } else { 15.0 }
+}
+
+// Seen from above, the letters ride on the shelves. They then move to the feet of the tubes, where
+// they're out of the way of the near misses.
+fn flags_of(scene: Scene, ends: [Int], camera: Camera, time: Int) -> List<Flag> {
+  moment = if camera.lift < 0.5 { time } else { 0 }
+  side = 2.0 * flag_radius(camera) + 2.0
+  indexes = List.filled_by(ends.size, index => index).filter(index => moment <= ends[index])
+  homes = indexes.map(index => Patch {
+    center: camera.project(center(scene.shelves[index], moment), moment),
+    size: Point { x: side, y: side },
+  })
+
+  places = tags.place_letters(homes, camera.size())
+  List.filled_by(indexes.size, i => Flag { index: indexes[i], home: homes[i], place: places[i] })
+}
+
+// The letters fade out and in again as they change homes.
+fn flag_opacity(camera: Camera) -> F64 { (2.0 * camera.lift - 1.0).abs() }
+
+// A letter that has had to make way is tied to its home.
+view Stems(flags: List<Flag>, camera: Camera) {
+  for flag in flags {
+    (home, place) = (flag.home.center, flag.place.center)
+    if home == place { continue }
+    <g class="stem paint-{flag.index}" opacity={flag_opacity(camera)}>
+      <polyline points={listed([home, place])}/>
+      <circle cx={home.x} cy={home.y} r="5"/>
+    </g>
+  }
+}
+
+view Flags(flags: List<Flag>, focus: Pair, camera: Camera) {
+  for flag in flags {
+    at = flag.place.center
+    <g
+      class="flag paint-{flag.index}"
+      class.lit={focus.has(flag.index)}
+      class.upright={camera.is_upright}
+      opacity={flag_opacity(camera)}
+    >
+      <circle cx={at.x} cy={at.y} r={flag_radius(camera)}/>
+      <Letter index={flag.index} at={at}/>
+    </g>
+  }
+}
+
 const tag_size = Point { x: 164.0, y: 36.0 }
 
 // A mark where each highlighted pair is closest, with a tag that says by how much it missed.
-view Marks(shown: List<Highlight>, focus: Pair, camera: Camera) {
+view Marks(shown: List<Highlight>, focus: Pair, camera: Camera, flags: List<Flag>) {
   live spots = shown.map(found => camera.project(found.approach.middle(), found.approach.time))
-  live places =
-    tags.spread(@spots.map(spot => beside(spot, camera)), tag_size, camera.height() - 220.0)
+  live wanted = @spots.map(spot => Patch { center: beside(spot, camera), size: tag_size })
+  live taken = flags.map(flag => flag.home) + flags.map(flag => flag.place)
+  live places = tags.spread(@wanted, @taken, camera.size()).map(tag => tag.center)
 
   for i, found in shown key i {
     (spot, place, time) = (@spots[i], @places[i], found.approach.time)
