@@ -1,5 +1,5 @@
 #!/usr/bin/env python3
-"""Answers the Screenshots port in views/floor.tests, which can't read files or decode a PNG."""
+"""Answers the Screenshots port in screenshots.tests, since a test can't read files or decode a PNG."""
 import base64
 import json
 import os

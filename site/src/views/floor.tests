@@ -5,12 +5,7 @@ import test_tabs { BoundingBox, BrowserTab, browser_only, css, wait }
 import ../player { begin, call, skip_to_last_scene, time_drawn }
 import ../rules/plan { scene_of }
 import ../rules/scene { Scene }
-
-data Picture { width: Int, rgb: List<u8> }
-
-port Screenshots {
-  read(name: Str) -> Picture
-}
+import ../screenshots { Picture, Screenshots }
 
 with test_tabs, Screenshots = process("../host/screenshots.py")
 
