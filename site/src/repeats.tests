@@ -277,3 +277,20 @@ test "a new shift after a repeat passes over a remembered number too, and counts
 
   expect not tab.is_visible(not_counted) and record(tab).1 == 1
 }
+
+test "a repeat that follows a new best in the same tab isn't called one too" {
+  set_time_limit(180s)
+  tab = begin(7, frame_rate: 4)
+  tab.store(:local, history_key, old_save())
+  call(tab, (2, 3))
+  spot_the_rest(tab, 7, 0s)
+  move_on(tab)
+  expect best_shown(tab) == "New best! | 9,000"
+
+  // Another tab gets to the new shift's first call before this one does.
+  tab.click("New shift")
+  remember(tab, [7, first_draw])
+  skip_to_last_scene(tab)
+  move_on(tab)
+  expect tab.is_visible(not_counted) and best_shown(tab) == "Your best | 9,000"
+}
