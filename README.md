@@ -12,12 +12,14 @@ It's a web page of HTML and SVG, written in Stet. Stet's pages are experimental,
 
 ## How to play
 
-- **Tap two shelves,** or type their letters. A tap that just misses goes to the nearest shelf. Tapping a shelf again lets it go, as does Escape. You get one call, and eight seconds. A right call earns from 1,000 points down to 100, and a wrong or late one earns nothing.
-- **The replay** tips the floor over and makes time its height, so that each shelf sweeps out a tube and only two of the tubes touch. Choose a pair to see how narrowly it missed, drag to turn the floor, or wind the clock.
+- **Tap two shelves,** or type their letters. A key that types something outside ASCII, such as "ф", means the letter at its place on a US keyboard. A tap that just misses goes to the nearest shelf. Tapping a shelf again lets it go, as does Escape. You get one call, and eight seconds. A right call earns from 1,000 points down to 100, and a wrong or late one earns nothing.
+- **The replay** tips the floor over and makes time its height, so that each shelf sweeps out a tube and only two of the tubes touch. Choose a pair to see how narrowly it missed, drag to turn the floor, or wind the clock. Letters that would cover each other step aside, and a stem ties each to its tube.
 - **The summary** comes after nine scenes, which grow from four shelves to ten. Each mix of three crossing angles and three speed gaps is the answer once. You count as fooled by a collision course that you didn't call in time, and by a safe pair that you did call.
 
 Your best score and your last 20 shifts are kept in the browser. `?shift=7` in the address always gives the same nine scenes, which is how "Challenge a friend" works.
 
+- **A shift counts only once.** The browser remembers its number when its first scene ends, by a call or by the brakes, even if you then leave. A play is a repeat if the number was already remembered at that moment, by any tab. A repeat plays as usual, but never changes your best score or your history, and its link, its summary and its challenge say so.
+- **The newest 500 numbers are remembered,** and a repeat doesn't renew one. A random shift never gets one of them. A forgotten shift counts again, and a first play counts even if its number is forgotten before it's finished.
 - **A half-played shift can't be resumed.** The browser is told to ask before you leave one, though a phone may drop the tab without asking.
 - **A hidden tab pauses the scene.** A gap between frames counts for a quarter of a second at most, so below four frames a second the shelves run slow.
 - **Calls are timed by the frame.** Two calls in one frame earn the same.
@@ -38,22 +40,25 @@ These hold for every scene, and at every whole millisecond of its clock. The pag
 - **The summary counts fairly.** Each finished scene counts its collision course once, as spotted or missed, and a wrong call also counts the pair that was called. Each of those judgments is counted once by angle and once by speed, in the band whose range it's in.
 - **The bands picked as worst are exactly those with the greatest share of mistakes,** ties included. None is picked if there were no mistakes, and at least one is if there were.
 - **The history keeps the best score and the newest 20 shifts.**
+- **A play is judged a repeat exactly when its number is already remembered,** and it's remembered from then on, until 500 newer ones push it out. A repeat doesn't renew a number, and a random number is never one of those that it's told to avoid. That the page asks at the right moment, with the newest numbers, and then keeps a repeat out of the record, is only tested.
 
 The first three hold because every scene is checked, pair by pair, when it's made. What's proved is that the check never passes a bad scene, and there's no other way to make one. A layout that fails is thrown away.
 
-The proofs stop at the values in site/src/rules. They don't say that a layout is ever found, that the page passes on the right taps and times, or what it draws. Just two things are enforced in the page. A frame's time reaches only `FrameClock`, which turns it into milliseconds by `frame_gap`, and the replay's easing. And only a `Shift` may call `scene_of`, which deals a shift's scenes.
+Apart from the random number, the proofs stop at the values in site/src/rules. They don't say that a layout is ever found, that the page passes on the right taps and times, or what it draws. Just three things are enforced in the page. A frame's time reaches only `FrameClock`, which turns it into milliseconds by `frame_gap`, and the replay's easing. Only a `Shift` may call `scene_of`, which deals a shift's scenes. And only `sound.play` may send a tone to the speaker.
 
 ### Only tested
 
-- **The layouts.** That one is always found, and that many of its paths cross.
+- **The layouts.** That one is always found, that many of its paths cross, and that ten links deal the scenes that they always have.
 - **That the margin is visible.** Screenshots of one ten-shelf scene, on a desktop and a phone, are compared with the checked outlines to within a pixel, or about 2 cm. Each shelf has to reach its outline, and the floor has to show everywhere else, under nothing but faint lights, wheel tracks and a chosen shelf's ring.
 - **That the page draws the courses that were checked,** and wheel tracks as long as a second and a half of travel. A test player who sees only the drawing finds the one collision in each scene of two shifts.
 - **That the clock keeps real time.** `frame_gap` stays within a millisecond of it, from 24 to 1,500 frames a second and with uneven frames. The page's speed, points and deadline are read back at 60 and 144, though the test browser rounds those frames to whole milliseconds.
-- **The controls and the screens.** That a tap takes the nearest shelf and a letter its own, and that no answer is shown before the round is over. In ten sizes of window, down to 320 pixels wide or 300 high, the whole floor shows, Tab reaches each of the replay's controls, and the summary fits.
-- **The replay.** Its gaps, angles and speeds, and the shapes in its picture. It lists the four narrowest misses of 2.5 m or less, leaving out pairs that only move apart, and also the pair that was called.
-- **The summary.** Measuring a pair's angle and speed gap, turning the counts into a chart, a table and sentences, and saving the history as soon as a shift's score is final. Two tabs that finish together both count, though a browser can lose one of two saves that are only milliseconds apart.
+- **The controls and the screens.** That a tap takes the nearest shelf and a letter its own, on six keyboard layouts whose events are made by hand, and that no answer is shown before the round is over. In ten sizes of window, down to 320 pixels wide or 300 high, the whole floor shows, Tab reaches each of the replay's controls, and the summary fits. On six upright phones, 720 pixels high or more, the verdict, the answer's row and the button that leads on all show without scrolling.
+- **The replay.** Its gaps, angles and speeds, and the shapes in its picture. It lists the four narrowest misses of 2.5 m or less, leaving out pairs that only move apart, and also the pair that was called. No letter is under another or under a tag, or far from its tube, from any side or from above. Screenshots of one ten-shelf replay, on a desktop and a phone, have to show each tube, path and letter.
+- **The summary.** Measuring a pair's angle and speed gap, turning the counts into a chart, a table and sentences, and saving the history as soon as a shift's score is final. Two tabs that finish different shifts together both count, though a browser can lose one of two saves that are only milliseconds apart.
+- **Repeats.** Three tabs start, leave and finish shifts in a drawn order, and just each shift's first play may reach the record. A browser has no lock on its storage, so two tabs that end a first scene within milliseconds could both count it, or lose one of their numbers.
+- **The sounds.** Which notes each event starts, and that none starts with the sound off.
 
-Nothing checks the replay's pixels, or how the sounds sound.
+The tests hear the notes through a fake speaker, so nothing checks what the browser makes of them.
 
 ## The code
 
@@ -63,7 +68,8 @@ Nothing checks the replay's pixels, or how the sounds sound.
 | game.stet | Which screen is up, and the shift that's being played |
 | views/ | The screens and their drawings. Their styles are in site/styles |
 | player.tests | The test player |
-| layout.tests | What has to show in a small window |
-| views/floor.tests | The pixel tests. test/pixels.sh runs them, so `stet test` itself lists them as not tested. host/screenshots.py reads their screenshots |
+| repeats.tests | That a shift counts only once. rules/seen.stet has the remembered numbers |
+| layout.tests, letters.tests | What has to show in a small window, and where the replay's letters go |
+| views/floor.tests, tubes.tests | The pixel tests. The scripts in test/ run them, so `stet test` itself lists them as not tested. host/screenshots.py reads their screenshots |
 
 The page uses Stet's look, icons, data table, tabs, toasts, shortcuts and gestures. It leaves out extra/zoomable, which pans a flat picture where the replay has to turn a solid one, and widgets/tooltips, since the chart's marks are named by SVG's own titles, and listed under it for a keyboard or a finger.
