@@ -250,7 +250,8 @@ fn numbers_after_a_call(tab: BrowserTab) -> List<Int> {
   text.replace("[", ",").replace("]", ",").split(',').list().filter_map(word => word.to_int())
 }
 
-// A test's first tab draws the same random numbers on every run, beginning with this.
+// A test's first tab draws the same random numbers on every run. If it starts at once, it gets
+// this.
 const first_draw = 359_800
 
 test "a random shift passes over a remembered number, even one that came after the page opened" {
@@ -263,34 +264,50 @@ test "a random shift passes over a remembered number, even one that came after t
   expect numbers[0] == first_draw and numbers.size == if is_remembered { 2 } else { 1 }
 }
 
-test "a new shift after a repeat passes over a remembered number too, and counts" {
+test "a new shift after a repeat counts" {
   set_time_limit(180s)
   tab = begin(7, frame_rate: 4)
-  remember(tab, [7, first_draw])
+  remember(tab, [7])
   skip_to_last_scene(tab)
   move_on(tab)
   expect tab.is_visible(not_counted)
   tab.click("New shift")
-  [_, _, drawn] = numbers_after_a_call(tab) else panic("the new shift should have a new number")
+  [_, drawn] = numbers_after_a_call(tab) else panic("the new shift should have a new number")
   spot_the_rest(tab, drawn, 0s)
   move_on(tab)
 
   expect not tab.is_visible(not_counted) and record(tab).1 == 1
 }
 
-test "a repeat that follows a new best in the same tab isn't called one too" {
-  set_time_limit(180s)
+// Plays shift 7 for a new best. "New shift" will then draw `later_draw`.
+fn after_a_new_best() -> BrowserTab {
   tab = begin(7, frame_rate: 4)
   tab.store(:local, history_key, old_save())
   call(tab, (2, 3))
   spot_the_rest(tab, 7, 0s)
   move_on(tab)
   expect best_shown(tab) == "New best! | 9,000"
+  tab
+}
 
-  // Another tab gets to the new shift's first call before this one does.
+const later_draw = 429_747
+
+test "a repeat that follows a new best in the same tab isn't called one too" {
+  set_time_limit(180s)
+  tab = after_a_new_best()
   tab.click("New shift")
-  remember(tab, [7, first_draw])
+  remember(tab, [7, later_draw])
   skip_to_last_scene(tab)
   move_on(tab)
+
   expect tab.is_visible(not_counted) and best_shown(tab) == "Your best | 9,000"
+}
+
+test "a new shift passes over a remembered number too" {
+  set_time_limit(180s)
+  tab = after_a_new_best()
+  remember(tab, [7, later_draw], is_heard: false)
+  tab.click("New shift")
+
+  expect numbers_after_a_call(tab).size == 3
 }
