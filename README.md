@@ -13,17 +13,28 @@ It's a web page of HTML and SVG, written in Stet. Stet's pages are experimental,
 ## How to play
 
 - **Tap two shelves,** or type their letters. A key that types something outside ASCII, such as "ф", means the letter at its place on a US keyboard. A tap that just misses goes to the nearest shelf. Tapping a shelf again lets it go, as does Escape. You get one call, and eight seconds. A right call earns from 1,000 points down to 100, and a wrong or late one earns nothing.
-- **The replay** tips the floor over and makes time its height, so that each shelf sweeps out a tube and only two of the tubes touch. Choose a pair to see how narrowly it missed, drag to turn the floor, or wind the clock. Letters that would cover each other step aside, and a stem ties each to its tube.
-- **The summary** comes after nine scenes, which grow from four shelves to ten. Each mix of three crossing angles and three speed gaps is the answer once. You count as fooled by a collision course that you didn't call in time, and by a safe pair that you did call.
+- **The replay** tips the floor over and makes time its height, so that each shelf sweeps out a tube and only two of the tubes touch. Choose a pair to see how narrowly it missed, drag to turn the floor, or wind the clock. The answer's two tubes stay bright, whichever pair is chosen. Letters that would cover each other step aside, and a stem ties each to its tube.
+- **The summary** comes after nine scenes, which grow from four shelves to ten. Each mix of three crossing angles and three speed gaps is the answer once. It ranks the bands by the share of their collisions that you missed. A safe pair that you called is marked and counted as a false alarm, but doesn't rank. Its table names each scene's right pair.
 
 Your best score and your last 20 shifts are kept in the browser. `?shift=7` in the address always gives the same nine scenes, which is how "Challenge a friend" works.
 
 - **A shift counts only once.** The browser remembers its number when its first scene ends, by a call or by the brakes, even if you then leave. A play is a repeat if the number was already remembered at that moment, by any tab. A repeat plays as usual, but never changes your best score or your history, and its link, its summary and its challenge say so.
-- **The newest 500 numbers are remembered,** and a repeat doesn't renew one. A random shift never gets one of them. A forgotten shift counts again, and a first play counts even if its number is forgotten before it's finished.
+- **The newest 500 numbers are remembered,** and a repeat doesn't renew one. A random shift never gets one of them. A forgotten shift counts again, and a first play counts even if its number is forgotten before it's finished. So two first plays of a forgotten shift may both count.
 - **A half-played shift can't be resumed.** The browser is told to ask before you leave one, though a phone may drop the tab without asking.
 - **A hidden tab pauses the scene.** A gap between frames counts for a quarter of a second at most, so below four frames a second the shelves run slow.
 - **Calls are timed by the frame.** Two calls in one frame earn the same.
 - **Gaps end at the floor's edge.** The replay measures a pair's gap until one shelf's center leaves the floor, and says so if they were still closing.
+
+### Drills
+
+"Drills", on the first screen and the summary, opens a grid of the nine kinds of crossing. A drill is nine fresh random scenes whose answers are all of one kind, and it's played as a shift is. It never changes your best score, your history or the remembered numbers, and never shows a shift's scene.
+
+- **The suggested kind** has the most missed collisions in the saved history. Ties go to the lowest level, then the narrowest angle, then the smallest speed gap. With no misses, none is suggested.
+- **Each kind has a level,** which starts at 3. Level N has the shelves and the least decoy gap of a shift's scene N.
+- **Two right calls in a row raise the level by one,** up to 9, and a wrong or late call lowers it by one, down to 1. The count of right calls restarts after every two, after a mistake, and with each drill.
+- **The level is saved as each scene ends,** so the page doesn't ask before you leave a drill. Tabs that drill different kinds both keep their progress. Tabs that drill the same kind share its level: each counts its own right calls, moves the level from wherever it then is, and deals its next scene at the newest level.
+- **Every scene has a look-alike,** so that knowing the kind doesn't give the answer away. That's two other shelves of the same kind, still closing at eight seconds, whose gap in the replay is at most 1.5 times the level's least gap. The replay always lists and marks one, which is the narrowest if there are several.
+- **A drill is finished when its ninth scene ends.** Its last screen shows the levels at which that kind's newest ten finished drills ended.
 
 ## The rules that it keeps
 
