@@ -49,7 +49,7 @@ These hold for every scene, and at every whole millisecond of its clock. The pag
 - **The brakes always work.** No two shelves touch during a round, whatever the player does, and braking never moves a shelf backward.
 - **Only the right pair scores, and earlier calls earn more.** The shift's score changes only when a tap completes the right pair in time, and then by 100 to 1,000 points. A call that's 10 ms earlier on the scene's clock always earns more, though two calls in one frame tie. A call is final, and no scene can be skipped or played twice in a shift.
 - **The summary counts fairly.** Each finished scene counts its collision course once, as spotted or missed, and a wrong call also counts the pair that was called. Each of those judgments is counted once by angle and once by speed, in the band whose range it's in.
-- **The bands picked as worst are exactly those with the greatest share of mistakes,** ties included. None is picked if there were no mistakes, and at least one is if there were.
+- **The bands picked as worst are exactly those with the greatest share of collisions missed,** ties included, whatever the false alarms. None is picked if none was missed, and at least one is otherwise.
 - **The history keeps the best score and the newest 20 shifts.**
 - **A play is judged a repeat exactly when its number is already remembered,** and it's remembered from then on, until 500 newer ones push it out. A repeat doesn't renew a number, and a random number is never one of those that it's told to avoid. That the page asks at the right moment, with the newest numbers, and then keeps a repeat out of the record, is only tested.
 

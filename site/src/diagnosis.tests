@@ -34,8 +34,8 @@ const speed_edges = [0, 24, 25, 54, 55, 300]
 // What to say of these marks, each of which comes with its band's place among the names.
 fn plainly(marks: [(Int, Mark)], names: [Str], noun: Str) -> Text {
   shares = [0, 1, 2].map(band => {
-    seen = marks.filter(it => it.0 == band)
-    if seen.is_empty() { 0.0 } else { F64(seen.count(it => it.1 != :spotted)) / F64(seen.size) }
+    seen = marks.filter(it => it.0 == band and it.1 != :false_alarm)
+    if seen.is_empty() { 0.0 } else { F64(seen.count(it => it.1 == :missed)) / F64(seen.size) }
   })
 
   most = max(shares[0], max(shares[1], shares[2]))

@@ -65,6 +65,7 @@ pub data Tally { spotted: Size, missed: Size, false_alarms: Size }
 pub fn Tally.of(judged: [Judgment]) -> Tally {
   claim result.total() == judged.size
   claim result.mistakes() == judged.count(it => it.mark != :spotted)
+  claim result.collisions() == judged.count(it => it.mark != :false_alarm)
 
   Tally {
     spotted: judged.count(it => it.mark == :spotted),
@@ -75,9 +76,11 @@ pub fn Tally.of(judged: [Judgment]) -> Tally {
 
 pub fn Tally.mistakes(self) -> Int { Int(@missed) + @false_alarms }
 pub fn Tally.total(self) -> Int { @mistakes() + @spotted }
+pub fn Tally.collisions(self) -> Int { Int(@missed) + @spotted }
 
-// From 0 to 1, and 0 if nothing was judged.
-pub fn Tally.share_fooled(self) -> F64 { F64(@mistakes()) / F64(max(@total(), 1)) }
+// From 0 to 1, and 0 if there were no collisions. False alarms are left out, since they'd count
+// against whichever bands the decoys are most often in.
+pub fn Tally.share_missed(self) -> F64 { F64(@missed) / F64(max(@collisions(), 1)) }
 
 // Whether the tally counts exactly the judgments whose crossings pass the test.
 spec fn counts(tally: Tally, judged: [Judgment], is_in: fn(Crossing) -> Bool) -> Bool {
@@ -137,30 +140,28 @@ pub fn of_kind(judged: [Judgment], kind: Kind) -> Tally {
   Tally.of(judged.filter(it => it.crossing.kind() == kind))
 }
 
-// Whether a greater share of the first tally's judgments were mistakes. The two fractions are
-// compared as odds, wrong to right, and so in another way than the code does.
-spec fn fooled_more(a: Tally, b: Tally) -> Bool {
-  (a.missed + a.false_alarms) * b.spotted > (b.missed + b.false_alarms) * a.spotted
-}
+// Whether a greater share of the first tally's collisions were missed. The two fractions are
+// compared as odds, missed to spotted, and so in another way than the code does.
+spec fn fooled_more(a: Tally, b: Tally) -> Bool { a.missed * b.spotted > b.missed * a.spotted }
 
-spec fn has_mistake(tally: Tally) -> Bool { tally.missed > 0 or tally.false_alarms > 0 }
+spec fn has_miss(tally: Tally) -> Bool { tally.missed > 0 }
 
 spec fn fooled_most(tally: Tally, all: [Tally]) -> Bool {
-  has_mistake(tally) and every other in all { not fooled_more(other, tally) }
+  has_miss(tally) and every other in all { not fooled_more(other, tally) }
 }
 
-// Whether this band fooled the player, and no other did so a greater share of the time.
+// Whether the player missed a collision in this band, and a greater share of them in no other.
 pub fn is_worst(tally: Tally, all: [Tally]) -> Bool {
   claim result == fooled_most(tally, all)
 
-  // Nobody is told that they're fooled by something that they always got right.
-  claim if result { tally.missed > 0 or tally.false_alarms > 0 }
+  // Nobody is told that they're fooled by collisions that they always spotted.
+  claim if result { tally.missed > 0 }
 
-  tally.mistakes() > 0
-    and all.all(other => other.mistakes() * tally.total() <= tally.mistakes() * other.total())
+  tally.missed > 0
+    and all.all(other => other.missed * tally.collisions() <= tally.missed * other.collisions())
 }
 
-// The places of the worst bands. There are several in a tie, and none if there were no mistakes.
+// The places of the worst bands. There are several in a tie, and none if nothing was missed.
 pub fn worst(all: [Tally]) -> List<Int> {
   claim every place: Int {
     result.has(place) == (0 <= place < all.size and fooled_most(all[place], all))
@@ -168,28 +169,28 @@ pub fn worst(all: [Tally]) -> List<Int> {
 
   claim every i in 1..result.size { result[i - 1] < result[i] }
 
-  // Nobody who was fooled is told that nothing fooled them.
-  claim result.is_empty() == every tally in all { not has_mistake(tally) }
+  // Nobody who missed a collision is told that nothing fooled them.
+  claim result.is_empty() == every tally in all { not has_miss(tally) }
 
   proof some_band_is_worst(all)
   List.filled_by(all.size, i => Int(i)).filter(i => is_worst(all[i], all))
 }
 
-// The place of a band that no other beats, if any had a mistake.
+// The place of a band that no other beats, if any had a miss.
 spec fn leader(all: [Tally]) -> Int? {
   claim if result is some(place) { 0 <= place < all.size }
 
   newest = try all.last()
   earlier = leader(all[..all.size - 1])
   if earlier is some(place) and not fooled_more(newest, all[place]) { return place }
-  if has_mistake(newest) { all.size - 1 } else { none }
+  if has_miss(newest) { all.size - 1 } else { none }
 }
 
 proof fn some_band_is_worst(all: [Tally]) {
   claim if leader(all) is some(place) {
     fooled_most(all[place], all)
   } else {
-    every tally in all { not has_mistake(tally) }
+    every tally in all { not has_miss(tally) }
   }
 
   if not all.is_empty() { some_band_is_worst(all[..all.size - 1]) }

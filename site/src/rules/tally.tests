@@ -36,11 +36,17 @@ test "each judgment counts once by angle and once by speed" {
   expect of_kind(all, Kind { angle: :oncoming, speed: :lopsided }) == tally(0, 1, 0)
 }
 
-test "the worst band goes by the share of mistakes, and not by their number" {
-  expect worst([tally(7, 2, 1), tally(1, 0, 1), tally(3, 0, 0)]) == [1]
+test "the worst band goes by the share of collisions missed, and not by their number" {
+  expect worst([tally(7, 3, 0), tally(1, 1, 0), tally(3, 0, 0)]) == [1]
+}
+
+test "false alarms neither make a band the worst nor break a tie" {
+  expect worst([tally(7, 2, 1), tally(1, 0, 1), tally(0, 0, 3)]) == [0]
+  expect worst([tally(2, 1, 0), tally(2, 1, 5), tally(3, 0, 0)]) == [0, 1]
+  expect tally(2, 1, 5).share_missed() == 1.0 / 3.0 and tally(0, 0, 2).share_missed() == 0.0
 }
 
 test "ties are all named, and a clean sheet names none" {
-  expect worst([tally(1, 1, 0), tally(0, 0, 0), tally(2, 1, 1)]) == [0, 2]
+  expect worst([tally(1, 1, 0), tally(0, 0, 0), tally(2, 2, 1)]) == [0, 2]
   expect worst([tally(3, 0, 0), tally(0, 0, 0), tally(3, 0, 0)]) == []
 }

@@ -38,9 +38,9 @@ view Band(label: Str, range: Str, tally: Tally, all: List<Tally>) {
   <li class.worst={is_worst(tally, all)}>
     <b>{label}</b>
     <span class="meter">
-      <span style.width="{(tally.share_fooled() * 100.0).round()}%"></span>
+      <span style.width="{(tally.share_missed() * 100.0).round()}%"></span>
     </span>
-    <span class="count">"fooled {tally.mistakes()} of {tally.total()}"</span>
+    <span class="count">"missed {tally.missed} of {tally.collisions()}"</span>
     <small>{range}</small>
     <small class="details">{diagnosis.details(tally)}</small>
   </li>

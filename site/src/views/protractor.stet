@@ -37,7 +37,7 @@ pub view Protractor(judged: List<Judgment>) {
         <path
           class="heat {kind.angle.name}-{kind.speed.name}"
           d={sector(kind)}
-          opacity={of_kind(judged, kind).share_fooled().to_fixed(2)}
+          opacity={of_kind(judged, kind).share_missed().to_fixed(2)}
         />
       }
       for degrees in 0..=180 by 60 {

@@ -88,7 +88,7 @@ pub view Summary(shift: Shift) {
         <BlindSpots judged={@judged}/>
       }
       <p class="hint">
-        "Each scene counts its collision course, and also any other pair that you called. The redder a sector is, the more often it fooled you."
+        "The redder a sector is, the greater the share of its collisions that you missed. False alarms are marked and counted, but don't rank."
       </p>
     </section>
     <section class="panel">

@@ -30,9 +30,9 @@ test "the summary says which angles and speeds fooled the player" {
   expect text_of(tab, "h4")
     == "You were fooled most by merging angles. | You were fooled most by lopsided speeds."
   expect text_of(tab, ".worst b") == "Merging | Lopsided"
-  expect text_of(tab, ".angles .count") == "fooled 2 of 3 | fooled 1 of 3 | fooled 1 of 4"
+  expect text_of(tab, ".angles .count") == "missed 2 of 3 | missed 1 of 3 | missed 0 of 3"
   expect text_of(tab, ".angles .details") == "2 missed | 1 missed | 1 false alarm"
-  expect text_of(tab, ".speeds .count") == "fooled 1 of 4 | fooled 1 of 3 | fooled 2 of 3"
+  expect text_of(tab, ".speeds .count") == "missed 0 of 3 | missed 1 of 3 | missed 2 of 3"
   expect text_of(tab, ".angles small:not(.details)") == "under 60° | 60° to 119° | 120° and up"
   expect text_of(tab, ".speeds small:not(.details)")
     == "under 0.25 m/s | 0.25 to 0.54 m/s | 0.55 m/s and up"
@@ -50,7 +50,7 @@ test "the chart puts each judgment at its angle and speed gap, and reddens its s
   heat = ["oncoming-matched", "merging-lopsided", "square-uneven"].map(
     kind => numbers(tab, ".heat.{kind}", "opacity")[0]
   )
-  expect heat == [0.5, 1.0, 0.0]
+  expect heat == [0.0, 1.0, 0.0]
 }
 
 test "a player who spots everything isn't told of a weakness" {
@@ -138,11 +138,15 @@ test "earlier shifts can be counted in, and a replay doesn't count a shift twice
   tab.click("Replay 9")
   tab.click("Back to the summary")
   expect tab.is_visible("Your best") and text_of(tab, ".figures dd") == "6 of 9 | 2.3 s | 5,000"
-  expect text_of(tab, ".angles .count") == "fooled 2 of 3 | fooled 1 of 3 | fooled 1 of 4"
+  expect text_of(tab, ".angles .count") == "missed 2 of 3 | missed 1 of 3 | missed 0 of 3"
   tab.click("Last 2 shifts")
 
-  expect text_of(tab, ".angles .count") == "fooled 2 of 3 | fooled 1 of 3 | fooled 4 of 7"
+  expect text_of(tab, ".angles .count") == "missed 2 of 3 | missed 1 of 3 | missed 3 of 6"
   expect tab.count(css(".judgment")) == 13
+
+  // This sector has three misses, one collision that was spotted and one false alarm.
+  expect numbers(tab, ".heat.oncoming-matched", "opacity") == [0.75]
+  expect (tab.attribute(css(".angles li:last-child .meter span"), "style") else "").contains("50%")
 }
 
 test "the keyboard can find out an earlier shift's angles and speed gaps" {
