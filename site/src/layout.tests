@@ -106,6 +106,8 @@ test "in any window, nothing in the summary is cut off at the side" {
   for (width, height) in windows {
     tab.resize(width, height)
     expect not tab.overflows_horizontally(css("html, .summary .panel, :has(> table), td"))
+    expect tab.texts(css("td:nth-child(3)")).join(", ")
+      == "C and D, B and D, A and F, A and B, A and D, C and G, E and H, A and C, C and F"
   }
 }
 

@@ -33,6 +33,7 @@
 
 .summary table { --row-background: var(--panel); white-space: nowrap; }
 .summary table :is(td, th):nth-child(2) { padding-inline: 1rem 0; }
+.summary table .link { white-space: nowrap; }
 .good { color: var(--good); }
 .bad { color: var(--bad); }
 
@@ -50,6 +51,11 @@
 .symbol.dot { fill: var(--good); }
 .symbol.cross { stroke: white; stroke-width: 4; stroke-linecap: round; }
 .symbol.triangle { fill: var(--safety); }
+
+@media (max-width: 900px) {
+  .summary table :is(td, th) { padding-inline: 0.25rem 0; }
+  .summary table :is(td, th):nth-child(2) { padding-inline: 0.6rem 0; white-space: normal; text-wrap: balance; }
+}
 
 @media (max-width: 800px) {
   .summary > header .row { margin-left: 0; }

@@ -7,7 +7,16 @@ import ../rules/report { crossing_of }
 import ../rules/round { Round }
 import ../words { pair_name, seconds, speed_gap }
 
-data Line { scene: Int, shelves: Int, degrees: Int, gap: Int, call: Text, time: Int, points: Int }
+data Line {
+  scene: Int,
+  shelves: Int,
+  degrees: Int,
+  gap: Int,
+  call: Text,
+  answer: Text,
+  time: Int,
+  points: Int,
+}
 Line is fields.Fields
 
 fn line_of(index: Int, round: Round) -> Line {
@@ -22,6 +31,7 @@ fn line_of(index: Int, round: Round) -> Line {
       some(call) if call == round.scene.answer => "Spotted {pair_name(call)}"
       some(call) => "Fooled by {pair_name(call)}"
     },
+    answer: pair_name(round.scene.answer),
     time: round.ending?.time else round.elapsed,
     points: round.points(),
   }
@@ -32,6 +42,7 @@ pub view SceneTable(rounds: List<Round>) {
   live columns = [
     data_table.column("scene", "Scene", width: if device.is_narrow { none } else { 90 }),
     data_table.column("call", "Your call", width: if device.is_narrow { none } else { 165 }),
+    data_table.column("answer", "Answer"),
     data_table.column("shelves", "Shelves", hidden: device.is_narrow),
     data_table.column("degrees", "Collision angle", hidden: device.is_narrow),
     data_table.column("gap", "Speed gap", hidden: device.is_narrow),

@@ -99,14 +99,14 @@ test "the address doesn't go on naming a linked shift once another has begun" {
   expect tab.is_visible("Start a shift")
 }
 
-test "the table lists each scene's call, crossing and points" {
+test "the table lists each scene's call, answer, crossing and points" {
   set_time_limit(180s)
   tab = finished()
 
-  expect tab.texts(css("tbody td"))[7..28] == [
-    "Replay 2", "Spotted B and D", "5", "142°", "0.79 m/s", "2.0 s", "775",
-    "Replay 3", "Fooled by A and B", "6", "31°", "0.45 m/s", "2.0 s", "0",
-    "Replay 4", "Too late", "6", "33°", "0.80 m/s", "8.0 s", "0",
+  expect tab.texts(css("tbody td"))[8..32] == [
+    "Replay 2", "Spotted B and D", "B and D", "5", "142°", "0.79 m/s", "2.0 s", "775",
+    "Replay 3", "Fooled by A and B", "A and F", "6", "31°", "0.45 m/s", "2.0 s", "0",
+    "Replay 4", "Too late", "A and B", "6", "33°", "0.80 m/s", "8.0 s", "0",
   ]
 }
 
