@@ -102,6 +102,23 @@ fn expect_tube(tab: BrowserTab, shot: Shot, index: Int, paint: Tint) {
   expect (seen.max() else 0) >= 45
 }
 
+// How bright a strip up the middle of a tube is. Whatever crosses it adds light, so this is the
+// lower quartile.
+fn brightness(tab: BrowserTab, shot: Shot, index: Int) -> F64 {
+  spine = points_of(tab, ".paint-{index} .spine")
+  along = spine[1] - spine[0]
+  across = Point { x: -along.y, y: along.x } / along.length()
+  var strengths = List<F64>()
+  for step in 0..100 {
+    for offset in -8..=8 {
+      spot = spine[0] + along * (F64(step) / 100.0) + across * F64(offset)
+      strengths.push(shot.tint_at(spot).strength())
+    }
+  }
+
+  strengths.sorted_by(it => it.ordered_bits())[strengths.size / 4]
+}
+
 test "all ten tubes can be seen, each in the color of a letter that can be read" {
   browser_only()
   set_time_limit(180s)
@@ -115,4 +132,7 @@ test "all ten tubes can be seen, each in the color of a letter that can be read"
   shot = shoot(tab, "tubes-{screen}")
 
   for index in 0..10 { expect_tube(tab, shot, index, read_letter(tab, shot, index)) }
+
+  // The answer is A and I, whose paints are equally strong. Only A was called.
+  expect (brightness(tab, shot, 8) / brightness(tab, shot, 0)).is_near(1.0, 0.15)
 }

@@ -1,4 +1,4 @@
-/* The paths, stretched upward through time. The pair that's in focus is lit. */
+/* The paths, stretched upward through time. The pair that's in focus is lit, and so are the answer's tubes. */
 .tower { overflow: visible; }
 .tower polyline { fill: none; stroke-linecap: round; }
 

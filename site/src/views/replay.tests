@@ -141,6 +141,20 @@ test "choosing a pair lights it up and goes to its closest moment" {
   expect text_of(tab, "[aria-pressed=true] .names") == "A and B"
 }
 
+fn lit_tubes(tab: BrowserTab) -> List<Int> {
+  [0, 1, 2, 3].filter(index => tab.count(css(".course.lit.paint-{index}")) == 1)
+}
+
+test "the answer's tubes stay lit, whichever pair is chosen" {
+  tab = replay_after((0, 2))
+  expect lit_tubes(tab) == [0, 2, 3]
+  tab.click(css(".findings li:nth-child(2) button"))
+  expect lit_tubes(tab) == [0, 1, 2, 3]
+  tab.click(css(".findings .collision"))
+
+  expect lit_tubes(tab) == [2, 3]
+}
+
 test "the replay can be wound back, played, paused and played again from its end" {
   set_time_limit(120s)
   tab = replay_after((2, 3))

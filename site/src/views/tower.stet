@@ -14,7 +14,7 @@ import ../words { letter, meters }
 import ./floor { Floor, Letter, Rack, floor_depth, floor_width, placement }
 
 // `time` is the moment at which the shelves themselves are drawn, and `focus` is the pair to light
-// up.
+// up. The answer's tubes are always lit.
 pub view Tower(scene: Scene, shown: List<Highlight>, focus: Pair, camera: Camera, time: Int) {
   live ends = scene.shelves.map(shelf => min(exit_time(shelf), camera.span))
   live flags = flags_of(scene, @ends, camera, time)
@@ -22,7 +22,7 @@ pub view Tower(scene: Scene, shown: List<Highlight>, focus: Pair, camera: Camera
   <Floor camera={camera}/>
   <Ruler camera={camera}/>
   for index, shelf in scene.shelves key index {
-    <g class="course paint-{index}" class.lit={focus.has(index)}>
+    <g class="course paint-{index}" class.lit={focus.has(index) or scene.answer.has(index)}>
       <Course shelf={shelf} until={@ends[index]} camera={camera}/>
     </g>
   }
