@@ -74,7 +74,7 @@ view Page() {
   <div class="page dark" on.keydown={hear(event)}>
     <header>
       <h1>"Which Shelves Will Meet"</h1>
-      if game.screen != :title { <Scoreboard shift={game.shift}/> }
+      if game.screen != :title { <Scoreboard series={game.series}/> }
       <button
         class="icon ghost"
         aria-label="Sound"
@@ -87,18 +87,18 @@ view Page() {
     <main>
       match game.screen {
         :title => <Title/>
-        :replay => <Replay round={game.shift.round}>
+        :replay => <Replay round={game.series.round}>
           <button class="primary" autofocus aria-describedby="verdict" on.click={game.move_on()}>
-            if game.shift.is_on_last_scene() { "See what fools you" } else { "Next scene" }
+            if game.series.is_on_last_scene() { "See what fools you" } else { "Next scene" }
           </button>
         </Replay>
         :summary => <Summary shift={game.shift}/>
-        :review(index) => <Replay round={game.shift.rounds()[index]}>
+        :review(index) => <Replay round={game.series.rounds()[index]}>
           <button class="primary" autofocus aria-describedby="verdict" on.click={game.end_review()}>
             "Back to the summary"
           </button>
         </Replay>
-        :ready | :playing => <Play round={game.shift.round} is_waiting={game.screen == :ready}/>
+        :ready | :playing => <Play round={game.series.round} is_waiting={game.screen == :ready}/>
       }
     </main>
     <toasts.ToastList/>

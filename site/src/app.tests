@@ -147,10 +147,10 @@ fn shelf_for(event: KeyEvent) -> Size? {
 test "a Russian key means the letter in its place, and a French one the letter that it types" {
   var shift = Shift(7)
   for (key, code) in [("с", "KeyC"), ("в", "KeyD")] {
-    if shelf_for(KeyEvent { key, code }) is some(index) { shift.tap(index) }
+    if shelf_for(KeyEvent { key, code }) is some(index) { shift.series.tap(index) }
   }
 
-  expect shift.round.verdict() == :spotted
+  expect shift.series.round.verdict() == :spotted
   expect shelf_for(KeyEvent { key: "Ф", code: "KeyA", shift: true }) == 0
   expect shelf_for(KeyEvent { key: "a", code: "KeyQ" }) == 0
   expect shelf_for(KeyEvent { key: "q", code: "KeyA" }) is none

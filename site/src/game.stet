@@ -15,6 +15,7 @@ pub var screen = Screen.title
 
 // Without a link, this is only a stand-in until `start` draws a number.
 pub var shift = Shift(linked_number() else 0)
+pub live series = @shift.series
 pub var is_from_link = linked_number() is not none
 pub var is_new_best = false
 
@@ -22,9 +23,9 @@ pub var is_new_best = false
 pub var is_repeat = false
 
 // No shelf moves before it can be seen, and no answer is shown while a call can still be made.
-tested claim if @screen == :ready { @shift.round.elapsed == 0 and @shift.round.held is none }
-tested claim if @screen is :replay | :summary | :review(_) { @shift.round.is_at_rest() }
-tested claim if @screen is :summary | :review(_) { @shift.is_on_last_scene() }
+tested claim if @screen == :ready { @series.round.elapsed == 0 and @series.round.held is none }
+tested claim if @screen is :replay | :summary | :review(_) { @series.round.is_at_rest() }
+tested claim if @screen is :summary | :review(_) { @series.is_on_last_scene() }
 
 live saved = storage.slot("which-shelves-will-meet.history", History {})
 pub live history = @saved.value
@@ -34,13 +35,13 @@ live saved_numbers = storage.slot("which-shelves-will-meet.seen", Seen())
 pub live seen = @saved_numbers.value
 
 // A shift is in the history from the moment that its score is final, since the tab may then close.
-tested claim if @shift.is_decided() and not @is_repeat {
-  @history.best_score >= @shift.score() and @history.shifts.has(all_judgments(@shift.rounds()))
+tested claim if @series.is_decided() and not @is_repeat {
+  @history.best_score >= @series.score() and @history.shifts.has(all_judgments(@series.rounds()))
 }
 
 // Only a whole shift is saved.
 task ask_before_leaving {
-  run while @shift.is_half_played()
+  run while @series.is_half_played()
 
   await router.ask_before_leaving("Leave this shift? Its scenes so far won't be kept.")
 }
@@ -75,21 +76,21 @@ pub fn start_another() {
 }
 
 pub fn tap(index: Size) {
-  if @screen != :playing or @shift.round.ending is not none { return }
-  was_held = @shift.round.held
-  @shift.tap(index)
-  if @shift.round.verdict() is some(verdict) {
+  if @screen != :playing or @series.round.ending is not none { return }
+  was_held = @series.round.held
+  @shift.series.tap(index)
+  if @series.round.verdict() is some(verdict) {
     conclude(if verdict == :spotted { :spotted } else { :fooled })
-  } else if @shift.round.held != was_held {
+  } else if @series.round.held != was_held {
     sound.play(if was_held is none { :hold } else { :let_go })
   }
 }
 
-pub fn let_go() { @shift.let_go() }
+pub fn let_go() { @shift.series.let_go() }
 
 pub fn move_on() {
   if @screen != :replay { return }
-  if @shift.is_on_last_scene() {
+  if @series.is_on_last_scene() {
     @screen = :summary
   } else {
     @shift.move_on()
@@ -109,11 +110,11 @@ action play_scene() {
   await sleep(1200ms)
   var clock = await device.FrameClock.start()
   @screen = :playing
-  while not @shift.round.is_at_rest() {
+  while not @series.round.is_at_rest() {
     gap = await clock.tick()
-    was_open = @shift.round.ending is none
-    @shift.advance(gap)
-    if was_open and @shift.round.ending is not none { conclude(:too_late) }
+    was_open = @series.round.ending is none
+    @shift.series.advance(gap)
+    if was_open and @series.round.ending is not none { conclude(:too_late) }
   }
 
   @screen = :replay
@@ -121,8 +122,8 @@ action play_scene() {
 
 // This runs once a scene, as the brakes come on.
 fn conclude(cue: sound.Cue) {
-  if @shift.scene_number() == 1 { remember_shift() }
-  if @shift.is_decided() { save_shift() }
+  if @series.scene_number() == 1 { remember_shift() }
+  if @series.is_decided() { save_shift() }
   sound.play(cue)
 }
 
@@ -135,7 +136,7 @@ fn save_shift() {
   @is_new_best = false
   if @is_repeat { return }
 
-  (score, judged) = (@shift.score(), all_judgments(@shift.rounds()))
+  (score, judged) = (@series.score(), all_judgments(@series.rounds()))
   @is_new_best = score > @history.best_score and not @history.shifts.is_empty()
   @saved.change(it => it.add(score, judged))
 }

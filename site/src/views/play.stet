@@ -35,7 +35,7 @@ pub view Play(round: Round, is_waiting: Bool) {
       </svg>
       if is_waiting {
         <p class="announcement">
-          <strong>"Scene {game.shift.scene_number()}"</strong>
+          <strong>"Scene {game.series.scene_number()}"</strong>
           <span>"{round.scene.shelves.size} shelves, one collision course"</span>
         </p>
       }

@@ -17,6 +17,7 @@ data Line {
   time: Int,
   points: Int,
 }
+
 Line is fields.Fields
 
 fn line_of(index: Int, round: Round) -> Line {

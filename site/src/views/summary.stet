@@ -15,7 +15,7 @@ type Period = latest | recent
 fn challenge(shift: Shift) {
   link = "{window.location.origin}{window.location.pathname}?shift={shift.number}"
   scenes = if game.is_repeat { "a repeat of these nine scenes" } else { "these nine scenes" }
-  if await Clipboard.write("I scored {shift.score().with_commas()} on {scenes}: {link}") {
+  if await Clipboard.write("I scored {shift.series.score().with_commas()} on {scenes}: {link}") {
     toasts.show("Copied your score, with a link to the same nine scenes.", kind: :success)
   } else {
     toasts.show("This browser wouldn't copy the link. It's {link}", duration: 0s)
@@ -25,11 +25,11 @@ fn challenge(shift: Shift) {
 pub view Summary(shift: Shift) {
   var period = Period.latest
 
-  live rounds = shift.rounds()
+  live rounds = shift.series.rounds()
   live judged = if @period == :latest { all_judgments(@rounds) } else { game.history.judgments() }
 
   // A shift that counts is the best so far even if the browser had no room to save it.
-  live best = max(game.history.best_score, if game.is_repeat { 0 } else { shift.score() })
+  live best = max(game.history.best_score, if game.is_repeat { 0 } else { shift.series.score() })
 
   live call_times =
     @rounds.filter(round => round.verdict() == :spotted).filter_map(round => round.ending?.time)
@@ -38,7 +38,7 @@ pub view Summary(shift: Shift) {
     <header>
       <hgroup>
         <p>"Shift {shift.number} is over"</p>
-        <h2 tabindex="-1" autofocus>"{shift.score().with_commas()} points"</h2>
+        <h2 tabindex="-1" autofocus>"{shift.series.score().with_commas()} points"</h2>
         if game.is_repeat { <p>"Played before, so not counted"</p> }
       </hgroup>
       <dl class="figures">
