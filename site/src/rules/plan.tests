@@ -65,7 +65,7 @@ test "the answer's letters give nothing away" {
 }
 
 // This solves for where two paths cross, which the planner never does.
-fn paths_cross(a: Shelf, b: Shelf) -> Bool {
+pub fn paths_cross(a: Shelf, b: Shelf) -> Bool {
   offset = b.start.minus(a.start)
   turn = F64(a.velocity.cross(b.velocity))
   [a, b].all(shelf => 0.0 <= F64(offset.cross(shelf.velocity)) / turn <= 12_000.0)

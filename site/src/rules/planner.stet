@@ -19,21 +19,29 @@ const room_at_rest = 250_000
 // A layout that has no room for its next shelves after this many tries is thrown away.
 const patience = 4000
 
-// Lays out a scene whose collision course is of the given kind.
-pub fn lay_out(edit rng: Rng, level: Level, kind: Kind) -> Scene {
+// Lays out a scene whose collision course is of the given kind. With `has_twin`, so is one of its
+// near misses.
+pub fn lay_out(edit rng: Rng, level: Level, kind: Kind, has_twin: Bool = false) -> Scene {
   loop {
-    if attempt(edit rng, level, kind) is some(scene) { return scene }
+    if attempt(edit rng, level, kind, has_twin) is some(scene) { return scene }
   }
 }
 
-fn attempt(edit rng: Rng, level: Level, kind: Kind) -> Scene? {
+type Role = answer(Kind) | twin(Kind) | decoy
+
+fn attempt(edit rng: Rng, level: Level, kind: Kind, has_twin: Bool) -> Scene? {
   // The pair that's placed first gets the pick of the floor, so that mustn't always be the answer.
   pair_count = level.shelf_count / 2
   answer_turn = rng.below(pair_count)
+  var roles = List.filled(pair_count, Role.decoy)
+  roles[answer_turn] = :answer(kind)
+  if has_twin {
+    roles[(answer_turn + rng.between(1, pair_count - 1)) % pair_count] = :twin(kind)
+  }
+
   var shelves = List<Shelf>(), meeting_time: Size = 0
-  for turn in 0..pair_count {
-    encounter =
-      try place_pair(edit rng, shelves, level, if turn == answer_turn { kind } else { none })
+  for turn, role in roles {
+    encounter = try place_pair(edit rng, shelves, level, role)
     shelves.extend([encounter.first, encounter.second])
     if turn == answer_turn { meeting_time = encounter.time }
   }
@@ -66,13 +74,14 @@ fn crosses_lane(shelf: Shelf, other: Shelf) -> Bool {
 // Two shelves that meet or pass at about the given time.
 data Encounter { first: Shelf, second: Shelf, time: Size }
 
-// Finds room for a collision course of the given kind, or for a near miss if there's no kind.
-fn place_pair(edit rng: Rng, placed: [Shelf], level: Level, kind: Kind?) -> Encounter? {
+// Finds room for a collision course or a near miss.
+fn place_pair(edit rng: Rng, placed: [Shelf], level: Level, role: Role) -> Encounter? {
+  kinds = all_kinds()
   for _ in 0..patience {
-    encounter = if kind is some(wanted) {
-      collision(edit rng, wanted)
-    } else {
-      near_miss(edit rng, level)
+    encounter = match role {
+      :answer(kind) => collision(edit rng, kind)
+      :twin(kind) => near_miss(edit rng, level, kind)
+      :decoy => near_miss(edit rng, level, kinds[rng.below(kinds.size)])
     }
 
     if fits(encounter.first, placed, level) and fits(encounter.second, placed, level) {
@@ -132,9 +141,8 @@ fn warning_time(a: Shelf, b: Shelf) -> Size {
 
 // A decoy is a collision course whose shelves have been nudged apart, so nothing else gives it
 // away.
-fn near_miss(edit rng: Rng, level: Level) -> Encounter {
-  kinds = all_kinds()
-  hit = collision(edit rng, kinds[rng.below(kinds.size)])
+fn near_miss(edit rng: Rng, level: Level, kind: Kind) -> Encounter {
+  hit = collision(edit rng, kind)
   step = sidestep(edit rng, hit.first, hit.second, level)
 
   Encounter { ..hit, first: nudged(hit.first, step, -0.5), second: nudged(hit.second, step, 0.5) }
