@@ -6,6 +6,6 @@ limits site
   // Only a Shift may deal a shift's scenes, so that no screen can show one before its turn.
   only site/src/rules/shift may use site/src/rules/plan.scene_of
   // Nothing else may put a scene in a series.
-  only site/src/rules/shift may use site/src/rules/series.Series.new, site/src/rules/series.Series.move_on
+  only site/src/rules/shift, site/src/rules/drill may use site/src/rules/series.Series.new, site/src/rules/series.Series.move_on
 
 ui site/
