@@ -16,23 +16,24 @@ pub data Highlight {
   approach: Approach,
   crossing: Crossing,
   is_collision: Bool = false,
+  is_look_alike: Bool = false,
   // Whether the gap was still narrowing when one of the two left the floor.
   is_cut_short: Bool = false,
 }
 
 // The collision comes first, and then the misses from the narrowest. The pair that the player
-// called is always among them, however widely it missed.
-pub fn highlights(scene: Scene, call: Pair?) -> List<Highlight> {
+// called is always among them, however widely it missed, and so is a drill's look-alike.
+pub fn highlights(scene: Scene, call: Pair?, look_alike: Pair? = none) -> List<Highlight> {
   var misses = all_pairs(scene.shelves.size)
     .filter(pair => pair != scene.answer)
-    .map(pair => miss(scene, pair))
+    .map(pair => Highlight { ..miss(scene, pair), is_look_alike: pair == look_alike })
   misses.sort_by(found => found.approach.gap().ordered_bits())
 
   var shown: List<Highlight> = [collision(scene)], near_misses = 0
   for found in misses {
     is_among_narrowest = is_near_miss(found) and near_misses < misses_shown
     if is_among_narrowest { near_misses += 1 }
-    if is_among_narrowest or found.pair == call { shown.push(found) }
+    if is_among_narrowest or found.pair == call or found.is_look_alike { shown.push(found) }
   }
 
   shown

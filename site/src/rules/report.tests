@@ -1,3 +1,5 @@
+import ./crossing { Kind }
+import ./drill_scene { DrillScene }
 import ./plan { SceneIndex, ShiftNumber, scene_of }
 import ./samples { gliding, scene_of_three, three_shelves }
 
@@ -66,4 +68,24 @@ test "in any scene, the four narrowest near misses are shown, and a call only ad
     misses = decoys.map(it => it.0).filter(pair => narrowest.has(pair) or pair == call)
     expect highlights(scene, call).map(found => found.pair) == [scene.answer] + misses
   }
+}
+
+test "a look-alike is listed and marked once, even if four other misses are narrower" {
+  set_time_limit(120s)
+  var crowded_out = 0
+  for seed in 1_000_000..1_000_040 {
+    dealt = DrillScene.deal(seed, Kind { angle: :square, speed: :matched }, 9)
+    usual = highlights(dealt.scene, none).map(found => found.pair)
+    if not usual.has(dealt.look_alike) { crowded_out += 1 }
+
+    for call in [none, some(dealt.look_alike), some(dealt.scene.answer)] {
+      shown = highlights(dealt.scene, call, look_alike: dealt.look_alike)
+      [marked] = shown.filter(found => found.is_look_alike) else panic("one should be marked")
+      expect marked.pair == dealt.look_alike and 0.45 <= marked.approach.gap() <= 0.675
+      expect shown.map(found => found.pair)
+        == if usual.has(marked.pair) { usual } else { usual + [marked.pair] }
+    }
+  }
+
+  expect crowded_out > 0
 }
