@@ -5,6 +5,7 @@
 @import "./styles/tower.css";
 @import "./styles/replay.css";
 @import "./styles/summary.css";
+@import "./styles/drills.css";
 @import "./styles/title.css";
 
 @palette { color: #ffc531; gray: cool }

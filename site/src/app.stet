@@ -6,6 +6,7 @@ import ./device
 import ./game
 import ./rules/plan { levels, scene_count }
 import ./sound
+import ./views/drills { Drills }
 import ./views/play { Play }
 import ./views/replay { Replay }
 import ./views/scoreboard { Scoreboard }
@@ -74,7 +75,7 @@ view Page() {
   <div class="page dark" on.keydown={hear(event)}>
     <header>
       <h1>"Which Shelves Will Meet"</h1>
-      if game.screen != :title { <Scoreboard series={game.series}/> }
+      if game.screen is not :title | :drills { <Scoreboard series={game.series} drill_scene={game.drill_scene}/> }
       <button
         class="icon ghost"
         aria-label="Sound"
@@ -87,13 +88,20 @@ view Page() {
     <main>
       match game.screen {
         :title => <Title/>
-        :replay => <Replay round={game.series.round}>
+        :drills => <Drills/>
+        :replay => <Replay round={game.series.round} look_alike={game.drill_scene?.look_alike}>
           <button class="primary" autofocus aria-describedby="verdict" on.click={game.move_on()}>
-            if game.series.is_on_last_scene() { "See what fools you" } else { "Next scene" }
+            if not game.series.is_on_last_scene() {
+              "Next scene"
+            } else if game.drill is none {
+              "See what fools you"
+            } else {
+              "See how you did"
+            }
           </button>
         </Replay>
         :summary => <Summary shift={game.shift}/>
-        :review(index) => <Replay round={game.series.rounds()[index]}>
+        :review(index) => <Replay round={game.series.rounds()[index]} look_alike={game.drill_scene?.look_alike}>
           <button class="primary" autofocus aria-describedby="verdict" on.click={game.end_review()}>
             "Back to the summary"
           </button>

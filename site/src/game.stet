@@ -1,26 +1,41 @@
-// The game's state: which screen is up, and the shift that's being played.
+// The game's state: which screen is up, and the shift or the drill that's being played.
 import router
 import storage
 import ./device
+import ./rules/crossing { Kind }
+import ./rules/drill { Drill }
+import ./rules/drill_scene { DrillLevel, DrillScene, DrillSeed }
 import ./rules/history { History }
 import ./rules/plan { ShiftNumber }
+import ./rules/progress { Practice }
 import ./rules/seen { Seen }
+import ./rules/series { Series }
 import ./rules/shift { Shift }
 import ./rules/tally { all_judgments }
 import ./sound
 
-pub type Screen = title | ready | playing | replay | summary | review(index: Int)
+pub type Screen = title | drills | ready | playing | replay | summary | review(index: Int)
 
 pub var screen = Screen.title
 
 // Without a link, this is only a stand-in until `start` draws a number.
 pub var shift = Shift(linked_number() else 0)
-pub live series = @shift.series
 pub var is_from_link = linked_number() is not none
 pub var is_new_best = false
 
 // This is settled as each shift's first scene ends.
 pub var is_repeat = false
+
+// While there's a drill, the screens show that, and the shift is left alone.
+pub var drill: Drill? = none
+pub live series = if @drill is some(drill) { drill.series } else { @shift.series }
+
+// The drill's scene that's on the screen, if any is.
+pub live drill_scene: DrillScene? = match (@drill, @screen) {
+  (some(drill), :ready | :playing | :replay) => drill.dealt.last()
+  (some(drill), :review(index)) => drill.dealt[index]
+  else => none
+}
 
 // No shelf moves before it can be seen, and no answer is shown while a call can still be made.
 tested claim if @screen == :ready { @series.round.elapsed == 0 and @series.round.held is none }
@@ -34,14 +49,18 @@ pub live history = @saved.value
 live saved_numbers = storage.slot("which-shelves-will-meet.seen", Seen())
 pub live seen = @saved_numbers.value
 
+live saved_practice = storage.slot("which-shelves-will-meet.drills", Practice())
+pub live practice = @saved_practice.value
+
 // A shift is in the history from the moment that its score is final, since the tab may then close.
-tested claim if @series.is_decided() and not @is_repeat {
-  @history.best_score >= @series.score() and @history.shifts.has(all_judgments(@series.rounds()))
+tested claim if @shift.series.is_decided() and not @is_repeat {
+  @history.best_score >= @shift.series.score()
+    and @history.shifts.has(all_judgments(@shift.series.rounds()))
 }
 
 // Only a whole shift is saved.
 task ask_before_leaving {
-  run while @series.is_half_played()
+  run while @shift.series.is_half_played()
 
   await router.ask_before_leaving("Leave this shift? Its scenes so far won't be kept.")
 }
@@ -71,14 +90,38 @@ pub fn start() {
 pub fn start_another() {
   // A link's shift number would otherwise stay in the address.
   router.replace("/")
+  @drill = none
   deal_at_random()
   play_scene()
+}
+
+pub fn open_drills() { @screen = :drills }
+
+// The grid is opened before anything has been played, or after it's over.
+pub fn close_drills() { @screen = if @series.is_decided() { :summary } else { :title } }
+
+fn random_seed() -> DrillSeed { 1_000_000 + Random.below(1_000_000_000_000_000) }
+
+// Another tab may be drilling the same kind.
+fn newest_level(kind: Kind) -> DrillLevel {
+  @saved_practice.read_again()
+  @practice.of(kind).level
+}
+
+pub fn start_drill(kind: Kind) {
+  sound.wake()
+  @drill = Drill(kind, newest_level(kind), random_seed())
+  play_scene()
+}
+
+fn change_series(change: fn(edit Series)) {
+  if edit @drill is some(drill) { change(edit drill.series) } else { change(edit @shift.series) }
 }
 
 pub fn tap(index: Size) {
   if @screen != :playing or @series.round.ending is not none { return }
   was_held = @series.round.held
-  @shift.series.tap(index)
+  change_series(it => it.tap(index))
   if @series.round.verdict() is some(verdict) {
     conclude(if verdict == :spotted { :spotted } else { :fooled })
   } else if @series.round.held != was_held {
@@ -86,16 +129,22 @@ pub fn tap(index: Size) {
   }
 }
 
-pub fn let_go() { @shift.series.let_go() }
+pub fn let_go() { change_series(it => it.let_go()) }
 
 pub fn move_on() {
   if @screen != :replay { return }
   if @series.is_on_last_scene() {
-    @screen = :summary
+    @screen = if @drill is none { :summary } else { :drills }
   } else {
-    @shift.move_on()
+    deal_next_scene()
     play_scene()
   }
+}
+
+fn deal_next_scene() {
+  kind = @drill?.kind else return @shift.move_on()
+  (level, seed) = (newest_level(kind), random_seed())
+  if edit @drill is some(drill) { drill.move_on(level, seed) }
 }
 
 pub fn review(index: Int) { @screen = :review(index) }
@@ -113,7 +162,7 @@ action play_scene() {
   while not @series.round.is_at_rest() {
     gap = await clock.tick()
     was_open = @series.round.ending is none
-    @shift.series.advance(gap)
+    change_series(it => it.advance(gap))
     if was_open and @series.round.ending is not none { conclude(:too_late) }
   }
 
@@ -122,9 +171,20 @@ action play_scene() {
 
 // This runs once a scene, as the brakes come on.
 fn conclude(cue: sound.Cue) {
-  if @series.scene_number() == 1 { remember_shift() }
-  if @series.is_decided() { save_shift() }
+  if @drill is some(drill) {
+    save_level(drill)
+  } else {
+    if @series.scene_number() == 1 { remember_shift() }
+    if @series.is_decided() { save_shift() }
+  }
+
   sound.play(cue)
+}
+
+fn save_level(ended: Drill) {
+  step = ended.step() else panic("the scene hasn't ended")
+  (kind, is_last_scene) = (ended.kind, ended.series.is_decided())
+  _ = @saved_practice.change(it => it.record(kind, step, is_last_scene))
 }
 
 fn remember_shift() {

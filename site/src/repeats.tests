@@ -55,7 +55,7 @@ fn open_link(shift: Int) -> BrowserTab {
 }
 
 // The first screen's button, and any warning that's beside it.
-fn offer(tab: BrowserTab) -> Text { text_of(tab, ".title button, .title .hint") }
+fn offer(tab: BrowserTab) -> Text { text_of(tab, ".title .primary, .title .hint") }
 
 fn offer_for(shift: Int) -> Text {
   tab = open_link(shift)

@@ -1,5 +1,5 @@
 // How the page names shelves and writes its numbers.
-import ./rules/crossing { Crossing }
+import ./rules/crossing { Crossing, Kind }
 import ./rules/pair { Pair }
 import ./rules/tally { Judgment }
 
@@ -12,6 +12,7 @@ pub fn meters(length: F64) -> Text { "{length.to_fixed(2)} m" }
 pub fn speed_gap(centimeters: Int) -> Text { "{(F64(centimeters) / 100.0).to_fixed(2)} m/s" }
 
 pub fn crossing(of: Crossing) -> Text { "{of.degrees}°, speeds {speed_gap(of.speed_gap)} apart" }
+pub fn kind_name(kind: Kind) -> Text { "{kind.angle.label}, {kind.speed.label.lower_ascii()}" }
 pub fn judgment(of: Judgment) -> Text { "{of.mark.label}: {crossing(of.crossing)}" }
 
 expect crossing(Crossing { degrees: 37, speed_gap: 5 }) == "37°, speeds 0.05 m/s apart"

@@ -8,6 +8,7 @@
   --safety: #ffc531;
   --good: #5fe0a0;
   --bad: #ff6b6b;
+  --cool: #9fc4ff;
   --radius: 10px;
   --bar: 4rem;
   background: var(--night);
@@ -47,6 +48,10 @@ body { background: var(--night); }
 
 .score { margin: 0; color: var(--faint); white-space: nowrap; }
 .score b { color: var(--ink); font-size: 1.25rem; }
+
+.so-far { display: grid; grid-template-columns: minmax(0, 1fr); gap: 0.2rem; }
+.drilling { margin: 0; font-size: 0.9rem; line-height: 1.1; }
+.drilling b { color: var(--safety); white-space: nowrap; }
 
 .lamps { display: flex; gap: 5px; margin: 0; padding: 0; list-style: none; }
 .lamps li { width: 20px; height: 10px; margin: 0; border-radius: 3px; background: var(--line); }
@@ -89,6 +94,8 @@ body { background: var(--night); }
   .page { padding-inline: 0.6rem; }
   .page > header { gap: 0.75rem; }
   .page > header:has(.lamps) h1 { position: absolute; clip-path: inset(50%); }
-  .lamps { min-width: 0; margin-right: auto; gap: 4px; }
+  .so-far { min-width: 0; margin-right: auto; }
+  .drilling { font-size: 0.85rem; }
+  .lamps { gap: 4px; }
   .lamps li { width: 16px; }
 }

@@ -18,6 +18,7 @@
 .announcement { position: absolute; inset: 3rem 0 0; display: grid; place-content: center; margin: 0; text-align: center; }
 .announcement strong { font-size: clamp(2.5rem, 7vw, 4.5rem); line-height: 1.1; }
 .announcement span { color: var(--faint); font-size: 1.15rem; }
+.announcement b { color: var(--safety); font-size: 1.5rem; }
 
 .keypad { display: grid; grid-template-columns: repeat(5, 1fr); gap: 0.5rem; }
 

@@ -40,7 +40,9 @@
 .names, .by { align-self: end; }
 .by { font-weight: 700; }
 .collision .by { color: var(--bad); }
-.yours { margin-left: 0.25rem; color: var(--safety); font-size: 0.8rem; }
+.yours, .look-alike { margin-left: 0.25rem; font-size: 0.8rem; white-space: nowrap; }
+.yours { color: var(--safety); }
+.look-alike { color: var(--cool); }
 
 .close-up { grid-row: span 2; width: 3.25rem; height: 3.25rem; border-radius: 8px; background: var(--night); }
 .close-up.upright { rotate: 90deg; }

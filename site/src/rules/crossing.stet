@@ -19,6 +19,7 @@ pub table SpeedBand | label: Str | range: Str         | least: Int | most: Int {
 }
 
 pub data Kind { angle: AngleBand, speed: SpeedBand }
+pub Kind is Json
 
 pub fn all_kinds() -> List<Kind> {
   AngleBand.all.flat_map(angle => SpeedBand.all.map(speed => Kind { angle, speed }))

@@ -20,7 +20,7 @@ pub fn Progress.new() -> Progress {
 pub type Step = up | stay | down
 
 // Notes that one of this kind's scenes has ended, and returns the level that it leaves.
-pub fn Progress.record(edit self, step: Step, is_last_scene: Bool) -> DrillLevel {
+fn Progress.record(edit self, step: Step, is_last_scene: Bool) -> DrillLevel {
   claim result == @level
   claim @level - old @level == match step {
     :up => if old @level < 9 { 1 } else { 0 }
@@ -53,12 +53,40 @@ pub fn Progress.record(edit self, step: Step, is_last_scene: Bool) -> DrillLevel
   @level
 }
 
+// What's saved of every kind's drills.
+pub type Practice { kinds: Map<Kind, Progress> }
+pub Practice is Json
+
+pub fn Practice.new() -> Practice {
+  claim every kind: Kind { result.of(kind) == Progress() }
+
+  Practice { kinds: Map() }
+}
+
+pub fn Practice.of(self, kind: Kind) -> Progress { @kinds.get(kind) else Progress() }
+
+spec fn recorded(progress: Progress, step: Step, is_last_scene: Bool) -> Progress {
+  var after = copy progress
+  _ = after.record(step, is_last_scene)
+  after
+}
+
+pub fn Practice.record(edit self, kind: Kind, step: Step, is_last_scene: Bool) -> DrillLevel {
+  claim @of(kind) == recorded((old self).of(kind), step, is_last_scene)
+  claim result == @of(kind).level
+
+  // Drilling one kind never touches another.
+  claim every other: Kind { other == kind or @of(other) == (old self).of(other) }
+
+  @kinds.get_or_insert(kind, Progress()).record(step, is_last_scene)
+}
+
 // A kind, its level, and how many of its collisions have been missed in the history.
 pub data Standing { kind: Kind, level: DrillLevel, misses: Size }
 
-pub fn standings(judged: [Judgment], level_of: fn(Kind) -> DrillLevel) -> List<Standing> {
+pub fn standings(judged: [Judgment], practice: Practice) -> List<Standing> {
   all_kinds().map(kind => {
-    Standing { kind, level: level_of(kind), misses: of_kind(judged, kind).missed }
+    Standing { kind, level: practice.of(kind).level, misses: of_kind(judged, kind).missed }
   })
 }
 

@@ -11,7 +11,9 @@ const oncoming_uneven = Kind { angle: :oncoming, speed: :uneven }
 
 // Every kind is at level 3, apart from any that's been raised to 4.
 fn suggestion(history: [Judgment], raised: Kind? = none) -> Kind? {
-  suggested(standings(history, kind => if kind == raised { 4 } else { 3 }))?.kind
+  var practice = Practice()
+  if raised is some(kind) { _ = practice.record(kind, :up, false) }
+  suggested(standings(history, practice))?.kind
 }
 
 test "the kind with the most misses is suggested, whatever its share or its level" {

@@ -53,6 +53,7 @@ pub view Findings(round: Round, shown: List<Highlight>, focus: Pair, on.choose: 
           <CloseUp scene={round.scene} found={found}/>
           <span class="names">
             <b>{pair_name(found.pair)}</b>
+            if found.is_look_alike { " " <span class="look-alike">"look-alike"</span> }
             if found.pair == round.call() { " " <span class="yours">"your call"</span> }
           </span>
           <span class="by">

@@ -37,6 +37,7 @@ pub view Play(round: Round, is_waiting: Bool) {
         <p class="announcement">
           <strong>"Scene {game.series.scene_number()}"</strong>
           <span>"{round.scene.shelves.size} shelves, one collision course"</span>
+          if game.drill_scene is some(shown) { <b>"Level {shown.level}"</b> }
         </p>
       }
     </div>

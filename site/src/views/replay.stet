@@ -3,6 +3,7 @@ import icons { Icon }
 import extra/gestures
 import ../device
 import ../rules/camera { Camera }
+import ../rules/pair { Pair }
 import ../rules/report { Highlight, highlights, replay_span }
 import ../rules/round { Round }
 import ../words { seconds }
@@ -13,8 +14,8 @@ import ./tower { Tower }
 const usual_turn = -24.0
 
 // The children are the buttons that lead on from here.
-pub view Replay(round: Round, children: view()) {
-  live shown = highlights(round.scene, round.call())
+pub view Replay(round: Round, look_alike: Pair?, children: view()) {
+  live shown = highlights(round.scene, round.call(), look_alike: look_alike)
   live span = replay_span(@shown)
 
   var focus = round.call() else round.scene.answer

@@ -36,6 +36,7 @@ pub view Title() {
             "Start a shift"
           }
         </button>
+        <button on.click={game.open_drills()}>"Drills"</button>
         if @is_seen {
           <p id="seen" class="hint">"You've seen these scenes, so this won't count."</p>
         }

@@ -1,0 +1,149 @@
+// Drilling one kind of crossing, as a player does it.
+import test_tabs { BrowserTab, css, open_tab, wait }
+import ./player {
+  FakeSpeaker, call, move_on, text_of, the_collision, wait_for_replay, wait_for_shelves,
+}
+import ./sound { Speaker }
+
+with test_tabs, Speaker = FakeSpeaker {}
+
+pub fn open_grid() -> BrowserTab {
+  tab = open_tab("/")
+  tab.set_frame_rate(4)
+  tab.click("Drills")
+  tab
+}
+
+const kind_names: List<Text> = [
+  "Merging, matched", "Merging, uneven", "Merging, lopsided",
+  "Side-on, matched", "Side-on, uneven", "Side-on, lopsided",
+  "Oncoming, matched", "Oncoming, uneven", "Oncoming, lopsided",
+]
+
+pub fn begin_drill(kind: Str) -> BrowserTab {
+  tab = open_grid()
+  tab.click(css(".kinds b", text: kind))
+  tab
+}
+
+fn grid_levels(tab: BrowserTab) -> Text {
+  tab.texts(css(".kinds .level")).join("").replace("Level ", "")
+}
+
+// The levels that a new tab's grid shows, row by row.
+fn saved_levels() -> Text {
+  tab = open_grid()
+  levels = grid_levels(tab)
+  tab.close()
+  levels
+}
+
+pub type Call = right | wrong | late
+
+// Ends a scene that's about to begin, and leaves its shelves braking.
+pub fn end_scene(tab: BrowserTab, how: Call) {
+  wait_for_shelves(tab)
+  if how == :late { return wait(8250ms) }
+  answer = the_collision(tab)
+  call(tab, if how == :right { answer } else if answer == (0, 1) { (0, 2) } else { (0, 1) })
+}
+
+// Plays these scenes and their replays, and returns each one's level and its number of shelves.
+pub fn play(tab: BrowserTab, calls: [Call]) -> List<(Int, Int)> {
+  var played = List<(Int, Int)>()
+  for how in calls {
+    wait_for_shelves(tab)
+    level = text_of(tab, ".drilling b").replace("Level ", "").to_int() else panic("no level shows")
+    played.push((level, tab.count(css(".shelf"))))
+    end_scene(tab, how)
+    move_on(tab)
+  }
+
+  played
+}
+
+const drills_key = "which-shelves-will-meet.drills"
+
+// Saves side-on, lopsided at this level, as another tab would.
+pub fn set_level(tab: BrowserTab, level: Int, endings: Str = "", is_heard: Bool = true) {
+  kind = `{"angle":"square","speed":"lopsided"}`
+  text = "\{\"kinds\":[[{kind},\{\"level\":{level},\"endings\":[{endings}]}]]}"
+  tab.store(:local, drills_key, text, is_heard: is_heard)
+}
+
+test "the grid has all nine kinds at level 3, and leads back to a link's first screen" {
+  tab = open_tab("/?shift=7")
+  tab.click("Drills")
+  expect tab.texts(css(".kinds b")) == kind_names and grid_levels(tab) == "333333333"
+  expect tab.texts(css(".kinds .misses")) == List.filled(9, "0 misses")
+  expect tab.count(css(".kinds svg")) == 9 and tab.count(css(".lamps")) == 0
+  tab.click("Back")
+
+  expect tab.is_visible("Start shift 7")
+}
+
+test "a drill's scene is named, played, scored and heard as a shift's is" {
+  tab = begin_drill("Oncoming, matched")
+  expect text_of(tab, ".announcement *") == "Scene 1 | 6 shelves, one collision course | Level 3"
+  end_scene(tab, :right)
+  wait_for_replay(tab)
+
+  expect text_of(tab, ".drilling") == "Oncoming, matched Level 3"
+  expect text_of(tab, ".verdict h2") == "Spotted! +775" and text_of(tab, ".score b") == "775"
+  expect Speaker.wake.calls.size == 1 and Speaker.start_tone.calls.size == 5
+}
+
+test "at level 1, calling the other two shelves is calling the look-alike" {
+  tab = open_grid()
+  set_level(tab, 1)
+  tab.click(css(".kinds b", text: "Side-on, lopsided"))
+  wait_for_shelves(tab)
+  answer = the_collision(tab)
+  [a, b] = [0, 1, 2, 3].filter(it => it != answer.0 and it != answer.1) else panic("two are left")
+  expect tab.count(css(".shelf")) == 4
+  call(tab, (a, b))
+  wait_for_replay(tab)
+
+  expect text_of(tab, ".verdict h2") == "Not those two" and tab.count(css(".look-alike")) == 1
+  expect text_of(tab, ".names:has(.yours)").ends_with(" look-alike your call")
+  gap = text_of(tab, "button:has(.look-alike) .by").replace(" m", "").to_float() else 0.0
+  expect 1.5 <= gap <= 2.25
+}
+
+test "tabs that drill different kinds both keep their progress" {
+  set_time_limit(120s)
+  (one, two) = (begin_drill("Merging, uneven"), begin_drill("Oncoming, lopsided"))
+  end_scene(one, :right)
+  end_scene(two, :wrong)
+  move_on(one)
+  end_scene(one, :right)
+
+  expect saved_levels() == "343333332"
+}
+
+test "a scene moves the level from where another tab has left it, and the next is dealt there" {
+  tab = begin_drill("Side-on, lopsided")
+  set_level(tab, 7, is_heard: false)
+  end_scene(tab, :wrong)
+  expect saved_levels() == "333336333"
+  set_level(tab, 2, is_heard: false)
+  move_on(tab)
+
+  expect play(tab, [:right]) == [(2, 5)] and saved_levels() == "333332333"
+}
+
+test "leaving a scene before it ends leaves the level alone" {
+  tab = begin_drill("Merging, matched")
+  _ = play(tab, [:right])
+  wait(8s)
+  tab.reload()
+
+  expect tab.browser_messages().is_empty() and saved_levels() == "333333333"
+}
+
+test "a drill's level still moves if the browser has no room to save it" {
+  tab = begin_drill("Merging, matched")
+  tab.set_storage_full(true)
+
+  expect play(tab, [:wrong, :wrong, :right, :right, :right]).map(it => it.0) == [3, 2, 1, 1, 2]
+}
