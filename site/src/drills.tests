@@ -1,8 +1,9 @@
 // Drilling one kind of crossing, as a player does it.
-import test_tabs { BrowserTab, css, open_tab, wait }
+import test_tabs { BrowserTab, css, open_blank_tab, open_tab, wait }
 import ./player {
-  FakeSpeaker, call, move_on, text_of, the_collision, wait_for_replay, wait_for_shelves,
+  FakeSpeaker, begin, call, move_on, text_of, the_collision, wait_for_replay, wait_for_shelves,
 }
+import ./rules/plan { scene_of }
 import ./sound { Speaker }
 
 with test_tabs, Speaker = FakeSpeaker {}
@@ -146,4 +147,101 @@ test "a drill's level still moves if the browser has no room to save it" {
   tab.set_storage_full(true)
 
   expect play(tab, [:wrong, :wrong, :right, :right, :right]).map(it => it.0) == [3, 2, 1, 1, 2]
+}
+
+// Plays a shift to its summary, with a right call at 4 s in every scene but the fifth and sixth.
+fn play_shift(shift: Int, fifth: Call, sixth: Call) -> BrowserTab {
+  tab = begin(shift, frame_rate: 4)
+  for index in 0..9 {
+    wait_for_shelves(tab)
+    wait(4s)
+    answer = scene_of(shift, index).answer
+    how: Call = if index == 4 { fifth } else if index == 5 { sixth } else { :right }
+    if how != :late {
+      call(tab, if how == :right { (answer.low, answer.high) } else { (0, 1) })
+    }
+
+    move_on(tab)
+  }
+
+  tab
+}
+
+fn suggested_in_grid(tab: BrowserTab) -> Text { text_of(tab, ".kinds button:has(.advice) b") }
+
+test "the summary ranks by collisions missed, and leads straight to the drill for them" {
+  set_time_limit(180s)
+  tab = play_shift(7, :wrong, :late)
+  expect text_of(tab, "h2") == "3,850 points"
+  expect text_of(tab, ".angles .count") == "missed 0 of 3 | missed 0 of 3 | missed 2 of 3"
+  expect text_of(tab, ".angles .details") == "all spotted | 1 false alarm | 2 missed"
+  expect text_of(tab, ".speeds .count") == "missed 1 of 3 | missed 1 of 3 | missed 0 of 3"
+  expect text_of(tab, "h4")
+    == "You were fooled most by oncoming angles. | You were fooled most by matched and uneven speeds."
+  expect tab.texts(css("tbody td"))[32..35] == ["Replay 5", "Fooled by A and B", "A and D"]
+
+  tab.click("Drills")
+  expect suggested_in_grid(tab) == "Oncoming, matched"
+  expect tab.texts(css(".kinds .misses"))
+    == List<Text>.filled(6, "0 misses") + ["1 miss", "1 miss", "0 misses"]
+  tab.click("Back")
+  expect text_of(tab, "h2") == "3,850 points"
+  tab.click("Drill oncoming, matched")
+
+  expect text_of(tab, ".drilling") == "Oncoming, matched Level 3"
+    and text_of(tab, ".score b") == "0"
+}
+
+test "with no misses, neither the summary nor the grid suggests a kind" {
+  set_time_limit(180s)
+  tab = play_shift(7, :right, :right)
+  expect text_of(tab, ".summary > header button") == "Challenge a friend | Drills | New shift"
+  tab.click("Drills")
+
+  expect tab.count(css(".kinds b")) == 9 and suggested_in_grid(tab) == ""
+}
+
+const history_key = "which-shelves-will-meet.history"
+const seen_key = "which-shelves-will-meet.seen"
+
+// What the page saved before there were drills, for shift 7 with a wrong call in scene 5 and none
+// in scene 6.
+const old_history = `{"best_score":3850,"shifts":[[`
+  + `{"crossing":{"degrees":110,"speed_gap":14},"mark":"spotted"},`
+  + `{"crossing":{"degrees":142,"speed_gap":79},"mark":"spotted"},`
+  + `{"crossing":{"degrees":31,"speed_gap":45},"mark":"spotted"},`
+  + `{"crossing":{"degrees":33,"speed_gap":80},"mark":"spotted"},`
+  + `{"crossing":{"degrees":125,"speed_gap":34},"mark":"missed"},`
+  + `{"crossing":{"degrees":75,"speed_gap":21},"mark":"false_alarm"},`
+  + `{"crossing":{"degrees":151,"speed_gap":8},"mark":"missed"},`
+  + `{"crossing":{"degrees":72,"speed_gap":34},"mark":"spotted"},`
+  + `{"crossing":{"degrees":40,"speed_gap":8},"mark":"spotted"},`
+  + `{"crossing":{"degrees":106,"speed_gap":69},"mark":"spotted"}]]}`
+
+fn open_with_old_save() -> BrowserTab {
+  tab = open_blank_tab()
+  tab.store(:local, history_key, old_history)
+  tab.store(:local, seen_key, `{"numbers":[7]}`)
+  tab.visit("/")
+  tab.set_frame_rate(4)
+  tab
+}
+
+test "an old save opens, and only the saved history decides the suggestion" {
+  set_time_limit(240s)
+  tab = open_with_old_save()
+  expect text_of(tab, ".score") == "Your best 3,850"
+  tab.click("Drills")
+  expect grid_levels(tab) == "333333333" and suggested_in_grid(tab) == "Oncoming, matched"
+
+  repeat = begin(7, frame_rate: 4)
+  for _ in 0..9 { move_on(repeat) }
+  expect repeat.texts(css(".count")) == List.filled(6, "missed 3 of 3")
+  expect repeat.is_visible("Drill oncoming, matched")
+
+  clean = play_shift(8, :right, :right)
+  expect clean.is_visible("No angle fooled you.") and clean.is_visible("Drill oncoming, matched")
+  clean.click("Last 2 shifts")
+  expect text_of(clean, ".angles .count") == "missed 0 of 6 | missed 0 of 6 | missed 2 of 6"
+  expect clean.is_visible("Drill oncoming, matched")
 }

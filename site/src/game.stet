@@ -51,6 +51,8 @@ pub live seen = @saved_numbers.value
 
 live saved_practice = storage.slot("which-shelves-will-meet.drills", Practice())
 pub live practice = @saved_practice.value
+pub live standings = progress.standings(@history.judgments(), @practice)
+pub live suggestion = progress.suggested(@standings)?.kind
 
 // A shift is in the history from the moment that its score is final, since the tab may then close.
 tested claim if @shift.series.is_decided() and not @is_repeat {

@@ -27,6 +27,8 @@
 .kinds .path { stroke-dasharray: 3 3; }
 .kinds .level { color: var(--safety); font-weight: 700; }
 .kinds .misses { color: var(--faint); }
+.kinds .suggested { box-shadow: inset 0 0 0 2px var(--safety); }
+.advice { position: absolute; top: 0; left: 0; padding: 0.1rem 0.6rem; border-radius: 14px 0 8px; color: var(--night); background: var(--safety); font-size: 0.8rem; font-weight: 700; }
 
 @media (max-width: 700px) {
   .kinds { gap: 0.4rem; }

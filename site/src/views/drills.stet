@@ -1,12 +1,9 @@
 // The grid of the nine kinds of crossing, from which a drill is chosen.
 import ../game
 import ../rules/crossing { Kind }
-import ../rules/progress { standings }
 import ../words { kind_name }
 
 pub view Drills() {
-  live all = standings(game.history.judgments(), game.practice)
-
   <div class="drills">
     <header>
       <h2 tabindex="-1" autofocus>"Drills"</h2>
@@ -16,15 +13,16 @@ pub view Drills() {
       "Nine scenes of one kind of crossing. Two right calls in a row raise its level, and a mistake lowers it. Misses are from your saved shifts."
     </p>
     <ul class="kinds">
-      for i, it in @all key i {
+      for i, it in game.standings key i {
         <li>
-          <button class="plain" on.click={game.start_drill(it.kind)}>
+          <button class="plain" class.suggested={it.kind == game.suggestion} on.click={game.start_drill(it.kind)}>
             <Sketch kind={it.kind}/>
             <b>{kind_name(it.kind)}</b>
             " "
             <span class="level">"Level {it.level}"</span>
             " "
             <span class="misses">{it.misses.with_noun("miss", "misses")}</span>
+            if it.kind == game.suggestion { " " <span class="advice">"Suggested"</span> }
           </button>
         </li>
       }

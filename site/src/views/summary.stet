@@ -6,7 +6,7 @@ import ../game
 import ../rules/plan { scene_count }
 import ../rules/shift { Shift }
 import ../rules/tally { all_judgments }
-import ../words { seconds }
+import ../words { kind_name, seconds }
 import ./blind_spots { BlindSpots }
 import ./scene_table { SceneTable }
 
@@ -58,6 +58,10 @@ pub view Summary(shift: Shift) {
       </dl>
       <div class="row">
         <button on.click={await challenge(shift)}>"Challenge a friend"</button>
+        if game.suggestion is some(kind) {
+          <button on.click={game.start_drill(kind)}>"Drill {kind_name(kind).lower_ascii()}"</button>
+        }
+        <button on.click={game.open_drills()}>"Drills"</button>
         <button class="primary" on.click={game.start_another()}>"New shift"</button>
       </div>
     </header>
