@@ -6,6 +6,7 @@ import ./device
 import ./game
 import ./rules/plan { levels, scene_count }
 import ./sound
+import ./views/drill_summary { DrillSummary }
 import ./views/drills { Drills }
 import ./views/play { Play }
 import ./views/replay { Replay }
@@ -100,7 +101,11 @@ view Page() {
             }
           </button>
         </Replay>
-        :summary => <Summary shift={game.shift}/>
+        :summary => if game.drill is some(drill) {
+          <DrillSummary drill={drill} end={game.level_reached}/>
+        } else {
+          <Summary shift={game.shift}/>
+        }
         :review(index) => <Replay round={game.series.rounds()[index]} look_alike={game.drill_scene?.look_alike}>
           <button class="primary" autofocus aria-describedby="verdict" on.click={game.end_review()}>
             "Back to the summary"

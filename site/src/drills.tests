@@ -1,7 +1,8 @@
 // Drilling one kind of crossing, as a player does it.
 import test_tabs { BrowserTab, css, open_blank_tab, open_tab, wait }
 import ./player {
-  FakeSpeaker, begin, call, move_on, text_of, the_collision, wait_for_replay, wait_for_shelves,
+  FakeSpeaker, begin, call, move_on, numbers, text_of, the_collision, wait_for_replay,
+  wait_for_shelves,
 }
 import ./rules/plan { scene_of }
 import ./sound { Speaker }
@@ -244,4 +245,121 @@ test "an old save opens, and only the saved history decides the suggestion" {
   clean.click("Last 2 shifts")
   expect text_of(clean, ".angles .count") == "missed 0 of 6 | missed 0 of 6 | missed 2 of 6"
   expect clean.is_visible("Drill oncoming, matched")
+}
+
+fn endings(tab: BrowserTab) -> Text { tab.texts(css(".endings li")).join(" ") }
+
+fn record(tab: BrowserTab) -> (Text?, Text?) {
+  (tab.stored(:local, history_key), tab.stored(:local, seen_key))
+}
+
+const mixed_calls: List<Call> = [
+  :right, :right, :right, :right, :wrong, :right, :right, :late, :right,
+]
+
+test "a drill's level follows the calls, is saved at once, and leaves the record alone" {
+  set_time_limit(240s)
+  tab = play_shift(7, :wrong, :late)
+  tab.click("Drill oncoming, matched")
+  expect play(tab, mixed_calls)
+    == [(3, 6), (3, 6), (4, 6), (4, 6), (5, 7), (4, 6), (4, 6), (5, 7), (4, 6)]
+  expect text_of(tab, "h2") == "Level 3 to 4" and text_of(tab, ".figures dd") == "7 of 9"
+  expect endings(tab) == "4" and record(tab) == (old_history, `{"numbers":[7]}`)
+  expect text_of(tab, ".summary > header button") == "Drill again | Drills | New shift"
+
+  tab.click("Drills")
+  expect suggested_in_grid(tab) == "Oncoming, uneven"
+  tab.click("Back")
+  tab.click("Drill again")
+  expect play(tab, [:right]) == [(4, 6)] and saved_levels() == "333333433"
+  end_scene(tab, :right)
+  expect tab.count(css(".braking")) == 1
+  tab.reload()
+
+  expect tab.browser_messages().is_empty() and saved_levels() == "333333533"
+  expect (tab.stored(:local, drills_key) else "").contains(`{"level":5,"endings":[4]}`)
+  expect text_of(tab, ".score") == "Your best 3,850"
+}
+
+test "the last screen charts each scene's level, and replays any of them" {
+  set_time_limit(180s)
+  tab = begin_drill("Merging, lopsided")
+  _ = play(tab, mixed_calls)
+  expect tab.texts(css(".step text")).join("") == "3344544544"
+  heights = List.filled_by(10, i => numbers(tab, ":nth-child({i + 1} of .step)", "transform")[1])
+  expect heights == [142.0, 142.0, 124.0, 124.0, 106.0, 124.0, 124.0, 106.0, 124.0, 124.0]
+  expect text_of(tab, ".step:has(.cross) text") == "5 | 5" and tab.count(css(".step .dot")) == 7
+  expect tab.texts(css("td:nth-child(4)")).join("") == "666676676"
+
+  // The table's angles and speed gaps are all of the kind.
+  expect tab.texts(css("td:nth-child(5)")).all(it => (it.replace("°", "").to_int() else 60) < 60)
+  expect tab.texts(css("td:nth-child(6)")).all(it => it >= "0.55 m/s")
+
+  replays = [(1, 3, "Spotted! +775", "1.65 m"), (8, 5, "The brakes got there first", "1.20 m")]
+  for (scene, level, verdict, widest) in replays {
+    tab.click("Replay {scene}")
+    expect text_of(tab, ".drilling b") == "Level {level}" and text_of(tab, "h2") == verdict
+    expect text_of(tab, "button:has(.look-alike) .by") <= widest
+      and tab.count(css(".look-alike")) == 1
+    tab.click("Back to the summary")
+  }
+
+  expect text_of(tab, "h2") == "Level 3 to 4" and endings(tab) == "4"
+}
+
+test "a drill that's left to run out falls to level 1, and its misses aren't in the history" {
+  set_time_limit(180s)
+  tab = begin_drill("Merging, matched")
+  expect play(tab, List.filled(9, Call.late)) == [(3, 6), (2, 5)] + List.filled(7, (1, 4))
+  expect text_of(tab, "h2") == "Level 3 to 1" and record(tab) == (none, none)
+  tab.click("Drills")
+
+  expect grid_levels(tab) == "133333333" and suggested_in_grid(tab) == ""
+}
+
+test "a level stops at 9, and an eleventh finished drill pushes out the first" {
+  set_time_limit(240s)
+  tab = open_grid()
+  set_level(tab, 8, endings: "1,2,3,4,5,6,7,6,7,8")
+  tab.click(css(".kinds b", text: "Side-on, lopsided"))
+  expect play(tab, List.filled(9, Call.right)) == [(8, 9), (8, 9)] + List.filled(7, (9, 10))
+  expect text_of(tab, "h2") == "Level 8 to 9" and endings(tab) == "2 3 4 5 6 7 6 7 8 9"
+
+  // What another tab does later doesn't change where this drill ended.
+  set_level(tab, 2)
+  expect text_of(tab, "h2") == "Level 8 to 9"
+}
+
+test "a shift that follows a drill is an ordinary one, which counts and moves no level" {
+  set_time_limit(180s)
+  tab = begin_drill("Merging, matched")
+  _ = play(tab, List.filled(9, Call.wrong))
+  tab.click("New shift")
+  expect text_of(tab, ".announcement *") == "Scene 1 | 4 shelves, one collision course"
+  for _ in 0..2 {
+    end_scene(tab, :right)
+    wait_for_replay(tab)
+    expect tab.count(css(".look-alike, .drilling")) == 0
+    move_on(tab)
+  }
+
+  expect record(tab).1 is not none and saved_levels() == "133333333"
+  tab.reload()
+  expect tab.browser_messages() == ["Leave site?"]
+}
+
+test "every scene is fresh, in one drill and in the next" {
+  set_time_limit(180s)
+  tab = open_grid()
+  set_level(tab, 1)
+  tab.click(css(".kinds b", text: "Side-on, lopsided"))
+  var starts = Set<Text>()
+  for scene in 1..=11 {
+    wait_for_shelves(tab)
+    starts.add(tab.attribute(css(".shelf.paint-0"), "transform") else panic("no shelf"))
+    _ = play(tab, [:wrong])
+    if scene == 9 { tab.click("Drill again") }
+  }
+
+  expect starts.size == 11
 }

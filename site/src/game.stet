@@ -30,6 +30,9 @@ pub var is_repeat = false
 pub var drill: Drill? = none
 pub live series = if @drill is some(drill) { drill.series } else { @shift.series }
 
+// The level that this tab's drill last left its kind at. Another tab may have moved it since.
+pub var level_reached: DrillLevel = 3
+
 // The drill's scene that's on the screen, if any is.
 pub live drill_scene: DrillScene? = match (@drill, @screen) {
   (some(drill), :ready | :playing | :replay) => drill.dealt.last()
@@ -136,7 +139,7 @@ pub fn let_go() { change_series(it => it.let_go()) }
 pub fn move_on() {
   if @screen != :replay { return }
   if @series.is_on_last_scene() {
-    @screen = if @drill is none { :summary } else { :drills }
+    @screen = :summary
   } else {
     deal_next_scene()
     play_scene()
@@ -186,7 +189,7 @@ fn conclude(cue: sound.Cue) {
 fn save_level(ended: Drill) {
   step = ended.step() else panic("the scene hasn't ended")
   (kind, is_last_scene) = (ended.kind, ended.series.is_decided())
-  _ = @saved_practice.change(it => it.record(kind, step, is_last_scene))
+  @level_reached = @saved_practice.change(it => it.record(kind, step, is_last_scene))
 }
 
 fn remember_shift() {

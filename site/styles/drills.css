@@ -1,4 +1,4 @@
-/* The grid of drills. */
+/* The grid of drills, and the parts of a drill's last screen that a shift's doesn't have. */
 .drills { display: grid; grid-template-columns: minmax(0, 1fr); gap: 0.75rem; max-width: 56rem; margin: 0.5rem auto 1rem; }
 .drills > header { display: flex; align-items: center; justify-content: space-between; }
 .drills > header button { min-height: 2.75rem; padding-inline: 1.1rem; }
@@ -30,7 +30,24 @@
 .kinds .suggested { box-shadow: inset 0 0 0 2px var(--safety); }
 .advice { position: absolute; top: 0; left: 0; padding: 0.1rem 0.6rem; border-radius: 14px 0 8px; color: var(--night); background: var(--safety); font-size: 0.8rem; font-weight: 700; }
 
+.progress { display: grid; grid-template-columns: minmax(0, 4fr) minmax(0, 3fr); gap: 1.25rem; }
+.progress .panel { grid-template-rows: auto 1fr auto; }
+
+.level-chart { width: 100%; max-height: 16rem; }
+.level-chart polyline { fill: none; }
+.level-chart .rung { stroke: var(--line); }
+.level-chart .line { stroke: var(--safety); stroke-width: 2; }
+.level-chart .last { fill: var(--safety); }
+.level-chart text { fill: var(--ink); font-size: 18px; font-weight: 700; text-anchor: middle; dominant-baseline: central; }
+.level-chart .column { fill: var(--faint); font-size: 16px; font-weight: 400; }
+
+.endings { display: grid; grid-template-columns: repeat(10, minmax(0, 1fr)); align-items: end; gap: 0.35rem; margin: 0; padding: 0; border-bottom: 1px solid var(--line); list-style: none; }
+.endings li { display: grid; margin: 0; text-align: center; }
+.endings span { border-radius: 4px 4px 0 0; background: var(--faint); }
+.endings li:last-child span { background: var(--safety); }
+
 @media (max-width: 700px) {
+  .progress { grid-template-columns: minmax(0, 1fr); }
   .kinds { gap: 0.4rem; }
   .kinds button { grid-template-columns: minmax(0, 1fr); padding: 0.6rem; }
   .kinds svg { height: 3.5rem; }

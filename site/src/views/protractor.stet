@@ -80,7 +80,7 @@ view Arrows(degrees: Int) {
   </g>
 }
 
-view Symbol(mark: Mark) {
+pub view Symbol(mark: Mark) {
   match mark {
     :spotted => <circle class="symbol dot" r="8"/>
     :missed => <path class="symbol cross" d="M -7 -7 L 7 7 M 7 -7 L -7 7"/>
