@@ -156,6 +156,18 @@ test "the 501st shift pushes out the oldest, even if that was just repeated" {
   expect offer_for(1) == "Start shift 1" and offer_for(2) == "Play shift 2 again | {wont_count}"
 }
 
+test "two first plays of a forgotten shift both count" {
+  set_time_limit(120s)
+  one = begin(7, frame_rate: 4)
+  call(one, (2, 3))
+  remember(one, List.filled_by(500, i => i + 8))
+  two = begin(7, frame_rate: 4)
+  call(two, (2, 3))
+  for tab in [one, two] { spot_the_rest(tab, 7, 0s) }
+
+  expect record(one) == (9000, 2)
+}
+
 // What the page saved for shift 7, with every call right at 4 s, before it remembered numbers.
 fn old_save() -> Text {
   crossings = [
