@@ -1,7 +1,7 @@
 // Drilling one kind of crossing, as a player does it.
 import test_tabs { BrowserTab, css, open_blank_tab, open_tab, wait }
 import ./player {
-  FakeSpeaker, begin, call, move_on, numbers, text_of, the_collision, wait_for_replay,
+  FakeSpeaker, begin, call, move_on, name, numbers, text_of, the_collision, wait_for_replay,
   wait_for_shelves,
 }
 import ./rules/plan { scene_of }
@@ -196,7 +196,7 @@ test "the summary ranks by collisions missed, and leads straight to the drill fo
 test "with no misses, neither the summary nor the grid suggests a kind" {
   set_time_limit(180s)
   tab = play_shift(7, :right, :right)
-  expect text_of(tab, ".summary > header button") == "Challenge a friend | Drills | New shift"
+  expect text_of(tab, ".summary > header button") == "Drills | Challenge a friend | New shift"
   tab.click("Drills")
 
   expect tab.count(css(".kinds b")) == 9 and suggested_in_grid(tab) == ""
@@ -219,7 +219,7 @@ const old_history = `{"best_score":3850,"shifts":[[`
   + `{"crossing":{"degrees":40,"speed_gap":8},"mark":"spotted"},`
   + `{"crossing":{"degrees":106,"speed_gap":69},"mark":"spotted"}]]}`
 
-fn open_with_old_save() -> BrowserTab {
+pub fn open_with_old_save() -> BrowserTab {
   tab = open_blank_tab()
   tab.store(:local, history_key, old_history)
   tab.store(:local, seen_key, `{"numbers":[7]}`)
@@ -362,4 +362,37 @@ test "every scene is fresh, in one drill and in the next" {
   }
 
   expect starts.size == 11
+}
+
+test "a whole drill can be chosen, played and left by keyboard" {
+  set_time_limit(180s)
+  tab = open_tab("/")
+  tab.set_frame_rate(4)
+  for key in ["tab", "enter", "tab", "enter"] { tab.press(key) }
+  expect tab.is_focused("Start a shift")
+  for key in ["tab", "enter", "tab", "tab", "tab", "enter"] { tab.press(key) }
+  expect text_of(tab, ".drilling") == "Merging, uneven Level 3"
+
+  for _ in 0..9 {
+    wait_for_shelves(tab)
+    answer = the_collision(tab)
+    for index in [answer.0, answer.1] { tab.press(name(index).lower_ascii()) }
+    wait(1s)
+    tab.press("enter")
+  }
+
+  // One Enter too many starts nothing.
+  tab.press("enter")
+  expect text_of(tab, "h2") == "Level 3 to 7"
+  for key in ["tab", "tab", "enter"] { tab.press(key) }
+
+  expect grid_levels(tab) == "373333333"
+}
+
+test "levels that can't be read start again at 3" {
+  tab = open_grid()
+  set_level(tab, each(0, 10))
+  tab.click(css(".kinds b", text: "Side-on, lopsided"))
+
+  expect play(tab, [:wrong]) == [(3, 6)] and saved_levels() == "333332333"
 }

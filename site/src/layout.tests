@@ -1,6 +1,9 @@
 // A phone, or a window that's zoomed in, has to offer all that a large window does.
 import test_tabs { BoundingBox, BrowserTab, css, wait }
-import ./player { begin, call, move_on, numbers, skip_to_last_scene, wait_for_replay }
+import ./drills { Call, end_scene, open_grid, open_with_old_save, play, set_level }
+import ./player {
+  begin, call, move_on, numbers, skip_to_last_scene, wait_for_replay, wait_for_shelves,
+}
 
 with test_tabs
 
@@ -134,6 +137,8 @@ test "on a phone, the button that leads on doesn't hide the answer" {
   expect_the_outcome_shows(tab, 390, 800)
 }
 
+const tall_phones = [(390, 800), (360, 720), (375, 812), (412, 915), (430, 740), (600, 960)]
+
 // In shift 327's first scene, a call of A and B gets the longest verdict that there is.
 test "on any tall phone, each kind of verdict shows with the answer and the way on" {
   set_time_limit(180s)
@@ -142,8 +147,86 @@ test "on any tall phone, each kind of verdict shows with the answer and the way 
   if pair is some(called) { call(tab, called) }
   wait_for_replay(tab)
 
-  for (width, height) in [(390, 800), (360, 720), (375, 812), (412, 915), (430, 740), (600, 960)] {
+  for (width, height) in tall_phones {
     tab.resize(width, height)
     expect_the_outcome_shows(tab, width, height)
+  }
+}
+
+test "in any window, the grid is three by three, and Tab brings each kind into view" {
+  set_time_limit(180s)
+  tab = open_with_old_save()
+  tab.click("Drills")
+
+  for (width, height) in windows {
+    tab.resize(width, height)
+    expect not tab.overflows_horizontally(css("html, .kinds button, .kinds b, .advice"))
+    tiles = tab.bounding_boxes(css(".kinds button"))
+    expect 9.all_below(i => tiles[i].x == tiles[i % 3].x and tiles[i].y == tiles[i / 3 * 3].y)
+    expect tiles[0].x < tiles[1].x < tiles[2].x and tiles[0].y < tiles[3].y < tiles[6].y
+    expect not overlap(
+      tab.bounding_box(css(".advice")),
+      tab.bounding_box(css(".suggested svg g + g")),
+    )
+
+    tab.focus("Back")
+    for place in 1..=9 {
+      tab.press("tab")
+      tile = tab.bounding_box(css(".kinds li:nth-child({place}) button:focus"))
+      middle = BoundingBox { ..tile, y: tile.y + tile.height / 2.0, height: 0.0 }
+      expect is_in_window(middle, width, height)
+    }
+  }
+}
+
+test "in any window, a drill's scene shows the whole floor, the kind and the level" {
+  set_time_limit(180s)
+  tab = open_grid()
+
+  // The longest name, beside a score of four figures.
+  tab.click(css(".kinds b", text: "Oncoming, lopsided"))
+  _ = play(tab, [:right, :right])
+  wait_for_shelves(tab)
+
+  for (width, height) in windows.list() + [(390, 800)] {
+    tab.resize(width, height)
+    expect tab.texts(css(".drilling")) == ["Oncoming, lopsided Level 4"]
+    expect not tab.overflows_horizontally(css("html, .drilling"))
+    boxes = tab.bounding_boxes(css(".floor, .countdown > *, .drilling, .lamps, .score"))
+    for box in boxes {
+      expect is_in_window(box, width, height) and boxes.count(other => overlap(box, other)) == 1
+    }
+  }
+}
+
+test "on any tall phone, a drill's verdict shows with the answer and the way on" {
+  set_time_limit(180s)
+  tab = open_grid()
+  set_level(tab, 9)
+  tab.click(css(".kinds b", text: "Side-on, lopsided"))
+
+  for how in Call.all {
+    end_scene(tab, how)
+    wait_for_replay(tab)
+    for (width, height) in tall_phones {
+      tab.resize(width, height)
+      expect_the_outcome_shows(tab, width, height)
+    }
+
+    move_on(tab)
+  }
+}
+
+test "in any window, nothing on a drill's last screen is cut off at the side" {
+  set_time_limit(300s)
+  tab = open_grid()
+  set_level(tab, 1, endings: "9,9,9,9,9,9,9,9,9")
+  tab.click(css(".kinds b", text: "Side-on, lopsided"))
+  _ = play(tab, List.filled(9, Call.wrong))
+  expect tab.count(css(".endings li")) == 10
+
+  for (width, height) in windows {
+    tab.resize(width, height)
+    expect not tab.overflows_horizontally(css("html, .panel, :has(> table), td, .endings li"))
   }
 }

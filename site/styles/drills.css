@@ -51,4 +51,5 @@
   .kinds { gap: 0.4rem; }
   .kinds button { grid-template-columns: minmax(0, 1fr); padding: 0.6rem; }
   .kinds svg { height: 3.5rem; }
+  .advice { position: static; padding-inline: 0; border-radius: 6px; text-align: center; }
 }

@@ -16,7 +16,6 @@
 .title .row { gap: 1.25rem; }
 .title button { min-height: 3.1rem; padding-inline: 1.75rem; font-size: 1.1rem; }
 .title .hint { flex: 1 1 7rem; margin: 0; }
-.title .hint + .score { flex-basis: 100%; }
 .lead { margin: 0; font-size: 1.1rem; line-height: 1.5; }
 .steps { display: grid; gap: 0.6rem; margin: 0; padding-left: 1.25rem; color: var(--faint); font-size: 0.95rem; }
 .steps li { margin: 0; }

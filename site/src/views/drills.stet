@@ -36,8 +36,9 @@ view Sketch(kind: Kind) {
   half_angle = (kind.angle.least + kind.angle.most) / 4
   slow = 32
   fast = slow + (kind.speed.least + kind.speed.most) / 4
+  height = F64(fast) * F64(half_angle).to_radians().cos()
 
-  <svg viewBox="-55 -12 130 88" aria-hidden="true">
+  <svg viewBox="-55 {height / 2.0 - 41.0} 130 88" aria-hidden="true">
     for index, (turn, distance) in [(half_angle, slow), (-half_angle, fast)] key index {
       <g class="paint-{index}" transform="rotate({turn})">
         <path class="path" d="M 0 0 V {distance}"/>

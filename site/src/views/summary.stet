@@ -57,11 +57,11 @@ pub view Summary(shift: Shift) {
         </div>
       </dl>
       <div class="row">
-        <button on.click={await challenge(shift)}>"Challenge a friend"</button>
         if game.suggestion is some(kind) {
           <button on.click={game.start_drill(kind)}>"Drill {kind_name(kind).lower_ascii()}"</button>
         }
         <button on.click={game.open_drills()}>"Drills"</button>
+        <button on.click={await challenge(shift)}>"Challenge a friend"</button>
         <button class="primary" on.click={game.start_another()}>"New shift"</button>
       </div>
     </header>

@@ -36,10 +36,10 @@ pub view Title() {
             "Start a shift"
           }
         </button>
-        <button on.click={game.open_drills()}>"Drills"</button>
         if @is_seen {
           <p id="seen" class="hint">"You've seen these scenes, so this won't count."</p>
         }
+        <button on.click={game.open_drills()}>"Drills"</button>
         if game.history.best_score > 0 {
           <p class="score">"Your best " <b>{game.history.best_score.with_commas()}</b></p>
         }
