@@ -76,7 +76,9 @@ view Page() {
   <div class="page dark" on.keydown={hear(event)}>
     <header>
       <h1>"Which Shelves Will Meet"</h1>
-      if game.screen is not :title | :drills { <Scoreboard series={game.series} drill_scene={game.drill_scene}/> }
+      if game.screen is not :title | :drills {
+        <Scoreboard series={game.series} drill_scene={game.drill_scene}/>
+      }
       <button
         class="icon ghost"
         aria-label="Sound"
@@ -106,7 +108,10 @@ view Page() {
         } else {
           <Summary shift={game.shift}/>
         }
-        :review(index) => <Replay round={game.series.rounds()[index]} look_alike={game.drill_scene?.look_alike}>
+        :review(index) => <Replay
+          round={game.series.rounds()[index]}
+          look_alike={game.drill_scene?.look_alike}
+        >
           <button class="primary" autofocus aria-describedby="verdict" on.click={game.end_review()}>
             "Back to the summary"
           </button>

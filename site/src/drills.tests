@@ -396,3 +396,14 @@ test "levels that can't be read start again at 3" {
 
   expect play(tab, [:wrong]) == [(3, 6)] and saved_levels() == "333332333"
 }
+
+test "nothing that a player does at random in a drill makes the page fail, or touches the record" {
+  set_time_limit(180s)
+  tab = open_with_old_save()
+  tab.click("Drills")
+  tab.click(css(".suggested"))
+  _ = play(tab, List.filled(8, Call.wrong))
+  tab.run_random_steps(100)
+
+  expect tab.stored(:local, history_key) == old_history
+}

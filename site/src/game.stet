@@ -103,7 +103,9 @@ pub fn start_another() {
 pub fn open_drills() { @screen = :drills }
 
 // The grid is opened before anything has been played, or after it's over.
-pub fn close_drills() { @screen = if @series.is_decided() { :summary } else { :title } }
+pub fn close_drills() {
+  @screen = if @series.is_decided() { :summary } else { :title }
+}
 
 fn random_seed() -> DrillSeed { 1_000_000 + Random.below(1_000_000_000_000_000) }
 

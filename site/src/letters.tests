@@ -1,7 +1,8 @@
 // Once a replay has opened, every letter can be read, and plainly belongs to its shelf.
 import test_tabs { BoundingBox, BrowserTab, css, wait }
+import ./drills { end_scene, open_grid, set_level }
 import ./layout { overlap }
-import ./player { FakeSpeaker, begin, call, skip_to_last_scene, wait_for_replay }
+import ./player { FakeSpeaker, begin, call, move_on, skip_to_last_scene, wait_for_replay }
 import ./rules/point { Point }
 import ./sound { Speaker }
 
@@ -84,4 +85,23 @@ test "the letters stay plain from every side, and from above at any moment" {
     tab.type("Time", "{time}")
     expect_plain_letters(tab, ".outline")
   }
+}
+
+test "a look-alike's extra tag covers no letter and no other tag" {
+  set_time_limit(300s)
+  tab = open_grid()
+  tab.resize(1280, 800)
+  var most_tags = 0
+  for scene in 0..6 {
+    set_level(tab, 9)
+    if scene == 0 { tab.click(css(".kinds b", text: "Side-on, lopsided")) } else { move_on(tab) }
+    end_scene(tab, :wrong)
+    wait_for_replay(tab)
+    expect_plain_letters(tab, ".foot")
+    tags = tab.bounding_boxes(css(".tag"))
+    expect tags.all(tag => tags.count(other => overlap(tag, other)) == 1)
+    most_tags = max(most_tags, tags.size)
+  }
+
+  expect most_tags == 7
 }

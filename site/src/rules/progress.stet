@@ -85,6 +85,12 @@ pub fn Practice.record(edit self, kind: Kind, step: Step, is_last_scene: Bool) -
 pub data Standing { kind: Kind, level: DrillLevel, misses: Size }
 
 pub fn standings(judged: [Judgment], practice: Practice) -> List<Standing> {
+  claim result.size == 9
+  claim every kind: Kind {
+    result[3 * Int(kind.angle) + Int(kind.speed)]
+      == Standing { kind, level: practice.of(kind).level, misses: of_kind(judged, kind).missed }
+  }
+
   all_kinds().map(kind => {
     Standing { kind, level: practice.of(kind).level, misses: of_kind(judged, kind).missed }
   })

@@ -77,7 +77,11 @@ view LevelChart(levels: List<DrillLevel>, marks: List<Mark>, end: DrillLevel) {
     for i, level in @all key i {
       at = plotted(i, level)
       <g class="step" transform="translate({at.x} {at.y})">
-        if marks.get(i) is some(mark) { <Symbol mark={mark}/> } else { <circle class="last" r="6"/> }
+        if marks.get(i) is some(mark) {
+          <Symbol mark={mark}/>
+        } else {
+          <circle class="last" r="6"/>
+        }
         <text y="-20">"{level}"</text>
       </g>
       <text class="column" x={at.x} y="204">

@@ -15,7 +15,11 @@ pub view Drills() {
     <ul class="kinds">
       for i, it in game.standings key i {
         <li>
-          <button class="plain" class.suggested={it.kind == game.suggestion} on.click={game.start_drill(it.kind)}>
+          <button
+            class="plain"
+            class.suggested={it.kind == game.suggestion}
+            on.click={game.start_drill(it.kind)}
+          >
             <Sketch kind={it.kind}/>
             <b>{kind_name(it.kind)}</b>
             " "

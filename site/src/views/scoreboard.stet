@@ -14,7 +14,9 @@ pub view Scoreboard(series: Series, drill_scene: DrillScene?) {
     }
     <ol class="lamps" aria-label="Scene {series.scene_number()} of {scene_count}">
       for index in 0..scene_count {
-        <li class={lamp(@verdicts, index)}><span class="sr-only">{lamp(@verdicts, index)}</span></li>
+        <li class={lamp(@verdicts, index)}>
+          <span class="sr-only">{lamp(@verdicts, index)}</span>
+        </li>
       }
     </ol>
   </div>
