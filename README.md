@@ -40,33 +40,37 @@ Your best score and your last 20 shifts are kept in the browser. `?shift=7` in t
 
 ### Proved
 
-These hold for every scene, and at every whole millisecond of its clock. The page draws no other moments.
+These hold for every scene, a shift's or a drill's, and at every whole millisecond of its clock. The page draws no other moments.
 
 - **There's exactly one collision course.** The answer's two centers reach the same spot of the floor at the same moment. No other pair touches in the first minute, and after that every shelf has left the floor for good.
 - **Every decoy pair clears by 0.4 m or more** for that minute, from any point of one shelf's outline to any point of the other's. That's half a shelf's width.
 - **Every shelf is wholly on the floor** from the start until the brakes have stopped it.
 - **No shelf changes speed or direction** until the player has answered or the eight seconds are up. It makes no difference how that time is cut into frames.
 - **The brakes always work.** No two shelves touch during a round, whatever the player does, and braking never moves a shelf backward.
-- **Only the right pair scores, and earlier calls earn more.** The shift's score changes only when a tap completes the right pair in time, and then by 100 to 1,000 points. A call that's 10 ms earlier on the scene's clock always earns more, though two calls in one frame tie. A call is final, and no scene can be skipped or played twice in a shift.
+- **Only the right pair scores, and earlier calls earn more.** The score changes only when a tap completes the right pair in time, and then by 100 to 1,000 points. A call that's 10 ms earlier on the scene's clock always earns more, though two calls in one frame tie. A call is final, and no scene can be skipped or played twice in a shift or a drill.
 - **The summary counts fairly.** Each finished scene counts its collision course once, as spotted or missed, and a wrong call also counts the pair that was called. Each of those judgments is counted once by angle and once by speed, in the band whose range it's in.
 - **The bands picked as worst are exactly those with the greatest share of collisions missed,** ties included, whatever the false alarms. None is picked if none was missed, and at least one is otherwise.
 - **The history keeps the best score and the newest 20 shifts.**
 - **A play is judged a repeat exactly when its number is already remembered,** and it's remembered from then on, until 500 newer ones push it out. A repeat doesn't renew a number, and a random number is never one of those that it's told to avoid. That the page asks at the right moment, with the newest numbers, and then keeps a repeat out of the record, is only tested.
+- **A drill's scene has its level's number of shelves, an answer of the chosen kind, and a look-alike.** That's two other shelves of the same kind, still closing at eight seconds, whose gap is at most 1.5 times the level's least. Measuring a pair's angle, speeds and gap is only tested.
+- **A level starts at 3, and a scene's end moves it as "Drills" says,** by one at most, and no other kind's. It rises only after two right calls in a row of one drill. A kind keeps the endings of its newest ten finished drills. That the page saves this once as each scene ends, and deals the next at that level, is only tested.
+- **The suggested kind has the most misses,** with ties settled as "Drills" says. None is suggested exactly when there are no misses. That the page gives it the saved history is only tested.
 
-The first three hold because every scene is checked, pair by pair, when it's made. What's proved is that the check never passes a bad scene, and there's no other way to make one. A layout that fails is thrown away.
+The first three, and the rule for a drill's scene, hold because every scene is checked, pair by pair, when it's made. What's proved is that the check never passes a bad scene, and there's no other way to make one. A layout that fails is thrown away.
 
-Apart from the random number, the proofs stop at the values in site/src/rules. They don't say that a layout is ever found, that the page passes on the right taps and times, or what it draws. Just three things are enforced in the page. A frame's time reaches only `FrameClock`, which turns it into milliseconds by `frame_gap`, and the replay's easing. Only a `Shift` may call `scene_of`, which deals a shift's scenes. And only `sound.play` may send a tone to the speaker.
+Apart from the random number, the proofs stop at the values in site/src/rules. They don't say that a layout is ever found, that the page passes on the right taps and times, or what it draws. Just four things are enforced in the page. A frame's time reaches only `FrameClock`, which turns it into milliseconds by `frame_gap`, and the replay's easing. Only a `Shift` may call `scene_of`, which deals a shift's scenes, and only a `Shift` or a `Drill` may put a scene in play. Only game.stet may move a level. And only `sound.play` may send a tone to the speaker.
 
 ### Only tested
 
-- **The layouts.** That one is always found, that many of its paths cross, and that ten links deal the scenes that they always have.
+- **The layouts.** That one is always found, for each kind at each level too, that many of its paths cross, that its decoys clear by their level's gap, and that ten links deal the scenes that they always have. At level 1, no one of a pair's letters, angle or speeds tells the answer from its look-alike more than two times in three.
 - **That the margin is visible.** Screenshots of one ten-shelf scene, on a desktop and a phone, are compared with the checked outlines to within a pixel, or about 2 cm. Each shelf has to reach its outline, and the floor has to show everywhere else, under nothing but faint lights, wheel tracks and a chosen shelf's ring.
 - **That the page draws the courses that were checked,** and wheel tracks as long as a second and a half of travel. A test player who sees only the drawing finds the one collision in each scene of two shifts.
 - **That the clock keeps real time.** `frame_gap` stays within a millisecond of it, from 24 to 1,500 frames a second and with uneven frames. The page's speed, points and deadline are read back at 60 and 144, though the test browser rounds those frames to whole milliseconds.
-- **The controls and the screens.** That a tap takes the nearest shelf and a letter its own, on six keyboard layouts whose events are made by hand, and that no answer is shown before the round is over. In ten sizes of window, down to 320 pixels wide or 300 high, the whole floor shows, Tab reaches each of the replay's controls, and the summary fits. On six upright phones, 720 pixels high or more, the verdict, the answer's row and the button that leads on all show without scrolling.
-- **The replay.** Its gaps, angles and speeds, and the shapes in its picture. It lists the four narrowest misses of 2.5 m or less, leaving out pairs that only move apart, and also the pair that was called. No letter is under another or under a tag, or far from its tube, from any side or from above. Screenshots of one ten-shelf replay, on a desktop and a phone, have to show each tube, path and letter.
+- **The controls and the screens.** That a tap takes the nearest shelf and a letter its own, on six keyboard layouts whose events are made by hand, and that no answer is shown before the round is over. In ten sizes of window, down to 320 pixels wide or 300 high, the whole floor shows, Tab reaches each of the replay's controls, and the summary fits, as do the grid of drills, a drill's kind and level, and its last screen. A whole drill is played by keyboard. On six upright phones, 720 pixels high or more, the verdict, the answer's row and the button that leads on all show without scrolling.
+- **The replay.** Its gaps, angles and speeds, and the shapes in its picture. It lists the four narrowest misses of 2.5 m or less, leaving out pairs that only move apart, and also the pair that was called and a drill's look-alike. No letter is under another or under a tag, or far from its tube, from any side or from above. Screenshots of one ten-shelf replay, on a desktop and a phone, have to show each tube, path and letter, and the answer's two tubes equally bright.
 - **The summary.** Measuring a pair's angle and speed gap, turning the counts into a chart, a table and sentences, and saving the history as soon as a shift's score is final. Two tabs that finish different shifts together both count, though a browser can lose one of two saves that are only milliseconds apart.
 - **Repeats.** Three tabs start, leave and finish shifts in a drawn order, and just each shift's first play may reach the record. A browser has no lock on its storage, so two tabs that end a first scene within milliseconds could both count it, or lose one of their numbers.
+- **Drills.** That they leave the best score, the history and the remembered numbers alone, and what the grid and the last screen show. Each scene has its own random seed, whose type rules out every shift's number, so only a vanishing chance could make it a shift's scene. Tabs that drill together keep their progress, though a browser can lose one of two saves that are only milliseconds apart.
 - **The sounds.** Which notes each event starts, and that none starts with the sound off.
 
 The tests hear the notes through a fake speaker, so nothing checks what the browser makes of them.
@@ -75,12 +79,13 @@ The tests hear the notes through a fake speaker, so nothing checks what the brow
 
 | In site/src | |
 |-|-|
-| rules/ | Plain types and functions. Begin with scene.stet, round.stet, shift.stet and tally.stet, which have most of the claims above. clearance.stet is the pair check, and planner.stet proposes the layouts |
-| game.stet | Which screen is up, and the shift that's being played |
+| rules/ | Plain types and functions. Begin with scene.stet, round.stet, series.stet and tally.stet, which have most of the claims above. A series is nine rounds, dealt by shift.stet or drill.stet. drill_scene.stet checks a drill's scenes, and progress.stet has the levels and the suggestion. clearance.stet is the pair check, and planner.stet proposes the layouts |
+| game.stet | Which screen is up, and the shift or the drill that's being played |
 | views/ | The screens and their drawings. Their styles are in site/styles |
 | player.tests | The test player |
 | repeats.tests | That a shift counts only once. rules/seen.stet has the remembered numbers |
+| drills.tests | Choosing, playing and ending a drill |
 | layout.tests, letters.tests | What has to show in a small window, and where the replay's letters go |
 | views/floor.tests, tubes.tests | The pixel tests. The scripts in test/ run them, so `stet test` itself lists them as not tested. host/screenshots.py reads their screenshots |
 
-The page uses Stet's look, icons, data table, tabs, toasts, shortcuts and gestures. It leaves out extra/zoomable, which pans a flat picture where the replay has to turn a solid one, and widgets/tooltips, since the chart's marks are named by SVG's own titles, and listed under it for a keyboard or a finger.
+The page uses Stet's look, icons, data table, tabs, toasts, shortcuts and gestures. The grid of drills is nine buttons, with no rows to sort, so it isn't a data table. The page leaves out extra/zoomable, which pans a flat picture where the replay has to turn a solid one, and widgets/tooltips, since the chart's marks are named by SVG's own titles, and listed under it for a keyboard or a finger.
