@@ -62,7 +62,7 @@ Apart from the random number, the proofs stop at the values in site/src/rules. T
 
 ### Only tested
 
-- **The layouts.** That one is always found, for each kind at each level too, that many of its paths cross, that its decoys clear by their level's gap, and that ten links deal the scenes that they always have. At level 1, no one of a pair's letters, angle or speeds tells the answer from its look-alike more than two times in three.
+- **The layouts.** That one is always found, for each kind at each level too, that many of its paths cross, that its decoys clear by their level's gap, and that ten links deal the scenes that they always have. At level 1, no one of a pair's letters, angle or speeds tells the answer from its look-alike more than about two times in three.
 - **That the margin is visible.** Screenshots of one ten-shelf scene, on a desktop and a phone, are compared with the checked outlines to within a pixel, or about 2 cm. Each shelf has to reach its outline, and the floor has to show everywhere else, under nothing but faint lights, wheel tracks and a chosen shelf's ring.
 - **That the page draws the courses that were checked,** and wheel tracks as long as a second and a half of travel. A test player who sees only the drawing finds the one collision in each scene of two shifts.
 - **That the clock keeps real time.** `frame_gap` stays within a millisecond of it, from 24 to 1,500 frames a second and with uneven frames. The page's speed, points and deadline are read back at 60 and 144, though the test browser rounds those frames to whole milliseconds.
