@@ -12,16 +12,24 @@ It's a web page of HTML and SVG, written in Stet. Stet's pages are experimental,
 
 ## How to play
 
-- **Tap two shelves,** or type their letters. A key that types something outside ASCII, such as "ф", means the letter at its place on a US keyboard. A tap that just misses goes to the nearest shelf. Tapping a shelf again lets it go, as does Escape. You get one call, and eight seconds. A right call earns from 1,000 points down to 100, and a wrong or late one earns nothing.
+- **Tap two shelves,** or type their letters. A key that types something outside ASCII, such as "ф", means the letter at its place on a US keyboard. A tap that just misses goes to the nearest shelf. Tapping a shelf again lets it go, as does Escape. You get eight seconds, and one call that stands. A right call earns from 1,000 points down to 100, and a wrong or late one earns nothing.
+- **A call waits 0.75 s before it stands,** on the scene's clock, while the shelves run on. Until then, a third shelf takes the place of the newer of the two and starts the wait again, a tap on either of the two lets that one go, and Escape lets both go. Once it stands it's final, and the scene ends.
 - **The replay** tips the floor over and makes time its height, so that each shelf sweeps out a tube and only two of the tubes touch. Choose a pair to see how narrowly it missed, drag to turn the floor, or wind the clock. The answer's two tubes stay bright, whichever pair is chosen. Letters that would cover each other step aside, and a stem ties each to its tube.
 - **The summary** comes after nine scenes, which grow from four shelves to ten. Each mix of three crossing angles and three speed gaps is the answer once. It ranks the bands by the share of their collisions that you missed. A safe pair that you called is marked and counted as a false alarm, but doesn't rank. Its table names each scene's right pair.
 
+About a call that's waiting:
+
+- **The wait never runs past the eight seconds.** The safety brakes can't be put off, so a call that's completed after 7.25 s stands at 8 s, and earns what it was worth at its tap. There's less time to change such a call.
+- **The wait costs nothing.** The points, the time to spare and the summary's times go by the tap that completed the call. "Worth" stays at that tap's figure while "Brakes in" runs on, and goes back to the time to spare when the call stands.
+- **Nothing shows or sounds whether it's right, and nothing is saved,** until it stands. A call that's changed, let go or left by a reload leaves no trace in the score, the summary, the history or a level.
+- **Each tap sounds one note:** that for holding if it chooses a shelf, even in place of another, and that for letting go if it lets one go. Escape is silent.
+
 Your best score and your last 20 shifts are kept in the browser. `?shift=7` in the address always gives the same nine scenes, which is how "Challenge a friend" works.
 
-- **A shift counts only once.** The browser remembers its number when its first scene ends, by a call or by the brakes, even if you then leave. A play is a repeat if the number was already remembered at that moment, by any tab. A repeat plays as usual, but never changes your best score or your history, and its link, its summary and its challenge say so.
+- **A shift counts only once.** The browser remembers its number when its first scene ends, by a call that stands or by the brakes, even if you then leave. A play is a repeat if the number was already remembered at that moment, by any tab. A repeat plays as usual, but never changes your best score or your history, and its link, its summary and its challenge say so.
 - **The newest 500 numbers are remembered,** and a repeat doesn't renew one. A random shift never gets one of them. A forgotten shift counts again, and a first play counts even if its number is forgotten before it's finished. So two first plays of a forgotten shift may both count.
 - **A half-played shift can't be resumed.** The browser is told to ask before you leave one, though a phone may drop the tab without asking.
-- **A hidden tab pauses the scene.** A gap between frames counts for a quarter of a second at most, so below four frames a second the shelves run slow.
+- **A hidden tab pauses the scene,** and a call's wait with it. A gap between frames counts for a quarter of a second at most, so below four frames a second the shelves run slow.
 - **Calls are timed by the frame.** Two calls in one frame earn the same.
 - **Gaps end at the floor's edge.** The replay measures a pair's gap until one shelf's center leaves the floor, and says so if they were still closing.
 
