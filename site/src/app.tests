@@ -150,6 +150,7 @@ test "a Russian key means the letter in its place, and a French one the letter t
     if shelf_for(KeyEvent { key, code }) is some(index) { shift.series.tap(index) }
   }
 
+  shift.series.advance(750)
   expect shift.series.round.verdict() == :spotted
   expect shelf_for(KeyEvent { key: "Ф", code: "KeyA", shift: true }) == 0
   expect shelf_for(KeyEvent { key: "a", code: "KeyQ" }) == 0
@@ -334,7 +335,7 @@ test "on a phone the floor is turned, and a finger only has to land near a shelf
   tab.finger_up()
   expect text_of(tab, "h2") == "Which will C meet?"
   tab.tap(css(".shelf.paint-3"))
-  wait(4s)
+  wait(4750ms)
 
   expect tab.has_text(css(".verdict"), "Spotted!") and not tab.overflows_horizontally(css("html"))
   next = tab.bounding_box("Next scene")

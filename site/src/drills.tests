@@ -92,7 +92,7 @@ test "a drill's scene is named, played, scored and heard as a shift's is" {
 
   expect text_of(tab, ".drilling") == "Oncoming, matched Level 3"
   expect text_of(tab, ".verdict h2") == "Spotted! +775" and text_of(tab, ".score b") == "775"
-  expect Speaker.wake.calls.size == 1 and Speaker.start_tone.calls.size == 5
+  expect Speaker.wake.calls.size == 1 and Speaker.start_tone.calls.size == 6
 }
 
 test "at level 1, calling the other two shelves is calling the look-alike" {
@@ -377,7 +377,7 @@ test "a whole drill can be chosen, played and left by keyboard" {
     wait_for_shelves(tab)
     answer = the_collision(tab)
     for index in [answer.0, answer.1] { tab.press(name(index).lower_ascii()) }
-    wait(1s)
+    wait(1750ms)
     tab.press("enter")
   }
 

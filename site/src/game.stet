@@ -8,6 +8,7 @@ import ./rules/drill_scene { DrillLevel, DrillScene, DrillSeed }
 import ./rules/history { History }
 import ./rules/plan { ShiftNumber }
 import ./rules/progress { Practice }
+import ./rules/round { Verdict }
 import ./rules/seen { Seen }
 import ./rules/series { Series }
 import ./rules/shift { Shift }
@@ -41,7 +42,10 @@ pub live drill_scene: DrillScene? = match (@drill, @screen) {
 }
 
 // No shelf moves before it can be seen, and no answer is shown while a call can still be made.
-tested claim if @screen == :ready { @series.round.elapsed == 0 and @series.round.held is none }
+tested claim if @screen == :ready {
+  @series.round.elapsed == 0 and @series.round.choice == :nothing
+}
+
 tested claim if @screen is :replay | :summary | :review(_) { @series.round.is_at_rest() }
 tested claim if @screen is :summary | :review(_) { @series.is_on_last_scene() }
 
@@ -126,13 +130,11 @@ fn change_series(change: fn(edit Series)) {
 }
 
 pub fn tap(index: Size) {
-  if @screen != :playing or @series.round.ending is not none { return }
-  was_held = @series.round.held
+  if @screen != :playing { return }
+  was_chosen = @series.round.is_chosen(index)
   change_series(it => it.tap(index))
-  if @series.round.verdict() is some(verdict) {
-    conclude(if verdict == :spotted { :spotted } else { :fooled })
-  } else if @series.round.held != was_held {
-    sound.play(if was_held is none { :hold } else { :let_go })
+  if @series.round.is_chosen(index) != was_chosen {
+    sound.play(if was_chosen { :let_go } else { :hold })
   }
 }
 
@@ -170,14 +172,14 @@ action play_scene() {
     gap = await clock.tick()
     was_open = @series.round.ending is none
     change_series(it => it.advance(gap))
-    if was_open and @series.round.ending is not none { conclude(:too_late) }
+    if was_open and @series.round.verdict() is some(verdict) { conclude(verdict) }
   }
 
   @screen = :replay
 }
 
 // This runs once a scene, as the brakes come on.
-fn conclude(cue: sound.Cue) {
+fn conclude(verdict: Verdict) {
   if @drill is some(drill) {
     save_level(drill)
   } else {
@@ -185,7 +187,11 @@ fn conclude(cue: sound.Cue) {
     if @series.is_decided() { save_shift() }
   }
 
-  sound.play(cue)
+  sound.play(match verdict {
+    :spotted => :spotted
+    :fooled => :fooled
+    :too_late => :too_late
+  })
 }
 
 fn save_level(ended: Drill) {

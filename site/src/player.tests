@@ -59,8 +59,14 @@ pub fn begin(shift: Int, frame_rate: Int = 10) -> BrowserTab {
 
 pub fn name(index: Int) -> Text { "{Char("ABCDEFGHIJ"[index])}" }
 
-pub fn call(tab: BrowserTab, pair: (Int, Int)) {
+pub fn choose(tab: BrowserTab, pair: (Int, Int)) {
   for index in [pair.0, pair.1] { tab.click("Shelf {name(index)}") }
+}
+
+// Chooses a pair, and waits until the call stands.
+pub fn call(tab: BrowserTab, pair: (Int, Int)) {
+  choose(tab, pair)
+  expect becomes_true(1s, () => tab.count(css(".braking")) == 1)
 }
 
 pub fn the_collision(tab: BrowserTab) -> (Int, Int) {

@@ -1,5 +1,5 @@
 import test_tabs { wait }
-import ./player { FakeSpeaker, begin, call, move_on, text_of, wait_for_shelves }
+import ./player { FakeSpeaker, begin, call, choose, move_on, text_of, wait_for_shelves }
 
 with test_tabs, Speaker = FakeSpeaker {}
 
@@ -17,12 +17,14 @@ const alarm = [(440.0, 0), (311.0, 90), (440.0, 180), (311.0, 270)]
 test "a right call rises, a wrong one falls, and with the sound off no tone starts" {
   tab = begin(7)
   tab.click("Shelf C")
-  expect heard(() => tab.click("Shelf D")) == rising_four
+  expect heard(() => tab.click("Shelf D")) == [(587.0, 0)]
+  expect heard(() => wait(700ms)).is_empty() and heard(() => wait(100ms)) == rising_four
   expect heard(() => move_on(tab)).is_empty()
 
   wait_for_shelves(tab)
   tab.click("Shelf A")
-  expect heard(() => tab.click("Shelf B")) == falling_two
+  expect heard(() => tab.click("Shelf B")) == [(587.0, 0)]
+  expect heard(() => wait(700ms)).is_empty() and heard(() => wait(100ms)) == falling_two
   move_on(tab)
 
   wait_for_shelves(tab)
@@ -44,7 +46,7 @@ test "no call makes a sound until the sound is turned on again" {
   tab = begin(7)
   tab.click("Sound")
   for pair in [(2, 3), (0, 1)] {
-    call(tab, (0, 0))
+    choose(tab, (0, 0))
     call(tab, pair)
     move_on(tab)
     wait_for_shelves(tab)

@@ -9,7 +9,15 @@ pub const least_points = 100
 
 pub type CallTime = Int where 0 <= it <= deadline
 
-// What set off the brakes, and when. There's no call if the deadline did.
+// How long a call waits before it stands, so that a slip can be put right.
+const call_wait = 750
+
+// The shelves that have been tapped. Two of them are a call that's waiting, since the tap that
+// completed it.
+pub type Choice = nothing | held(index: Size) | calling(older: Size, newer: Size, since: CallTime)
+
+// The call that stood, and the time of the tap that completed it. If no call did, the time is the
+// deadline.
 pub data Ending { call: Pair?, time: CallTime }
 
 pub type Verdict = spotted | fooled | too_late
@@ -17,105 +25,134 @@ pub type Verdict = spotted | fooled | too_late
 pub type Round {
   pub readonly scene: Scene,
   pub readonly elapsed: Size,
-  // The shelf that has been tapped, while the player looks for its partner.
-  pub readonly held: Size?,
+  pub readonly choice: Choice,
   pub readonly ending: Ending?,
 }
-  claim if @held is some(index) { index < @scene.shelves.size and @ending is none }
-  claim if @ending is none { @elapsed < deadline }
-  claim if @ending is some(ending) { ending.time <= @elapsed <= ending.time + braking_time }
+  claim if @choice is :held(index) { index < @scene.shelves.size }
+  claim if @choice is :calling(older, newer, since) {
+    older != newer
+      and max(older, newer) < @scene.shelves.size
+      and since <= @elapsed < brakes_at(since)
+  }
+  claim if @ending is none { @elapsed < deadline } else { @choice == :nothing }
+  claim if @ending is some(ending) {
+    brakes_at(ending.time) <= @elapsed <= brakes_at(ending.time) + braking_time
+  }
   // A call is always made before the deadline.
   claim if @ending is some(ending) { (ending.call is none) == (ending.time == deadline) }
   claim if @ending?.call is some(call) { call.high < @scene.shelves.size }
 
+// When a call that was completed at this time stands, and the brakes come on. Any later than the
+// deadline, they might not stop the shelves in time, so that cuts a wait short.
+pub fn brakes_at(time: CallTime) -> CallTime {
+  claim result == if time <= 7250 { time + 750 } else { 8000 }
+
+  min(time + call_wait, deadline)
+}
+
 pub fn Round.new(take scene: Scene) -> Round {
   claim identical(result.scene, scene)
-  claim result.elapsed == 0 and result.held is none and result.ending is none
+  claim result.elapsed == 0 and result.choice == :nothing and result.ending is none
 
-  Round { scene, elapsed: 0, held: none, ending: none }
+  Round { scene, elapsed: 0, choice: :nothing, ending: none }
+}
+
+// How the round will end if the player does nothing more.
+pub fn Round.coming_ending(self) -> Ending {
+  claim if @ending is some(ending) {
+    result == ending
+  } else if @choice is :calling(older, newer, since) {
+    result.call is some(call) and call.has(older) and call.has(newer) and result.time == since
+  } else {
+    result.call is none and result.time == deadline
+  }
+
+  if @choice is :calling(older, newer, since) {
+    return Ending { call: Pair.between(older, newer), time: since }
+  }
+
+  @ending else Ending { call: none, time: deadline }
 }
 
 pub fn Round.advance(edit self, milliseconds: Size) {
+  spec coming = (old self).coming_ending()
   claim identical(@scene, old @scene) and @elapsed >= old @elapsed
   claim if old @ending is not none { @ending == old @ending }
-  claim if old @ending is none {
-    (@ending is none) == (old @elapsed + milliseconds < deadline)
-  }
-
+  claim (@ending is none) == (old @elapsed + milliseconds < brakes_at(coming.time))
   claim if @ending is none {
-    @elapsed == old @elapsed + milliseconds and @held == old @held
+    @elapsed == old @elapsed + milliseconds and @choice == old @choice
   }
 
   // The brakes run on the same clock, so every round comes to rest.
   claim if @ending is some(ending) {
-    @elapsed == min(old @elapsed + milliseconds, ending.time + braking_time)
+    ending == coming
+      and @elapsed == min(old @elapsed + milliseconds, brakes_at(ending.time) + braking_time)
   }
-
-  claim @call() == (old self).call()
 
   now: Int = @elapsed + milliseconds
-  if @ending is none and now >= deadline {
-    @ending = Ending { call: none, time: deadline }
-    @held = none
+  ending = @coming_ending()
+  if now >= brakes_at(ending.time) {
+    @ending = ending
+    @choice = :nothing
   }
 
-  @elapsed = if @ending is some(ending) { min(now, ending.time + braking_time) } else { now }
+  @elapsed = min(now, brakes_at(ending.time) + braking_time)
 }
 
 // The first tap holds a shelf, and another on the same shelf lets it go. A tap on a second shelf
-// makes the call, which is final.
+// completes a call, which then waits.
 pub fn Round.tap(edit self, index: Size) {
-  claim identical(@scene, old @scene) and @elapsed == old @elapsed
-  claim if old @ending is not none or index >= @scene.shelves.size { identical(self, old self) }
-  claim if old @held == index { @held is none and @ending is none }
-  claim if @call() is some(call) and old @ending is none {
-    call.has(index) and old @held is some(other) and other != index and call.has(other)
-  }
+  claim identical(self, Round { ..old self, choice: @choice })
+  claim if @ending is not none or index >= @scene.shelves.size { identical(self, old self) }
 
-  claim if old @held is some(other) and other != index and index < @scene.shelves.size {
-    @ending is some(ending)
-      and ending.call == Pair.between(other, index)
-      and ending.time == @elapsed
-  }
-
-  claim if old @held is none and old @ending is none and index < @scene.shelves.size {
-    @held == index
+  spec counts = old @ending is none and index < old @scene.shelves.size
+  claim if counts and old @choice == :nothing { @choice == :held(index) }
+  claim if counts and old @choice is :held(other) {
+    if other == index { @choice == :nothing } else { @is_calling(other, index, @elapsed) }
   }
 
   if @ending is not none or index >= @scene.shelves.size { return }
-  match @held {
-    none => @held = index
-    some(other) => {
-      @held = none
-      if other != index {
-        @ending = Ending { call: Pair.between(other, index), time: @elapsed }
-      }
-    }
+  @choice = match @choice {
+    :nothing => :held(index)
+    :held(other) if other == index => :nothing
+    :held(older) => :calling(older, index, @elapsed)
+    :calling(_, _, _) => return
   }
 }
 
-pub fn Round.let_go(edit self) {
-  claim identical(self, Round { ..old self, held: none })
-
-  @held = none
+pub spec fn Round.is_calling(self, first: Int, second: Int, time: Int) -> Bool {
+  @choice is :calling(older, newer, since) and older == first and newer == second and since == time
 }
 
+pub fn Round.let_go(edit self) {
+  claim identical(self, Round { ..old self, choice: :nothing })
+
+  @choice = :nothing
+}
+
+// Whether the shelf is held, or is in a call that's waiting or has stood.
+pub fn Round.is_chosen(self, index: Size) -> Bool {
+  @choice == :held(index) or (@coming_ending().call is some(call) and call.has(index))
+}
+
+// Only a call that has stood.
 pub fn Round.call(self) -> Pair? { @ending?.call }
 
 pub fn Round.is_at_rest(self) -> Bool {
-  @ending is some(ending) and @elapsed == ending.time + braking_time
+  @ending is some(ending) and @elapsed == brakes_at(ending.time) + braking_time
 }
 
 // How far along their courses the shelves are. The brakes slow this one clock, and not each shelf,
 // so a braking shelf is only ever somewhere that the scene's check has covered.
 pub fn Round.course_time(self) -> Int {
-  // No shelf changes speed before the player answers or the deadline comes.
+  // No shelf changes speed before a call stands or the deadline comes.
   claim if @ending is none { result == @elapsed }
-  claim if @ending is some(ending) { ending.time <= result <= @elapsed }
+  claim if @ending is some(ending) { brakes_at(ending.time) <= result <= @elapsed }
   claim 0 <= result <= last_stop
 
   ending = @ending else return @elapsed
-  ending.time + braking_distance(@elapsed - ending.time)
+  start = brakes_at(ending.time)
+  start + braking_distance(@elapsed - start)
 }
 
 fn braking_distance(time: Int) -> Int {
@@ -192,7 +229,8 @@ pub proof fn shelves_never_jump(round: Round, milliseconds: Size) {
 
   after = advanced(round, milliseconds)
   if after.ending is some(ending) {
-    braking_is_gradual(max(round.elapsed - ending.time, 0), after.elapsed - ending.time)
+    start = brakes_at(ending.time)
+    braking_is_gradual(max(round.elapsed - start, 0), after.elapsed - start)
   }
 }
 

@@ -8,26 +8,53 @@ fn after(milliseconds: Size, taps: [Size]) -> Round {
   round
 }
 
-test "the right pair scores in either order, and scores less as time goes by" {
-  expect after(0, [0, 1]).points() == 1000
-  expect after(2000, [1, 0]).points() == 775
-  expect after(7999, [0, 1]).points() == 100
-  expect after(2000, [1, 0]).verdict() == :spotted
+fn waited(take round: Round, milliseconds: Size) -> Round {
+  var later = round
+  later.advance(milliseconds)
+  later
 }
 
-test "a wrong pair scores nothing, and can't be taken back" {
-  round = after(1000, [0, 2, 0, 1])
+fn stood(milliseconds: Size, taps: [Size]) -> Round { waited(after(milliseconds, taps), 750) }
+
+test "the right pair scores in either order, and scores less as time goes by" {
+  expect stood(0, [0, 1]).points() == 1000
+  expect stood(2000, [1, 0]).points() == 775
+  expect stood(7999, [0, 1]).points() == 100
+  expect stood(2000, [1, 0]).verdict() == :spotted
+}
+
+test "a call waits 750 ms while the shelves run on, and then stands as of its tap" {
+  round = waited(after(4000, [0, 1]), 749)
+  expect round.verdict() is none and round.points() == 0 and round.course_time() == 4749
+
+  expect waited(round, 1).ending == Ending { call: Pair.between(0, 1), time: 4000 }
+  expect waited(round, 1).points() == 550
+}
+
+test "a call that's still waiting at the deadline stands then, and the brakes aren't put off" {
+  (time, points) = each((7250, 184), (7251, 184), (7500, 156), (7999, 100))
+  round = waited(after(time, [0, 1]), 7999 - time)
+  expect round.verdict() is none and waited(round, 1).points() == points
+
+  expect waited(round, 801).is_at_rest() and waited(round, 801).course_time() == 8400
+}
+
+test "a wrong pair scores nothing, and can't be taken back once it stands" {
+  var round = stood(1000, [0, 2])
+  for index in [0, 1] { round.tap(index) }
+  round.let_go()
+  round.advance(750)
 
   expect round.verdict() == :fooled and round.points() == 0 and round.call() == Pair.between(0, 2)
 }
 
 test "a second tap on the same shelf lets it go" {
-  expect after(1000, [2, 2]).held is none and after(1000, [2, 2]).verdict() is none
-  expect after(1000, [2, 2, 0, 1]).verdict() == :spotted
+  expect after(1000, [2, 2]).choice == :nothing and stood(1000, [2, 2]).verdict() is none
+  expect stood(1000, [2, 2, 0, 1]).verdict() == :spotted
 }
 
 test "a shelf that isn't in the scene can't be tapped" {
-  expect after(1000, [0, 3]).held == 0 and after(1000, [0, 3]).verdict() is none
+  expect after(1000, [0, 3]).choice == :held(0) and stood(1000, [0, 3]).verdict() is none
 }
 
 test "the deadline ends a round in which one shelf is held" {
@@ -35,11 +62,11 @@ test "the deadline ends a round in which one shelf is held" {
   round.advance(1)
   round.tap(1)
 
-  expect round.verdict() == :too_late and round.points() == 0 and round.held is none
+  expect round.verdict() == :too_late and round.points() == 0 and round.choice == :nothing
 }
 
 test "the brakes slow the shelves to a stop, and never move them backward" {
-  var round = after(3000, [0, 1]), times = List<Int>()
+  var round = stood(2250, [0, 1]), times = List<Int>()
   while not round.is_at_rest() {
     round.advance(1)
     times.push(round.course_time())

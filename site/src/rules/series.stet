@@ -19,26 +19,31 @@ pub fn Series.new(take first: Scene) -> Series {
 pub fn Series.advance(edit self, milliseconds: Size) {
   claim identical(self, Series { ..old self, round: advanced(old @round, milliseconds) })
 
-  // Waiting never earns points, and never takes away those that were earned.
-  claim @score() == old @score()
+  // Only the right call changes the score, as it stands, by what it was worth when it was
+  // completed.
+  spec answer = old @round.scene.answer
+  claim @score() - old @score()
+    == if old @round.choice is :calling(older, newer, since)
+        and answer.has(older)
+        and answer.has(newer)
+        and @round.ending is not none {
+          points_at(since)
+        } else {
+          0
+        }
 
   @round.advance(milliseconds)
 }
 
 pub fn Series.tap(edit self, index: Size) {
   claim identical(self, Series { ..old self, round: tapped(old @round, index) })
-
-  // Only the tap that completes the right pair changes the score, by what a call is then worth.
-  spec answer = old @round.scene.answer
-  spec is_right =
-    old @round.held is some(other) and other != index and answer.has(other) and answer.has(index)
-  claim @score() == old @score() + if is_right { points_at(@round.elapsed) } else { 0 }
+  claim @score() == old @score()
 
   @round.tap(index)
 }
 
 pub fn Series.let_go(edit self) {
-  claim @round.held is none and @round.ending == old @round.ending
+  claim @round.choice == :nothing and @round.ending == old @round.ending
   claim identical(@round.scene, old @round.scene) and @round.elapsed == old @round.elapsed
   claim identical(self, Series { ..old self, round: @round }) and @score() == old @score()
 
@@ -85,12 +90,13 @@ pub fn Series.move_on(edit self, take next: Scene) {
   @earlier.push(replace(edit @round, Round(next)))
 }
 
-// The score of a player who waits this long, and then taps these two shelves.
+// The score of a player who waits this long, taps these two shelves, and lets the call stand.
 spec fn score_after_calling(series: Series, wait: Size, first: Size, second: Size) -> Int {
   var after = copy series
   after.advance(wait)
   after.tap(first)
   after.tap(second)
+  after.advance(750)
   after.score()
 }
 
@@ -101,7 +107,9 @@ pub proof fn only_the_right_pair_in_time_scores(
   first: Size,
   second: Size,
 ) {
-  require series.round.elapsed == 0 and series.round.held is none and series.round.ending is none
+  require series.round.elapsed == 0
+    and series.round.choice == :nothing
+    and series.round.ending is none
 
   spec answer = series.round.scene.answer
   spec gain = score_after_calling(series, wait, first, second) - series.score()

@@ -3,6 +3,7 @@ import ../device
 import ../game
 import ../rules/aim
 import ../rules/camera { Camera }
+import ../rules/pair { Pair }
 import ../rules/point { Point }
 import ../rules/round { Round, points_at }
 import ../rules/warehouse { deadline }
@@ -54,20 +55,21 @@ pub view Play(round: Round, is_waiting: Bool) {
 fn prompt(round: Round) -> Text {
   if round.call() is some(call) { return "You called {pair_name(call)}" }
   if round.ending is not none { return "The safety brakes are on" }
-  if round.held is some(index) {
-    "Which will {letter(index)} meet?"
-  } else {
-    "Which two will meet?"
+  match round.choice {
+    :nothing => "Which two will meet?"
+    :held(index) => "Which will {letter(index)} meet?"
+    :calling(older, newer, _) => "Calling {pair_name(Pair.between(older, newer))}"
   }
-}
-
-fn is_chosen(round: Round, index: Size) -> Bool {
-  round.held == index or (round.call() is some(call) and call.has(index))
 }
 
 view Countdown(round: Round) {
   live time = round.ending?.time else min(round.elapsed, deadline)
-  live worth = if round.ending is none { points_at(@time) } else { round.points() }
+
+  // A call that's waiting shows what it would earn, whether or not it's right.
+  live worth = match round.choice {
+    :calling(_, _, since) => points_at(since)
+    else => if round.ending is none { points_at(@time) } else { round.points() }
+  }
 
   <div class="countdown" class.urgent={deadline - @time < 2500}>
     <span class="worth">"Worth " <b>{@worth.with_commas()}</b></span>
@@ -91,7 +93,7 @@ view Traffic(round: Round, camera: Camera) {
     }
     for index, shelf in round.scene.shelves key index {
       <g class="shelf paint-{index}" transform={placement(shelf, @time)}>
-        if is_chosen(round, index) { <circle class="ring" r={half_size(shelf).0 + 34.0}/> }
+        if round.is_chosen(index) { <circle class="ring" r={half_size(shelf).0 + 34.0}/> }
         <Rack shelf={shelf}/>
       </g>
     }
@@ -107,7 +109,7 @@ view Keypad(round: Round, is_open: Bool) {
       <button
         class="plain paint-{index}"
         aria-label="Shelf {letter(index)}"
-        aria-pressed={is_chosen(round, index)}
+        aria-pressed={round.is_chosen(index)}
         disabled={not is_open}
         on.click={game.tap(index)}
       >

@@ -2,8 +2,8 @@
 // second.
 import test_tabs { BrowserTab, css, open_tab, wait }
 import ../player {
-  begin, call, move_on, numbers, play_shift_seven, skip_to_last_scene, text_of, the_collision,
-  wait_for_shelves,
+  begin, call, choose, move_on, numbers, play_shift_seven, skip_to_last_scene, text_of,
+  the_collision, wait_for_shelves,
 }
 
 with test_tabs
@@ -181,7 +181,7 @@ test "two tabs that finish at the same time both count" {
   tabs = [begin(7, frame_rate: 4), begin(12, frame_rate: 4)]
   for _ in 0..9 {
     for tab in tabs { wait_for_shelves(tab) }
-    for tab in tabs { call(tab, (0, 1)) }
+    for tab in tabs { choose(tab, (0, 1)) }
     for tab in tabs { move_on(tab) }
   }
 
@@ -191,7 +191,7 @@ test "two tabs that finish at the same time both count" {
   }
 }
 
-test "a shift is kept even if its tab is closed straight after the last call" {
+test "a shift is kept even if its tab is closed straight after the last call stands" {
   set_time_limit(180s)
   tab = begin(7, frame_rate: 4)
   skip_to_last_scene(tab)
