@@ -42,6 +42,19 @@ test "holding a shelf, letting it go and the brakes each have their own sound" {
   expect heard(() => wait(10s)) == alarm
 }
 
+test "while a call waits, each tap sounds one note, and Escape none" {
+  tab = begin(7)
+  choose(tab, (2, 0))
+  expect heard(() => tab.click("Shelf B")) == [(587.0, 0)]
+  expect heard(() => tab.click("Shelf B")) == [(392.0, 0)]
+  expect heard(() => tab.press("d")) == [(587.0, 0)]
+  expect heard(() => tab.press("j")).is_empty()
+  expect heard(() => tab.press("c")) == [(392.0, 0)]
+  expect heard(() => tab.press("c")) == [(587.0, 0)]
+  expect heard(() => tab.press("escape")).is_empty()
+  expect heard(() => wait(10s)) == alarm
+}
+
 test "no call makes a sound until the sound is turned on again" {
   tab = begin(7)
   tab.click("Sound")

@@ -1,6 +1,8 @@
 // A call waits for a moment before it stands. In scene 1 of shift 7, the answer is C and D.
 import test_tabs { BrowserTab, css, wait }
-import ./player { FakeSpeaker, begin, text_of, time_drawn, wait_for_replay }
+import ./player {
+  FakeSpeaker, begin, call, move_on, text_of, time_drawn, wait_for_replay, wait_for_shelves,
+}
 import ./rules/plan { scene_of }
 import ./sound { Speaker }
 
@@ -78,4 +80,96 @@ test "a hidden tab pauses a call's wait" {
   run_to(tab, 1700)
 
   expect text_of(tab, "h2") == "Calling C and D"
+}
+
+// Calls scenes 2 to 9 right at 4 s, and goes on to the summary.
+fn spot_the_rest(tab: BrowserTab) {
+  tab.set_frame_rate(4)
+  for index in 1..9 {
+    move_on(tab)
+    wait_for_shelves(tab)
+    wait(4s)
+    answer = scene_of(7, index).answer
+    call(tab, (answer.low, answer.high))
+  }
+
+  move_on(tab)
+}
+
+fn saved_history(tab: BrowserTab) -> Text {
+  tab.stored(:local, "which-shelves-will-meet.history") else panic("no history was saved")
+}
+
+test "a third shelf takes the newer one's place, and the slip leaves no trace" {
+  set_time_limit(180s)
+  tab = begin(7, frame_rate: 20)
+  tap_at(tab, 3000, "C")
+  tap_at(tab, 4000, "A")
+  expect text_of(tab, "h2") == "Calling A and C" and ringed(tab) == "AC"
+  tap_at(tab, 4400, "D")
+  expect text_of(tab, "h2") == "Calling C and D" and ringed(tab) == "CD"
+  run_to(tab, 5100)
+  expect score(tab) == "0" and tab.stored_keys(:local).is_empty()
+  run_to(tab, 5150)
+  expect score(tab) == "505"
+  spot_the_rest(tab)
+
+  expect text_of(tab, "h2") == "4,905 points"
+  expect text_of(tab, ".figures dd") == "9 of 9 | 4.0 s | 4,905"
+  expect tab.texts(css(".details")) == List.filled(6, "all spotted")
+  expect tab.texts(css("td:nth-child(7)")) == ["4.4 s"] + List<Text>.filled(8, "4.0 s")
+  expect saved_history(tab).contains("spotted") and not saved_history(tab).contains("false_alarm")
+}
+
+test "a tap on one of the two lets it go, and leaves the other held" {
+  tab = begin(7, frame_rate: 20)
+  tap_at(tab, 1000, "A")
+  tap_at(tab, 2000, "C")
+  tap_at(tab, 2500, "A")
+  expect text_of(tab, "h2") == "Which will C meet?" and ringed(tab) == "C"
+  expect text_of(tab, ".countdown b") == "718 | 5.5 s"
+  run_to(tab, 5900)
+  expect text_of(tab, "h2") == "Which will C meet?"
+  tap_at(tab, 6000, "D")
+  wait_for_replay(tab)
+
+  expect text_of(tab, ".verdict h2") == "Spotted! +325"
+}
+
+test "Escape lets both go, and the scene then counts as one with no call" {
+  set_time_limit(180s)
+  tab = begin(7, frame_rate: 20)
+  tap_at(tab, 1000, "C")
+  tap_at(tab, 2000, "D")
+  run_to(tab, 2500)
+  tab.press("escape")
+  expect text_of(tab, "h2") == "Which two will meet?" and ringed(tab) == ""
+  wait_for_replay(tab)
+  expect text_of(tab, ".verdict h2") == "The brakes got there first"
+  expect tab.count(css(".findings li")) > 0 and tab.count(css(".yours")) == 0
+  spot_the_rest(tab)
+
+  expect text_of(tab, "h2") == "4,400 points"
+  expect text_of(tab, ".angles .details") == "all spotted | 1 missed | all spotted"
+  expect saved_history(tab).contains("missed") and not saved_history(tab).contains("false_alarm")
+}
+
+test "a tap at exactly 0.75 s is too late to change a call" {
+  tab = begin(7, frame_rate: 20)
+  tap_at(tab, 3000, "C")
+  tap_at(tab, 4000, "A")
+  run_to(tab, 4750)
+  (before, notes) = (tab.screen(), Speaker.start_tone.calls.size)
+  tab.click(css(".shelf.paint-3"))
+  for key in ["d", "a", "escape"] { tab.press(key) }
+  expect tab.screen() == before and Speaker.start_tone.calls.size == notes
+  expect tab.is_disabled("Shelf D") and ringed(tab) == "AC"
+  wait_for_replay(tab)
+
+  expect text_of(tab, ".verdict h2") == "Not those two"
+  expect text_of(tab, ".names:has(.yours)") == "A and C your call"
+}
+
+test "the hint says that a call can be changed" {
+  expect text_of(begin(7), ".hint").ends_with("You have a moment to change a call.")
 }

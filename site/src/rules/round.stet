@@ -100,7 +100,8 @@ pub fn Round.advance(edit self, milliseconds: Size) {
 }
 
 // The first tap holds a shelf, and another on the same shelf lets it go. A tap on a second shelf
-// completes a call, which then waits.
+// completes a call. While that waits, a tap lets either shelf go, or puts a third in place of the
+// newer.
 pub fn Round.tap(edit self, index: Size) {
   claim identical(self, Round { ..old self, choice: @choice })
   claim if @ending is not none or index >= @scene.shelves.size { identical(self, old self) }
@@ -111,12 +112,23 @@ pub fn Round.tap(edit self, index: Size) {
     if other == index { @choice == :nothing } else { @is_calling(other, index, @elapsed) }
   }
 
+  claim if counts and old @choice is :calling(older, newer, _) {
+    if index == older {
+      @choice == :held(newer)
+    } else if index == newer {
+      @choice == :held(older)
+    } else {
+      @is_calling(older, index, @elapsed)
+    }
+  }
+
   if @ending is not none or index >= @scene.shelves.size { return }
   @choice = match @choice {
     :nothing => :held(index)
     :held(other) if other == index => :nothing
-    :held(older) => :calling(older, index, @elapsed)
-    :calling(_, _, _) => return
+    :calling(older, newer, _) if older == index => :held(newer)
+    :calling(older, newer, _) if newer == index => :held(older)
+    :held(older) | :calling(older, _, _) => :calling(older, index, @elapsed)
   }
 }
 

@@ -53,6 +53,15 @@ test "a second tap on the same shelf lets it go" {
   expect stood(1000, [2, 2, 0, 1]).verdict() == :spotted
 }
 
+test "while a call waits, a tap lets either shelf go, or puts a third in place of the newer" {
+  expect after(1000, [2, 0, 2]).choice == :held(0) and after(1000, [2, 0, 0]).choice == :held(2)
+
+  var round = waited(after(1000, [0, 2]), 749)
+  round.tap(1)
+  expect waited(round, 749).verdict() is none
+  expect waited(round, 750).ending == Ending { call: Pair.between(0, 1), time: 1749 }
+}
+
 test "a shelf that isn't in the scene can't be tapped" {
   expect after(1000, [0, 3]).choice == :held(0) and stood(1000, [0, 3]).verdict() is none
 }

@@ -46,7 +46,7 @@ pub view Play(round: Round, is_waiting: Bool) {
       <h2 role="status">{prompt(round)}</h2>
       <Keypad round={round} is_open={not is_waiting and round.ending is none}/>
       <p class="hint">
-        "Tap two shelves, or type their letters. Tap one again to let it go. You get one call."
+        "Tap two shelves, or type their letters. Tap one again to let it go. You have a moment to change a call."
       </p>
     </aside>
   </div>
