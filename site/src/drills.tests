@@ -1,7 +1,7 @@
 // Drilling one kind of crossing, as a player does it.
 import test_tabs { BrowserTab, css, open_blank_tab, open_tab, wait }
 import ./player {
-  FakeSpeaker, begin, call, move_on, name, numbers, text_of, the_collision, wait_for_replay,
+  FakeSpeaker, begin, call, choose, move_on, name, numbers, text_of, the_collision, wait_for_replay,
   wait_for_shelves,
 }
 import ./rules/plan { scene_of }
@@ -141,6 +141,34 @@ test "leaving a scene before it ends leaves the level alone" {
   tab.reload()
 
   expect tab.browser_messages().is_empty() and saved_levels() == "333333333"
+}
+
+fn a_decoy(answer: (Int, Int)) -> Int {
+  [0, 1, 2].first_where(it => it != answer.0 and it != answer.1) else panic("one is left")
+}
+
+test "only a call that stands moves the level" {
+  set_time_limit(120s)
+  tab = begin_drill("Merging, matched")
+  for _ in 0..2 {
+    wait_for_shelves(tab)
+    answer = the_collision(tab)
+    choose(tab, (answer.0, a_decoy(answer)))
+    wait(500ms)
+    tab.click("Shelf {name(answer.1)}")
+    move_on(tab)
+  }
+
+  wait_for_shelves(tab)
+  expect text_of(tab, ".score b") == "1,436" and text_of(tab, ".drilling b") == "Level 4"
+  answer = the_collision(tab)
+  choose(tab, (answer.0, a_decoy(answer)))
+  wait(500ms)
+  expect text_of(tab, "h2").starts_with("Calling ")
+  tab.reload()
+  tab.click("Drills")
+
+  expect grid_levels(tab) == "433333333"
 }
 
 test "a drill's level still moves if the browser has no room to save it" {

@@ -1,19 +1,20 @@
 // A call waits for a moment before it stands. In scene 1 of shift 7, the answer is C and D.
-import test_tabs { BrowserTab, css, wait }
+import test_tabs { BrowserTab, css, open_blank_tab, wait }
 import ./player {
-  FakeSpeaker, begin, call, move_on, text_of, time_drawn, wait_for_replay, wait_for_shelves,
+  FakeSpeaker, begin, call, choose, move_on, name, skip_to_last_scene, text_of, time_drawn,
+  wait_for_replay, wait_for_shelves,
 }
 import ./rules/plan { scene_of }
 import ./sound { Speaker }
 
 with test_tabs, Speaker = FakeSpeaker {}
 
-const first_scene = scene_of(7, 0)
+fn clock(tab: BrowserTab) -> Int { time_drawn(tab, scene_of(7, 0)) }
 
 // Lets the first scene run on to this time, in milliseconds, which has to be a frame's.
 fn run_to(tab: BrowserTab, time: Int) {
-  wait(Duration.from_ms(time - time_drawn(tab, first_scene)))
-  expect time_drawn(tab, first_scene) == time
+  wait(Duration.from_ms(time - clock(tab)))
+  expect clock(tab) == time
 }
 
 fn tap_at(tab: BrowserTab, time: Int, letter: Str) {
@@ -64,7 +65,7 @@ test "a call in the last moments stands when the safety brakes come on, and stil
   tab.press("a")
   expect text_of(tab, "h2") == "You called C and D" and score(tab) == "156" and is_braking(tab)
   wait(750ms)
-  expect time_drawn(tab, first_scene) == 8398
+  expect clock(tab) == 8398
   wait_for_replay(tab)
 
   expect text_of(tab, ".verdict *") == "Spotted! +156 | You called C and D with 0.5 s to spare."
@@ -96,8 +97,10 @@ fn spot_the_rest(tab: BrowserTab) {
   move_on(tab)
 }
 
+const history_key = "which-shelves-will-meet.history"
+
 fn saved_history(tab: BrowserTab) -> Text {
-  tab.stored(:local, "which-shelves-will-meet.history") else panic("no history was saved")
+  tab.stored(:local, history_key) else panic("no history was saved")
 }
 
 test "a third shelf takes the newer one's place, and the slip leaves no trace" {
@@ -154,6 +157,32 @@ test "Escape lets both go, and the scene then counts as one with no call" {
   expect saved_history(tab).contains("missed") and not saved_history(tab).contains("false_alarm")
 }
 
+// All that shows in each frame of the wait, with C's partner left unnamed, and the notes heard.
+fn while_calling(partner: Str) -> (List<Text>, List<F64>) {
+  tab = begin(7, frame_rate: 20)
+  notes_before = Speaker.start_tone.calls.size
+  tap_at(tab, 3000, "C")
+  tap_at(tab, 4000, partner)
+  pair = [partner, "C"].sorted()
+  var frames = List<Text>()
+  for time in 4000..4750 by 50 {
+    run_to(tab, time)
+    expect ringed(tab) == pair.join("") and not is_braking(tab)
+    expect tab.count(css(".spotted, .missed")) == 0
+    shown = tab.screen().replace("Calling {pair.join(" and ")}", "Calling")
+    frames.push(shown.replace("Shelf {partner}, on", "Shelf {partner}"))
+  }
+
+  tab.close()
+  (frames, Speaker.start_tone.calls[notes_before..].map(tone => tone.args.hertz))
+}
+
+test "until it stands, a wrong call looks and sounds like the right one" {
+  right = while_calling("D")
+
+  expect while_calling("A") == right and right.1 == [587.0, 587.0]
+}
+
 test "a tap at exactly 0.75 s is too late to change a call" {
   tab = begin(7, frame_rate: 20)
   tap_at(tab, 3000, "C")
@@ -168,6 +197,59 @@ test "a tap at exactly 0.75 s is too late to change a call" {
 
   expect text_of(tab, ".verdict h2") == "Not those two"
   expect text_of(tab, ".names:has(.yours)") == "A and C your call"
+}
+
+type Input = letters | keypad | touch
+
+test "letters, the keypad and a finger all change a call alike" {
+  set_time_limit(120s)
+  input = each(Input.letters, Input.keypad, Input.touch)
+  tab = open_blank_tab()
+  tab.resize(390, 800)
+  tab.add_touch_screen()
+  tab.visit("/?shift=7")
+  tab.set_frame_rate(4)
+  tab.click("Start shift 7")
+  wait_for_shelves(tab)
+
+  taps = [(500, 2, "C"), (1000, 0, "AC"), (1500, 1, "BC"), (2000, 0, "AC"), (2500, 3, "CD")]
+  for (time, index, chosen) in taps {
+    run_to(tab, time)
+    match input {
+      :letters => tab.press(name(index).lower_ascii())
+      :keypad => tab.tap("Shelf {name(index)}")
+      :touch => tab.tap(css(".shelf.paint-{index}"))
+    }
+
+    expect ringed(tab) == chosen
+  }
+
+  run_to(tab, 3000)
+  expect score(tab) == "0"
+  run_to(tab, 3250)
+  expect score(tab) == "718"
+}
+
+test "a shift isn't remembered for a call that never stood" {
+  tab = begin(7)
+  choose(tab, (2, 3))
+  wait(700ms)
+  tab.reload()
+
+  expect tab.browser_messages().is_empty() and tab.is_visible("Start shift 7")
+}
+
+test "while a shift's last call waits, nothing is saved, so the browser asks before leaving" {
+  set_time_limit(180s)
+  tab = begin(7, frame_rate: 4)
+  skip_to_last_scene(tab)
+  choose(tab, (2, 5))
+  wait(500ms)
+  expect text_of(tab, "h2") == "Calling C and F"
+  expect tab.stored(:local, history_key) is none
+  tab.reload()
+
+  expect tab.browser_messages() == ["Leave site?"]
 }
 
 test "the hint says that a call can be changed" {
