@@ -144,6 +144,12 @@ pub fn Round.let_go(edit self) {
 
 // Whether the shelf is held, or is in a call that's waiting or has stood.
 pub fn Round.is_chosen(self, index: Size) -> Bool {
+  claim result == match @choice {
+    :nothing => @call() is some(call) and call.has(index)
+    :held(held) => index == held
+    :calling(older, newer, _) => index == older or index == newer
+  }
+
   @choice == :held(index) or (@coming_ending().call is some(call) and call.has(index))
 }
 
@@ -216,7 +222,7 @@ pub proof fn the_brakes_always_work(round: Round, pair: Pair, spot: Spot) {
   claim not covers(round.scene.shelves[pair.high], round.course_time(), spot)
 }
 
-// A claim can't call a method that edits, so these stand for a round after each of its two steps.
+// A claim can't call a method that edits, so these stand for a round after each of its steps.
 pub spec fn advanced(round: Round, milliseconds: Size) -> Round {
   var after = copy round
   after.advance(milliseconds)
@@ -229,10 +235,37 @@ pub spec fn tapped(round: Round, index: Size) -> Round {
   after
 }
 
+spec fn released(round: Round) -> Round {
+  var after = copy round
+  after.let_go()
+  after
+}
+
 // However a stretch of time is cut into frames, it leaves a round the same.
 pub proof fn frames_make_no_difference(round: Round, first: Size, second: Size, both: Size) {
   require both == first + second
   claim identical(advanced(advanced(round, first), second), advanced(round, both))
+}
+
+// Until a call stands, nothing that comes of being right or wrong is there to show.
+pub proof fn a_waiting_call_gives_nothing_away(round: Round) {
+  require round.choice is :calling(_, _, _)
+  claim round.verdict() is none and round.call() is none and round.points() == 0
+  claim round.course_time() == round.elapsed
+}
+
+// A player who slips and then taps a third shelf, or lets go, is left with just the round of one
+// who never slipped. The score, the summary, the history and a level all come from the round.
+pub proof fn a_slip_leaves_no_trace(round: Round, slip: Size, pause: Size, meant: Size) {
+  require round.choice is :held(first) and slip != first and meant != first and meant != slip
+  require meant < round.scene.shelves.size and slip < round.scene.shelves.size
+  require pause < 750 and round.elapsed + pause < 8000
+
+  spec slipped = advanced(tapped(round, slip), pause)
+  spec steady = advanced(round, pause)
+  claim identical(tapped(slipped, meant), tapped(steady, meant))
+  claim identical(tapped(slipped, slip), steady)
+  claim identical(released(slipped), released(steady))
 }
 
 // Even while they brake, the shelves never go backward or faster than their own speed.

@@ -90,3 +90,56 @@ test "one long frame can't carry the shelves past the brakes" {
 
   expect round.is_at_rest() and round.course_time() == 8400
 }
+
+// The scene has no shelf in the last place.
+type Place = Int where 0 <= it <= 3
+type Eighths = Int where 0 <= it <= 8
+type Move = tap(Place) | escape | pause(Eighths)
+
+// The ticket's rules, a millisecond at a time. The chosen shelves are kept with the oldest first.
+data Model { now: Int = 0, chosen: List<Int> = [], completed: Int = 0, is_over: Bool = false }
+
+fn Model.pass(edit self, milliseconds: Int) {
+  for _ in 0..milliseconds {
+    if @is_over { return }
+    @now += 1
+    @is_over = @now == 8000 or (@chosen.size == 2 and @now - @completed == 750)
+  }
+}
+
+fn Model.tap(edit self, index: Int) {
+  if @is_over or index >= 3 { return }
+  if @chosen.has(index) { return @chosen.retain(it => it != index) }
+  @chosen.truncate(1)
+  @chosen.push(index)
+  @completed = @now
+}
+
+test "any taps and pauses end as a plain model says" (moves: [Move; 16], is_late: Bool) {
+  start = if is_late { 6500 } else { 0 }
+  var round = after(start, []), model = Model { now: start }
+  for move in moves {
+    match move {
+      :tap(index) => {
+        round.tap(index)
+        model.tap(index)
+      }
+      :escape => {
+        round.let_go()
+        if not model.is_over { model.chosen.clear() }
+      }
+      :pause(eighths) => {
+        round.advance(125 * eighths)
+        model.pass(125 * eighths)
+      }
+    }
+
+    expect (round.verdict() is not none) == model.is_over
+  }
+
+  round.advance(9000)
+  expect round.ending == match model.chosen {
+    [a, b] => Ending { call: Pair.between(a, b), time: model.completed }
+    else => Ending { call: none, time: 8000 }
+  }
+}
