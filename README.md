@@ -19,8 +19,8 @@ It's a web page of HTML and SVG, written in Stet. Stet's pages are experimental,
 
 About a call that's waiting:
 
-- **The wait never runs past the eight seconds.** The safety brakes can't be put off, so a call that's completed after 7.25 s stands at 8 s, and earns what it was worth at its tap. There's less time to change such a call.
-- **The wait costs nothing.** The points, the time to spare and the summary's times go by the tap that completed the call. "Worth" stays at that tap's figure while "Brakes in" runs on, and goes back to the time to spare when the call stands.
+- **The wait never runs past the eight seconds.** The safety brakes can't be put off, so a call that's completed after 7.25 s stands at 8 s, and earns what it was worth at its tap. There's less time to change such a call. The ticket didn't cover this case, so it's open to the owner: the other way is to brake at 8 s and hold the verdict back, while the call could only be let go.
+- **The wait costs nothing.** The points, the time to spare and the summary's times go by the tap that completed the call. "Worth" stays at that tap's figure. "Brakes in" runs on, and goes back to the time to spare when the call stands.
 - **Nothing shows or sounds whether it's right, and nothing is saved,** until it stands. A call that's changed, let go or left by a reload leaves no trace in the score, the summary, the history or a level.
 - **Each tap sounds one note:** that for holding if it chooses a shelf, even in place of another, and that for letting go if it lets one go. Escape is silent.
 
@@ -53,9 +53,11 @@ These hold for every scene, a shift's or a drill's, and at every whole milliseco
 - **There's exactly one collision course.** The answer's two centers reach the same spot of the floor at the same moment. No other pair touches in the first minute, and after that every shelf has left the floor for good.
 - **Every decoy pair clears by 0.4 m or more** for that minute, from any point of one shelf's outline to any point of the other's. That's half a shelf's width.
 - **Every shelf is wholly on the floor** from the start until the brakes have stopped it.
-- **No shelf changes speed or direction** until the player has answered or the eight seconds are up. It makes no difference how that time is cut into frames.
+- **No shelf changes speed or direction** until a call stands or the eight seconds are up. It makes no difference how that time is cut into frames.
 - **The brakes always work.** No two shelves touch during a round, whatever the player does, and braking never moves a shelf backward.
-- **Only the right pair scores, and earlier calls earn more.** The score changes only when a tap completes the right pair in time, and then by 100 to 1,000 points. A call that's 10 ms earlier on the scene's clock always earns more, though two calls in one frame tie. A call is final, and no scene can be skipped or played twice in a shift or a drill.
+- **Only the right pair scores, and earlier calls earn more.** The score changes only when a call of the right pair stands, and then by the 100 to 1,000 points that it was worth at the tap that completed it. A call that's 10 ms earlier on the scene's clock always earns more, though two calls in one frame tie. A call that stands is final, and no scene can be skipped or played twice in a shift or a drill.
+- **A call stands 0.75 s after the tap that completed it,** or at eight seconds if that's sooner. Until then it has no verdict and no points, and taps and Escape change it as "How to play" says. That the page shows, sounds and saves nothing else meanwhile is only tested.
+- **A slip leaves no trace in its round.** Once a wrong second shelf has been replaced or let go, the round is exactly what it would have been without that tap.
 - **The summary counts fairly.** Each finished scene counts its collision course once, as spotted or missed, and a wrong call also counts the pair that was called. Each of those judgments is counted once by angle and once by speed, in the band whose range it's in.
 - **The bands picked as worst are exactly those with the greatest share of collisions missed,** ties included, whatever the false alarms. None is picked if none was missed, and at least one is otherwise.
 - **The history keeps the best score and the newest 20 shifts.**
@@ -75,6 +77,7 @@ Apart from the random number, the proofs stop at the values in site/src/rules. T
 - **That the page draws the courses that were checked,** and wheel tracks as long as a second and a half of travel. A test player who sees only the drawing finds the one collision in each scene of two shifts.
 - **That the clock keeps real time.** `frame_gap` stays within a millisecond of it, from 24 to 1,500 frames a second and with uneven frames. The page's speed, points and deadline are read back at 60 and 144, though the test browser rounds those frames to whole milliseconds.
 - **The controls and the screens.** That a tap takes the nearest shelf and a letter its own, on six keyboard layouts whose events are made by hand, and that no answer is shown before the round is over. In ten sizes of window, down to 320 pixels wide or 300 high, the whole floor shows, Tab reaches each of the replay's controls, and the summary fits, as do the grid of drills, a drill's kind and level, and its last screen. A whole drill is played by keyboard. On six upright phones, 720 pixels high or more, the verdict, the answer's row and the button that leads on all show without scrolling.
+- **A waiting call.** A right one and a wrong one are read back side by side, frame by frame, with their notes. One that's changed, let go or left by a reload stays out of the summary, the history, the remembered numbers and a level. Letters, the keypad and a finger all change one.
 - **The replay.** Its gaps, angles and speeds, and the shapes in its picture. It lists the four narrowest misses of 2.5 m or less, leaving out pairs that only move apart, and also the pair that was called and a drill's look-alike. No letter is under another or under a tag, or far from its tube, from any side or from above. Screenshots of one ten-shelf replay, on a desktop and a phone, have to show each tube, path and letter, and the answer's two tubes equally bright.
 - **The summary.** Measuring a pair's angle and speed gap, turning the counts into a chart, a table and sentences, and saving the history as soon as a shift's score is final. Two tabs that finish different shifts together both count, though a browser can lose one of two saves that are only milliseconds apart.
 - **Repeats.** Three tabs start, leave and finish shifts in a drawn order, and just each shift's first play may reach the record. A browser has no lock on its storage, so two tabs that end a first scene within milliseconds could both count it, or lose one of their numbers.
@@ -91,6 +94,7 @@ The tests hear the notes through a fake speaker, so nothing checks what the brow
 | game.stet | Which screen is up, and the shift or the drill that's being played |
 | views/ | The screens and their drawings. Their styles are in site/styles |
 | player.tests | The test player |
+| waiting.tests | A call's wait, and changing it |
 | repeats.tests | That a shift counts only once. rules/seen.stet has the remembered numbers |
 | drills.tests | Choosing, playing and ending a drill |
 | layout.tests, letters.tests | What has to show in a small window, and where the replay's letters go |
