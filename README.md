@@ -48,27 +48,40 @@ Your best score and your last 20 shifts are kept in the browser. `?shift=7` in t
 
 ### Proved
 
-These hold for every scene, a shift's or a drill's, and at every whole millisecond of its clock. The page draws no other moments.
+The proofs cover the game's rules, for shifts and drills alike. Three jobs that those rules rely on are only tested:
+
+- **Running the page:** passing each tap and the time to the rules, showing and sounding what they say, and saving and loading at the right moments.
+- **Measuring a pair's angle, its speed gap and its gap in the replay.** The summary and the drills are proved right for whatever those measurements say.
+- **Finding a layout.** Each one is checked pair by pair, and thrown away if it fails. What's proved is that the check never passes a bad scene, and that no scene gets round it.
+
+In every scene, at every whole millisecond of its clock:
 
 - **There's exactly one collision course.** The answer's two centers reach the same spot of the floor at the same moment. No other pair touches in the first minute, and after that every shelf has left the floor for good.
-- **Every decoy pair clears by 0.4 m or more** for that minute, from any point of one shelf's outline to any point of the other's. That's half a shelf's width.
+- **Every decoy pair clears by 0.4 m or more** for that minute, outline to outline. That's half a shelf's width.
 - **Every shelf is wholly on the floor** from the start until the brakes have stopped it.
-- **No shelf changes speed or direction** until a call stands or the eight seconds are up. It makes no difference how that time is cut into frames.
-- **The brakes always work.** No two shelves touch during a round, whatever the player does, and braking never moves a shelf backward.
-- **Only the right pair scores, and earlier calls earn more.** The score changes only when a call of the right pair stands, and then by the 100 to 1,000 points that it was worth at the tap that completed it. A call that's 10 ms earlier on the scene's clock always earns more, though two calls in one frame tie. A call that stands is final, and no scene can be skipped or played twice in a shift or a drill.
-- **A call stands 0.75 s after the tap that completed it,** or at eight seconds if that's sooner. Until then it has no verdict and no points, and taps and Escape change it as "How to play" says. That the page shows, sounds and saves nothing else meanwhile is only tested.
-- **A slip leaves no trace in its round.** Once a wrong second shelf has been replaced or let go, the round is exactly what it would have been without that tap.
-- **The summary counts fairly.** Each finished scene counts its collision course once, as spotted or missed, and a wrong call also counts the pair that was called. Each of those judgments is counted once by angle and once by speed, in the band whose range it's in.
-- **The bands picked as worst are exactly those with the greatest share of collisions missed,** ties included, whatever the false alarms. None is picked if none was missed, and at least one is otherwise.
-- **The history keeps the best score and the newest 20 shifts.**
-- **A play is judged a repeat exactly when its number is already remembered,** and it's remembered from then on, until 500 newer ones push it out. A repeat doesn't renew a number, and a random number is never one of those that it's told to avoid. That the page asks at the right moment, with the newest numbers, and then keeps a repeat out of the record, is only tested.
-- **A drill's scene has its level's number of shelves, an answer of the chosen kind, and a look-alike.** That's two other shelves of the same kind, still closing at eight seconds, whose gap is at most 1.5 times the level's least. Measuring a pair's angle, speeds and gap is only tested.
-- **A level starts at 3, and a scene's end moves it as "Drills" says,** by one at most, and no other kind's. It rises only after two right calls in a row of one drill. A kind keeps the endings of its newest ten finished drills. That the page saves this once as each scene ends, and deals the next at that level, is only tested.
-- **The suggested kind has the most misses,** with ties settled as "Drills" says. None is suggested exactly when there are no misses. That the page gives it the saved history is only tested.
+- **No shelf changes speed or direction** until a call stands or the eight seconds are up.
+- **The brakes always work.** No two shelves touch during play, whatever you do, and braking never moves a shelf backward.
 
-The first three, and the rule for a drill's scene, hold because every scene is checked, pair by pair, when it's made. What's proved is that the check never passes a bad scene, and there's no other way to make one. A layout that fails is thrown away.
+When you make a call:
 
-Apart from the random number, the proofs stop at the values in site/src/rules. They don't say that a layout is ever found, that the page passes on the right taps and times, or what it draws. Just four things are enforced in the page. A frame's time reaches only `FrameClock`, which turns it into milliseconds by `frame_gap`, and the replay's easing. Only a `Shift` may call `scene_of`, which deals a shift's scenes, and only a `Shift` or a `Drill` may put a scene in play. Only game.stet may move a level. And only `sound.play` may send a tone to the speaker.
+- **It stands 0.75 s after the tap that completed it,** or at eight seconds if that's sooner. Until then it has no verdict and no points, and taps and Escape change it as "How to play" says. Once it stands, it's final.
+- **A slip leaves no trace in its scene.** Once you've replaced a wrong second shelf or let it go, the scene goes on exactly as if you'd never tapped it.
+- **Only the right pair scores.** It earns the 100 to 1,000 points that it was worth at the tap that completed it, and nothing else changes the score.
+- **Earlier calls earn more,** if they're 10 ms or more earlier on the scene's clock. Two calls in one frame tie.
+- **A shift or a drill moves on one scene at a time,** and only once that scene has ended. A reload isn't covered: it starts over, and a shift that's reloaded before its first scene ends still counts.
+
+In the summary and the history:
+
+- **The summary counts fairly.** Each finished scene counts its collision once, as spotted or missed, and a wrong call adds one false alarm. Each of those is counted in its own band, once by angle and once by speed.
+- **The worst bands are those with the greatest share of collisions missed,** ties included, whatever the false alarms. If you missed any collision, at least one band is picked, and otherwise none is.
+- **Adding a shift to the history keeps the best score and the newest 20 shifts.**
+- **A play is a repeat exactly when its number is already remembered.** A number stays remembered until 500 newer ones push it out, a repeat doesn't renew it, and a random shift never gets it. That a repeat stays out of your best score and your history is only tested.
+
+In drills:
+
+- **A scene has its level's number of shelves, an answer of the chosen kind, and a look-alike,** as "Drills" describes. Decoys are proved to clear by 0.4 m, and their level's wider gap is only tested.
+- **A level starts at 3, and a scene's end moves it as "Drills" says,** by one at most. It rises only after two right calls in a row of one drill, and no other kind's level moves. Each kind keeps the levels at which its newest ten finished drills ended.
+- **The suggested kind has the most misses,** with ties settled as "Drills" says. One is suggested whenever there's a miss, and otherwise none is.
 
 ### Only tested
 
@@ -99,5 +112,12 @@ The tests hear the notes through a fake speaker, so nothing checks what the brow
 | drills.tests | Choosing, playing and ending a drill |
 | layout.tests, letters.tests | What has to show in a small window, and where the replay's letters go |
 | views/floor.tests, tubes.tests | The pixel tests. The scripts in test/ run them, so `stet test` itself lists them as not tested. host/screenshots.py reads their screenshots |
+
+The claims are about the values in site/src/rules, apart from the one on a random shift's number. The compiler also limits which code may do four things:
+
+- A frame's time reaches only `FrameClock`, which turns it into milliseconds by `frame_gap`, and the replay's easing.
+- Only a `Shift` may call `scene_of`, which deals a shift's scenes, and only a `Shift` or a `Drill` may put a scene in play.
+- Only game.stet may move a level.
+- Only `sound.play` may send a tone to the speaker.
 
 The page uses Stet's look, icons, data table, tabs, toasts, shortcuts and gestures. The grid of drills is nine buttons, with no rows to sort, so it isn't a data table. The page leaves out extra/zoomable, which pans a flat picture where the replay has to turn a solid one, and widgets/tooltips, since the chart's marks are named by SVG's own titles, and listed under it for a keyboard or a finger.
