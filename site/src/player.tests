@@ -1,5 +1,5 @@
 // A player for the page tests. It finds the collision from nothing but what the page draws.
-import test_tabs { BrowserTab, becomes_true, css, open_tab, wait }
+import test_tabs { BrowserTab, becomes_true, css, open_blank_tab, open_tab, wait }
 import ./rules/point { Point }
 import ./rules/scene { Scene }
 import ./sound { Speaker }
@@ -53,6 +53,18 @@ pub fn begin(shift: Int, frame_rate: Int = 10) -> BrowserTab {
   tab = open_tab("/?shift={shift}")
   tab.set_frame_rate(frame_rate)
   tab.click(css("button.primary"))
+  wait_for_shelves(tab)
+  tab
+}
+
+// The same for shift 7, on a touch screen.
+pub fn begin_on_phone(width: Int, height: Int, frame_rate: Int = 4) -> BrowserTab {
+  tab = open_blank_tab()
+  tab.resize(width, height)
+  tab.add_touch_screen()
+  tab.visit("/?shift=7")
+  tab.set_frame_rate(frame_rate)
+  tab.click("Start shift 7")
   wait_for_shelves(tab)
   tab
 }

@@ -1,8 +1,8 @@
 // A call waits for a moment before it stands. In scene 1 of shift 7, the answer is C and D.
-import test_tabs { BrowserTab, css, open_blank_tab, wait }
+import test_tabs { BrowserTab, css, wait }
 import ./player {
-  FakeSpeaker, begin, call, choose, move_on, name, skip_to_last_scene, text_of, time_drawn,
-  wait_for_replay, wait_for_shelves,
+  FakeSpeaker, begin, begin_on_phone, call, choose, move_on, name, skip_to_last_scene, text_of,
+  time_drawn, wait_for_replay, wait_for_shelves,
 }
 import ./rules/plan { scene_of }
 import ./sound { Speaker }
@@ -12,7 +12,7 @@ with test_tabs, Speaker = FakeSpeaker {}
 fn clock(tab: BrowserTab) -> Int { time_drawn(tab, scene_of(7, 0)) }
 
 // Lets the first scene run on to this time, in milliseconds, which has to be a frame's.
-fn run_to(tab: BrowserTab, time: Int) {
+pub fn run_to(tab: BrowserTab, time: Int) {
   wait(Duration.from_ms(time - clock(tab)))
   expect clock(tab) == time
 }
@@ -204,13 +204,7 @@ type Input = letters | keypad | touch
 test "letters, the keypad and a finger all change a call alike" {
   set_time_limit(120s)
   input = each(Input.letters, Input.keypad, Input.touch)
-  tab = open_blank_tab()
-  tab.resize(390, 800)
-  tab.add_touch_screen()
-  tab.visit("/?shift=7")
-  tab.set_frame_rate(4)
-  tab.click("Start shift 7")
-  wait_for_shelves(tab)
+  tab = begin_on_phone(390, 800)
 
   taps = [(500, 2, "C"), (1000, 0, "AC"), (1500, 1, "BC"), (2000, 0, "AC"), (2500, 3, "CD")]
   for (time, index, chosen) in taps {
