@@ -1,8 +1,11 @@
 // A key counts once, as it's pressed. In scene 1 of shift 7, the answer is C and D.
+import random
 import test_tabs { BrowserTab, becomes_true, css, wait }
-import ./player { FakeSpeaker, begin_on_phone, text_of }
+import ./player { FakeSpeaker, begin_on_phone, move_on, name, numbers, text_of, wait_for_shelves }
+import ./rules/plan { scene_of }
+import ./rules/round { Round }
 import ./sound { Speaker }
-import ./waiting { run_to }
+import ./waiting { ringed, run_to }
 
 with test_tabs, Speaker = FakeSpeaker {}
 
@@ -76,4 +79,116 @@ test "a finger, the mouse's main button, Enter and Space each work a key once" {
   tab.press_in("Shelf D", "space")
 
   expect verdict(tab) == "Spotted! +775"
+}
+
+test "Enter works a key once, however long it's held" {
+  tab = begin_on_phone(390, 800)
+  tab.focus("Shelf C")
+  tab.key_down("enter")
+  tab.key_repeat("enter")
+  tab.key_up("enter")
+
+  expect prompt(tab) == "Which will C meet?"
+}
+
+test "a thumb that slides off its key doesn't cost the other thumb its press" {
+  tab = begin_on_phone(375, 667)
+  press(tab, "C")
+  tab.finger_move("Shelf C", 15.0, -40.0)
+  press(tab, "D", finger: 2)
+
+  expect prompt(tab) == "Calling C and D"
+}
+
+test "a key that's pressed before the shelves appear doesn't count when it's lifted" {
+  tab = begin_on_phone(390, 800)
+  move_on(tab)
+  tab.finger_down(css(".keypad"), 15.0, 15.0)
+  wait_for_shelves(tab)
+  tab.finger_up()
+
+  expect prompt(tab) == "Which two will meet?"
+}
+
+test "a screen reader's click counts after touches that had no clicks of their own" {
+  tab = begin_on_phone(390, 800)
+  press(tab, "C")
+  press(tab, "A", finger: 2)
+  tab.finger_up()
+  tab.finger_up(finger: 2)
+  wait(500ms)
+  tab.fire_event("Shelf D", "click")
+
+  expect prompt(tab) == "Calling C and D"
+}
+
+type Surface = keys | shelves
+
+// The ways to press that can be held down while others are used.
+type Holder = finger(Int) | mouse | space_bar
+
+const holders: List<Holder> = [:finger(1), :finger(2), :finger(3), :mouse, :space_bar]
+
+fn hold(tab: BrowserTab, holder: Holder, surface: Surface, index: Size) {
+  key = "Shelf {name(index)}"
+  letter = ".letter:nth-of-type({index + 1})"
+  (target, x, y) = match surface {
+    :keys => (key, 15.0, 15.0)
+    :shelves => (css(".picture"), numbers(tab, letter, "x")[0], numbers(tab, letter, "y")[0])
+  }
+
+  match holder {
+    :finger(finger) => tab.finger_down(target, x, y, finger: finger)
+    :mouse => {
+      tab.point_at(target, x, y)
+      tab.pointer_down()
+    }
+    :space_bar => {
+      tab.focus(key)
+      tab.key_down("space")
+      tab.key_repeat("space")
+    }
+  }
+}
+
+fn lift(tab: BrowserTab, holder: Holder) {
+  match holder {
+    :finger(finger) => tab.finger_up(finger: finger)
+    :mouse => tab.pointer_up()
+    :space_bar => tab.key_up("space")
+  }
+}
+
+test "however presses overlap, each is one tap at its own moment, on the keys as on the shelves" {
+  set_time_limit(180s)
+  surface = each(Surface.keys, Surface.shelves)
+  var rng = random.new(each(0..2)), round = Round(scene_of(7, 0)), held = List<Holder>()
+  tab = begin_on_phone(390, 800)
+
+  while round.ending is none {
+    (holder, index) = (holders[rng.below(holders.size)], rng.below(4))
+    if rng.below(4) == 0 {
+      wait(250ms)
+      round.advance(250)
+    } else if held.find(holder) is some(place) {
+      lift(tab, held.remove(place))
+    } else if rng.below(5) == 0 {
+      tab.press_in("Shelf {name(index)}", "enter")
+      round.tap(index)
+    } else if rng.below(8) == 0 {
+      // A screen reader may send a click and nothing else. It takes a moment to get to the key.
+      wait(500ms)
+      round.advance(500)
+      if round.ending is none { tab.fire_event("Shelf {name(index)}", "click") }
+      round.tap(index)
+    } else {
+      hold(tab, holder, surface, index)
+      held.push(holder)
+      round.tap(index)
+    }
+
+    expect ringed(tab) == [0, 1, 2, 3].filter(it => round.is_chosen(it)).map(name).join("")
+  }
+
+  expect text_of(tab, ".score b") == round.points().with_commas()
 }

@@ -23,7 +23,7 @@ fn tap_at(tab: BrowserTab, time: Int, letter: Str) {
 }
 
 // The letters of the shelves that are ringed. The keypad has to agree.
-fn ringed(tab: BrowserTab) -> Text {
+pub fn ringed(tab: BrowserTab) -> Text {
   var letters = ""
   for index, letter in ["A", "B", "C", "D"] {
     if tab.count(css(".paint-{index} .ring")) == 1 { letters.add(letter) }
