@@ -30,7 +30,9 @@
   font-size: 1.25rem;
   font-weight: 800;
   text-align: center;
-  touch-action: manipulation;
+
+  /* Once a thumb has begun a scroll or a zoom, the browser reports no other finger's press. */
+  touch-action: none;
 }
 
 .keypad button:disabled { opacity: 0.35; }
