@@ -1,5 +1,7 @@
 #!/usr/bin/env python3
 """No notice covers a scene or a replay. A test tab's clipboard can't refuse or be slow."""
+import itertools
+
 from helpers.chromium import MIXED_CALLS, open_tab
 
 COPIED = "Copied your score, with a link to the same nine scenes."
@@ -60,5 +62,78 @@ def refusal_stays_on_the_summary_and_only_there():
         assert tab.texts(".announcement strong") == ["Scene 2"]
 
 
+def expect_nothing_covers(tab):
+    """Whatever is on top, at points all over a scene's or a replay's screen, is part of it."""
+    covers = tab.run("""() => {
+      const screen = document.querySelector(".screen"), box = screen.getBoundingClientRect(), found = new Set()
+      for (let y = Math.max(box.top, 0) + 1; y < Math.min(box.bottom, innerHeight) - 1; y += 16)
+        for (let x = box.left + 1; x < box.right - 1; x += 16) {
+          const top = document.elementFromPoint(x, y)
+          if (!screen.contains(top)) found.add(top.textContent)
+        }
+      return [...found]
+    }""")
+    assert covers == [], covers
+
+
+def come_back(tab):
+    if tab.boxes(".play"):
+        tab.play(["AB"] * 9)
+    else:
+        tab.click("Back")
+
+
+def no_way_out_takes_a_notice_along(way_out):
+    with open_tab("/?shift=7", 375, 667) as tab:
+        finish_shift(tab)
+        for is_allowed, answer_at in itertools.product([True, False], ["before", "away", "back"]):
+            # A drill ends on its own screen, so a shift has to be played again.
+            if not tab.boxes(".blind-spots"):
+                tab.click("New shift")
+                come_back(tab)
+
+            tab.click("Challenge a friend")
+            if answer_at == "before":
+                answer(tab, is_allowed)
+                assert notice(tab).startswith(COPIED if is_allowed else REFUSED), notice(tab)
+            tab.click(way_out)
+            if answer_at == "away":
+                answer(tab, is_allowed)
+            if tab.boxes(".screen"):
+                expect_nothing_covers(tab)
+            assert notice(tab) == "", (way_out, answer_at, notice(tab))
+
+            come_back(tab)
+            if answer_at == "back":
+                answer(tab, is_allowed)
+            assert tab.boxes(".summary") and notice(tab) == "", (way_out, answer_at, notice(tab))
+
+
+def a_failed_save_is_told_without_covering_anything(width, height):
+    with open_tab("/?shift=7", width, height) as tab:
+        tab.run("() => { Storage.prototype.setItem = () => { throw new DOMException('', 'QuotaExceededError') } }")
+        tab.click("Start shift 7")
+        for letters in MIXED_CALLS:
+            tab.wait_for(".play .shelf")
+            expect_nothing_covers(tab)
+            [floor] = tab.boxes(".floor")
+            assert 0 <= floor["top"] and floor["bottom"] <= height, floor
+            tab.call(letters)
+            expect_nothing_covers(tab)
+            expect_failure_shows(tab, height)
+            tab.click(*tab.texts(".replay .primary"))
+
+        expect_failure_shows(tab, height)
+
+
+def expect_failure_shows(tab, height):
+    [text], [box] = tab.texts("[role=alert]:not(:empty)"), tab.boxes("[role=alert]:not(:empty)")
+    assert "couldn't be saved" in text and 0 <= box["top"] and box["bottom"] <= height, (text, box)
+
+
 copied_notice_leaves_the_keypad_free()
 refusal_stays_on_the_summary_and_only_there()
+for way_out in ["Replay 1", "Drills", "Drill ", "New shift"]:
+    no_way_out_takes_a_notice_along(way_out)
+for window in [(375, 667), (740, 300), (1280, 800)]:
+    a_failed_save_is_told_without_covering_anything(*window)
