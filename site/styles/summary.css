@@ -10,6 +10,9 @@
 
 .summary .panel > header { display: flex; flex-wrap: wrap; align-items: center; justify-content: space-between; gap: 0.5rem; }
 
+/* The challenge's notice needs no button but its ×. */
+.toast button:empty { display: none; }
+
 .figures { display: flex; gap: 2rem; margin: 0; }
 .figures dt { color: var(--faint); font-weight: 400; }
 .figures dd { margin: 0; font-size: 1.5rem; font-weight: 700; white-space: nowrap; }

@@ -12,18 +12,40 @@ import ./scene_table { SceneTable }
 
 type Period = latest | recent
 
-fn challenge(shift: Shift) {
+data Notice { text: Text, kind: toasts.Kind, duration: Duration }
+
+// Copies the score and a link, and returns what to tell the player.
+fn copy_challenge(shift: Shift) -> Notice {
   link = "{window.location.origin}{window.location.pathname}?shift={shift.number}"
   scenes = if game.is_repeat { "a repeat of these nine scenes" } else { "these nine scenes" }
   if await Clipboard.write("I scored {shift.series.score().with_commas()} on {scenes}: {link}") {
-    toasts.show("Copied your score, with a link to the same nine scenes.", kind: :success)
+    Notice {
+      text: "Copied your score, with a link to the same nine scenes.",
+      kind: :success,
+      duration: 5s,
+    }
   } else {
-    toasts.show("This browser wouldn't copy the link. It's {link}", duration: 0s)
+    Notice { text: "This browser wouldn't copy the link. It's {link}", kind: :info, duration: 0s }
   }
 }
 
 pub view Summary(shift: Shift) {
   var period = Period.latest
+  var notice: Notice? = none
+
+  fn challenge() {
+    @notice = none
+    @notice = await copy_challenge(shift)
+  }
+
+  // Only a toast that has a button goes when its caller stops, as this does with the summary. The
+  // button is left blank, and summary.css hides it.
+  task show_notice {
+    restart on @notice
+
+    shown = @notice else return
+    _ = await toasts.show_with_button(shown.text, "", kind: shown.kind, duration: shown.duration)
+  }
 
   live rounds = shift.series.rounds()
   live judged = if @period == :latest { all_judgments(@rounds) } else { game.history.judgments() }
@@ -61,7 +83,7 @@ pub view Summary(shift: Shift) {
           <button on.click={game.start_drill(kind)}>"Drill {kind_name(kind).lower_ascii()}"</button>
         }
         <button on.click={game.open_drills()}>"Drills"</button>
-        <button on.click={await challenge(shift)}>"Challenge a friend"</button>
+        <button on.click={await challenge()}>"Challenge a friend"</button>
         <button class="primary" on.click={game.start_another()}>"New shift"</button>
       </div>
     </header>
