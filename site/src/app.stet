@@ -1,5 +1,6 @@
 // The page's frame, which shows one screen at a time and hears the keyboard.
 import icons { Icon }
+import notices { Notices }
 import widgets/shortcuts { Command }
 import widgets/toasts
 import ./device
@@ -61,8 +62,15 @@ task start_at_the_top {
   Window.scroll("html", 0, 0)
 }
 
+view AllNotices() {
+  <Notices class="notices"/>
+  <Notices status class="notices"/>
+}
+
 view Page() {
   var listener = shortcuts.Listener()
+
+  live is_in_scene = game.screen is :ready | :playing
 
   fn hear(event: KeyEvent) {
     // A key that's held down would take hold of a shelf and let it go, over and over.
@@ -88,6 +96,9 @@ view Page() {
         <Icon name={if sound.is_on { icons.volume_2 } else { icons.volume_x }}/>
       </button>
     </header>
+    // A notice such as a failed save's would float over the screen if it had no place of its own.
+    // In a scene that's at the end, so that it doesn't push the floor out of the window.
+    if not @is_in_scene { <AllNotices/> }
     <main>
       match game.screen {
         :title => <Title/>
@@ -119,6 +130,7 @@ view Page() {
         :ready | :playing => <Play round={game.series.round} is_waiting={game.screen == :ready}/>
       }
     </main>
+    if @is_in_scene { <AllNotices/> }
     <toasts.ToastList/>
   </div>
 }

@@ -46,6 +46,9 @@ body { background: var(--night); }
 /* The look's grays are neutral, and these suit the floor's blue. */
 .page button:not(.primary, .plain, .link, [role="tab"], table *) { background: var(--line); }
 
+.notices { padding-bottom: 0.5rem; }
+.notices > * { display: flex; align-items: center; justify-content: space-between; gap: 0.75rem; padding: 0.4rem 0.4rem 0.4rem 0.8rem; border: 1px solid var(--bad); border-radius: var(--radius); }
+
 .score { margin: 0; color: var(--faint); white-space: nowrap; }
 .score b { color: var(--ink); font-size: 1.25rem; }
 
