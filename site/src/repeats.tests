@@ -82,6 +82,19 @@ test "a shift that's played again from memory leaves the record for an honest on
   expect best_shown(honest) == "New best! | 6,975" and honest.is_visible("Last 2 shifts")
 }
 
+test "a new best stands through another tab's tie, and gives way to its higher score" {
+  set_time_limit(300s)
+  expect best_shown(spot_all(6, 6s)) == "Your best | 2,925"
+  first = spot_all(7, 4s)
+  expect best_shown(first) == "New best! | 4,950"
+
+  expect best_shown(spot_all(9, 4s)) == "Your best | 4,950"
+  expect best_shown(first) == "New best! | 4,950"
+
+  expect best_shown(spot_all(8, 2s)) == "New best! | 6,975"
+  expect text_of(first, "h2") == "4,950 points" and best_shown(first) == "Your best | 6,975"
+}
+
 test "a shift is remembered once its first scene has ended, even if it's then left" {
   set_time_limit(180s)
   tab = begin(7, frame_rate: 4)
