@@ -22,7 +22,7 @@ pub var screen = Screen.title
 // Without a link, this is only a stand-in until `start` draws a number.
 pub var shift = Shift(linked_number() else 0)
 pub var is_from_link = linked_number() is not none
-pub var is_new_best = false
+pub var was_new_best = false
 
 // This is settled as each shift's first scene ends.
 pub var is_repeat = false
@@ -206,10 +206,10 @@ fn remember_shift() {
 }
 
 fn save_shift() {
-  @is_new_best = false
+  @was_new_best = false
   if @is_repeat { return }
 
   (score, judged) = (@series.score(), all_judgments(@series.rounds()))
-  @is_new_best = score > @history.best_score and not @history.shifts.is_empty()
+  @was_new_best = score > @history.best_score and not @history.shifts.is_empty()
   @saved.change(it => it.add(score, judged))
 }

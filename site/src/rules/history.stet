@@ -26,3 +26,18 @@ pub fn History.add(edit self, score: Int, take judged: List<Judgment>) {
 }
 
 pub fn History.judgments(self) -> List<Judgment> { @shifts.flat_map(judged => judged) }
+
+// The best score as a summary gives it. It's new if it's to be hailed as that shift's own.
+pub data Best { score: Int, is_new: Bool }
+
+// `counted` is the shift's score, or none for a repeat. `was_new` says whether that beat the best
+// as the shift ended, since when another tab may have saved a higher one.
+pub fn History.best_beside(self, counted: Int?, was_new: Bool) -> Best {
+  claim if result.is_new { counted == result.score }
+  claim result.is_new == (was_new and counted is some(score) and @best_score <= score)
+
+  // A shift that counts is the best so far even if the browser had no room to save it.
+  claim result.score == if counted is some(score) { max(@best_score, score) } else { @best_score }
+
+  Best { score: max(@best_score, counted else @best_score), is_new: was_new }
+}

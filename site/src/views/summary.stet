@@ -49,9 +49,8 @@ pub view Summary(shift: Shift) {
 
   live rounds = shift.series.rounds()
   live judged = if @period == :latest { all_judgments(@rounds) } else { game.history.judgments() }
-
-  // A shift that counts is the best so far even if the browser had no room to save it.
-  live best = max(game.history.best_score, if game.is_repeat { 0 } else { shift.series.score() })
+  live counted: Int? = if game.is_repeat { none } else { shift.series.score() }
+  live best = game.history.best_beside(@counted, game.was_new_best)
 
   live call_times =
     @rounds.filter(round => round.verdict() == :spotted).filter_map(round => round.ending?.time)
@@ -73,9 +72,9 @@ pub view Summary(shift: Shift) {
         }
         <div>
           <dt>
-            if game.is_new_best { "New best!" } else { "Your best" }
+            if @best.is_new { "New best!" } else { "Your best" }
           </dt>
-          <dd>{@best.with_commas()}</dd>
+          <dd>{@best.score.with_commas()}</dd>
         </div>
       </dl>
       <div class="row">
