@@ -39,5 +39,6 @@ pub fn History.best_beside(self, counted: Int?, was_new: Bool) -> Best {
   // A shift that counts is the best so far even if the browser had no room to save it.
   claim result.score == if counted is some(score) { max(@best_score, score) } else { @best_score }
 
-  Best { score: max(@best_score, counted else @best_score), is_new: was_new }
+  best = max(@best_score, counted else @best_score)
+  Best { score: best, is_new: was_new and counted == best }
 }
