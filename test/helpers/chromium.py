@@ -153,13 +153,11 @@ class Tab:
         self.touch((box["x"] + box["width"] / 2, box["y"] + box["height"] / 2))
 
     def call(self, letters):
-        """Chooses these shelves at 2 s in the coming scene, and waits until its replay has opened."""
+        """Chooses these shelves as soon as the scene begins, and waits for its replay."""
         self.wait_for(".play .shelf")
-        self.wait(2000)
         for letter in letters:
             self.click(f"Shelf {letter}")
         self.wait_for(".replay")
-        self.wait(2500)
 
     def play(self, calls):
         """Plays a scene for each call, and leaves its replay."""
