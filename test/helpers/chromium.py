@@ -112,6 +112,11 @@ class Tab:
         # The page would otherwise hear of this only at the browser's next real frame.
         self.run("() => dispatchEvent(new Event('resize'))")
 
+    def set_font_size(self, pixels):
+        """Sets the browser's own font size, which is usually 16."""
+        self.send("Page.setFontSizes", fontSizes={"standard": pixels})
+        assert self.run("() => getComputedStyle(document.documentElement).fontSize") == f"{pixels}px"
+
     def wait(self, milliseconds):
         self.run("pass_time", milliseconds)
 
