@@ -41,5 +41,96 @@ def a_shift_can_be_played(font_size, width, height):
         assert widths == [width] * 5, widths
 
 
+# The size of each piece of text outside the pictures, and the pieces that spill out of a box
+# round them, or lie on another piece. Anything that floats is left out of the last of those.
+READ_TEXT = """() => {
+  const pieces = [], faults = [], nodes = document.createTreeWalker(document.body, NodeFilter.SHOW_TEXT)
+  while (nodes.nextNode()) {
+    const text = nodes.currentNode.data.trim(), parent = nodes.currentNode.parentElement
+    if (!text || !parent.checkVisibility() || parent.closest("svg, .sr-only")) continue
+    const style = getComputedStyle(parent), range = new Range()
+    if (style.clipPath != "none") continue
+    range.selectNode(nodes.currentNode)
+    const lines = [...range.getClientRects()], box = range.getBoundingClientRect()
+    for (const around of [parent.closest("button, td, th, li"), parent.closest(".panel"), document.body]) {
+      const room = around?.getBoundingClientRect() ?? box
+      if (box.left < room.left - 1 || box.right > room.right + 1) faults.push(`${text} spills out`)
+    }
+
+    const floats = parent.closest(".toast, .replay .primary")
+    const covers = (a, b) =>
+      a.left < b.right - 1 && b.left < a.right - 1 && a.top < b.y + b.height / 2 && b.y + b.height / 2 < a.bottom
+    for (const other of floats ? [] : pieces)
+      if (lines.some(a => other.lines.some(b => covers(a, b)))) faults.push(`${text} is on ${other.text}`)
+    pieces.push({ text, lines: floats ? [] : lines, size: parseFloat(style.fontSize) })
+  }
+  return [pieces.map(it => it.size), faults]
+}"""
+
+PHONES = [(360, 640), (375, 667), (390, 800), (412, 915), (430, 932), (480, 854), (600, 960), (720, 1280)]
+LEAST_WIDTHS = {".controls input": 100, ".fuse": 40, ".meter": 20}
+
+
+def faults_of(tab, screen):
+    """What's wrong with the screen that's up, on any of the phones at any font size."""
+    for width, height in PHONES:
+        tab.resize(width, height)
+        for font_size in range(16, 25):
+            tab.set_font_size(font_size)
+            sizes, faults = tab.run(READ_TEXT)
+            if font_size == 16:
+                usual_sizes = sizes
+
+            # In a wider window, a scene's announcement grows with the window too.
+            scales = [size / usual for size, usual in zip(sizes, usual_sizes) if width < 560]
+            if any(abs(scale - font_size / 16) > 0.01 for scale in scales):
+                faults.append("some text isn't the size that was asked for")
+            if page_width(tab) > width:
+                faults.append("it scrolls sideways")
+            for selector, least in LEAST_WIDTHS.items():
+                if any(box["width"] < least for box in tab.boxes(selector)):
+                    faults.append(f"{selector} is too narrow")
+            if faults:
+                yield f"{screen}, {width} wide at {font_size} px: {', '.join(sorted(set(faults)))}"
+
+
+def every_screen_fits():
+    with open_tab("/?shift=7", *PHONES[0]) as tab:
+        faults = [*faults_of(tab, "the first screen")]
+        tab.click("Start shift 7")
+        tab.play(MIXED_CALLS[:8])
+        faults += faults_of(tab, "a scene's announcement")
+        tab.wait_for(".play .shelf")
+        faults += faults_of(tab, "a scene of ten shelves")
+        tab.call("AB")
+        tab.wait(2500)
+        faults += faults_of(tab, "its replay")
+
+        tab.click("See what fools you")
+        tab.click("New shift")
+        tab.play(["AB"] * 9)
+        for label in ["Last 2 shifts", "List the chart's marks", "Challenge a friend"]:
+            tab.click(label)
+        tab.wait_for(".toast")
+        faults += faults_of(tab, "the summary")
+        tab.click("Drills")
+        faults += faults_of(tab, "the grid of drills")
+
+        tab.click("Oncoming, lopsided")
+        tab.wait_for(".play .shelf")
+        faults += faults_of(tab, "a drill's scene")
+        tab.call("AB")
+        faults += faults_of(tab, "a drill's replay")
+        tab.click("Next scene")
+        tab.play(["AB"] * 8)
+        faults += faults_of(tab, "a drill's last screen")
+
+        tab.send("Page.navigate", url=tab.run("() => location.origin + '/?shift=7'"))
+        tab.wait_for(".title .hint")
+        faults += faults_of(tab, "a repeat's first screen")
+        assert faults == [], "\n".join(faults)
+
+
+every_screen_fits()
 for font_size, window in itertools.product([20, 24], [(360, 720), (390, 800)]):
     a_shift_can_be_played(font_size, *window)
