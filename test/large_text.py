@@ -52,7 +52,7 @@ READ_TEXT = """() => {
     if (style.clipPath != "none") continue
     range.selectNode(nodes.currentNode)
     const lines = [...range.getClientRects()], box = range.getBoundingClientRect()
-    for (const around of [parent.closest("button, td, th, li"), parent.closest(".panel"), document.body]) {
+    for (const around of [parent.closest("button, td, th, li, p"), parent.closest(".panel"), document.body]) {
       const room = around?.getBoundingClientRect() ?? box
       if (box.left < room.left - 1 || box.right > room.right + 1) faults.push(`${text} spills out`)
     }
@@ -87,6 +87,8 @@ def faults_of(tab, screen):
                 faults.append("some text isn't the size that was asked for")
             if page_width(tab) > width:
                 faults.append("it scrolls sideways")
+            if tab.run("() => (it => it?.scrollWidth > it?.clientWidth)(document.querySelector(':has(> table)'))"):
+                faults.append("its table scrolls sideways")
             for selector, least in LEAST_WIDTHS.items():
                 if any(box["width"] < least for box in tab.boxes(selector)):
                     faults.append(f"{selector} is too narrow")
@@ -96,6 +98,8 @@ def faults_of(tab, screen):
 
 def every_screen_fits():
     with open_tab("/?shift=7", *PHONES[0]) as tab:
+        # Buttons are larger on a touch screen.
+        tab.send("Emulation.setTouchEmulationEnabled", enabled=True)
         faults = [*faults_of(tab, "the first screen")]
         tab.click("Start shift 7")
         tab.play(MIXED_CALLS[:8])
@@ -118,6 +122,8 @@ def every_screen_fits():
 
         tab.click("Oncoming, lopsided")
         tab.wait_for(".play .shelf")
+        # This script can't spot a random scene's answer, so it writes in the widest score.
+        tab.run("() => document.querySelector('.score b').firstChild.data = '8,888'")
         faults += faults_of(tab, "a drill's scene")
         tab.call("AB")
         faults += faults_of(tab, "a drill's replay")

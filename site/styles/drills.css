@@ -1,5 +1,5 @@
 /* The grid of drills, and the parts of a drill's last screen that a shift's doesn't have. */
-.drills { display: grid; grid-template-columns: minmax(0, 1fr); gap: 0.75rem; max-width: 56rem; margin: 0.5rem auto 1rem; }
+.drills { display: grid; grid-template-columns: minmax(0, 1fr); gap: 0.75rem; max-width: 56rem; margin: 0.5rem auto 1rem; container-type: inline-size; }
 .drills > header { display: flex; align-items: center; justify-content: space-between; }
 .drills > header button { min-height: 2.75rem; padding-inline: 1.1rem; }
 .drills h2 { margin: 0; font-size: 1.9rem; outline: none; }
@@ -52,4 +52,9 @@
   .kinds button { grid-template-columns: minmax(0, 1fr); padding: 0.6rem; }
   .kinds svg { height: 3.5rem; }
   .advice { position: static; padding-inline: 0; border-radius: 6px; text-align: center; }
+}
+
+/* With large text on a phone, three names don't fit side by side. */
+@container (width < 18rem) {
+  .kinds { grid-template-columns: minmax(0, 1fr); }
 }

@@ -38,8 +38,8 @@ body { background: var(--night); }
   outline: none;
 }
 
-.page > header { display: flex; align-items: center; gap: 1.25rem; height: var(--bar); }
-.page > header h1 { margin: 0 auto 0 0; font-size: 1.1rem; white-space: nowrap; }
+.page > header { display: flex; align-items: center; gap: 1.25rem; min-height: var(--bar); }
+.page > header h1 { margin: 0 auto 0 0; font-size: 1.1rem; }
 .page > main { padding: 0 0 1rem; }
 .page button.primary { color: var(--night); background: var(--safety); font-weight: 700; }
 
@@ -96,8 +96,10 @@ body { background: var(--night); }
   :root { --bar: 3rem; }
   .page { padding-inline: 0.6rem; }
   .page > header { gap: 0.75rem; }
+  .panel { padding-inline: min(1.1rem, 5.5vw); }
   .page > header:has(.lamps) h1 { position: absolute; clip-path: inset(50%); }
-  .so-far { min-width: 0; margin-right: auto; }
+  .so-far { flex: 1; min-width: 4.5rem; }
+  .so-far + .score { text-align: end; white-space: normal; }
   .drilling { font-size: 0.85rem; }
   .lamps { gap: 4px; }
   .lamps li { width: 16px; }

@@ -9,9 +9,10 @@
 .braking .wake { opacity: 0; }
 .ring { fill: var(--paint); fill-opacity: 0.18; stroke: white; stroke-width: 6; pointer-events: none; }
 
-.countdown { display: flex; align-items: center; gap: 1rem; height: 3rem; padding-inline: 0.5rem; color: var(--faint); white-space: nowrap; }
+/* With large text this takes two lines, in the same height. */
+.countdown { display: flex; flex-wrap: wrap; place-content: center end; align-items: center; gap: 0 1rem; height: 3rem; padding-inline: 0.5rem; color: var(--faint); line-height: 1.2; white-space: nowrap; }
 .countdown b { display: inline-block; min-width: 3.1rem; color: var(--ink); font-size: 1.2rem; }
-.fuse { flex: 1; height: 10px; border-radius: 5px; background: var(--line); overflow: hidden; }
+.fuse { flex: 1 1 40px; height: 10px; border-radius: 5px; background: var(--line); overflow: hidden; }
 .fuse span { display: block; height: 100%; background: var(--safety); transition: background 0.3s; }
 .urgent .fuse span { background: var(--bad); }
 
@@ -39,6 +40,6 @@
 .keypad button[aria-pressed="true"] { opacity: 1; box-shadow: 0 0 0 3px var(--panel), 0 0 0 6px white; }
 
 @media (max-width: 900px) and (orientation: portrait) {
-  .keypad { display: flex; gap: 0.3rem; }
+  .keypad { display: flex; gap: min(0.3rem, 1.5vw); }
   .keypad button { flex: 1; min-width: 0; padding: 0; }
 }

@@ -1,13 +1,18 @@
 /* The replay's controls and its panel. */
-.controls { position: relative; z-index: 1; display: flex; align-items: center; gap: 0.6rem; height: 3rem; padding-inline: 0.5rem; }
+.controls { position: relative; z-index: 1; display: flex; flex-wrap: wrap; justify-content: end; align-items: center; gap: 0 0.6rem; padding-inline: 0.5rem; }
 .controls input { flex: 1; min-width: 0; accent-color: var(--safety); }
-.clock { min-width: 3.3rem; font-size: 1.1rem; white-space: nowrap; }
+.clock { min-width: 3.3rem; font-size: 1.1rem; line-height: 3rem; white-space: nowrap; }
 .stretch { min-width: 5.2rem; }
 .turns { display: flex; gap: 0.6rem; }
 
+/* With large text, the last button goes to a second line before the slider gets too short to wind. */
+@media (min-width: 360px) {
+  .controls input { min-width: 100px; }
+}
+
 /* The bar has no room for these here, so they go in the sky above the stretched floor. */
 @media (max-width: 800px) {
-  .turns { position: absolute; top: 100%; left: 0.5rem; }
+  .turns { position: absolute; top: 3rem; left: 0.5rem; }
   .turns:has(:disabled) { visibility: hidden; }
 }
 

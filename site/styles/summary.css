@@ -6,14 +6,15 @@
 .summary h3 { margin: 0; font-size: 1.25rem; }
 .summary > header .row { margin-left: auto; }
 .summary > header button { min-height: 2.75rem; padding-inline: 1.1rem; }
-.summary .panel { grid-template-columns: minmax(0, 1fr); }
+.summary .panel { grid-template-columns: minmax(0, 1fr); container-type: inline-size; }
 
 .summary .panel > header { display: flex; flex-wrap: wrap; align-items: center; justify-content: space-between; gap: 0.5rem; }
 
 /* The challenge's notice needs no button but its ×. */
 .toast button:empty { display: none; }
 
-.figures { display: flex; gap: 2rem; margin: 0; }
+.figures { display: flex; flex-wrap: wrap; gap: 0.5rem 2rem; margin: 0; }
+.figures div { flex: 1 1 min-content; max-width: max-content; }
 .figures dt { color: var(--faint); font-weight: 400; }
 .figures dd { margin: 0; font-size: 1.5rem; font-weight: 700; white-space: nowrap; }
 
@@ -64,4 +65,19 @@
   .summary > header .row { margin-left: 0; }
   .blind-spots { grid-template-columns: minmax(0, 1fr); gap: 1.25rem; }
   .protractor text { font-size: 22px; }
+}
+
+/* These are for large text on a phone. */
+@container (width < 16.5rem) {
+  .bands li { grid-template-columns: auto 1fr; }
+  .bands .meter { grid-area: 2 / span 2; margin-block: 0.2rem; }
+  .bands .details { grid-column: auto; text-align: end; }
+}
+
+@container (width < 18rem) {
+  .summary :has(> table) { padding-inline: 0.25rem; }
+  .summary table :is(td, th):first-child { padding-left: 0; }
+  .summary table :is(td, th, .link) { white-space: normal; }
+  .summary table :is(td, th):nth-child(2) { padding-left: 0.25rem; }
+  .summary .table-sort { flex-direction: column; gap: 0; height: auto; margin: 0; padding-inline: 0; white-space: normal; }
 }
