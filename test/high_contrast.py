@@ -1,6 +1,10 @@
 #!/usr/bin/env python3
 """A high-contrast theme hides nothing. A test tab can't have one, and these go by the pixels."""
+import itertools
+
 from helpers.chromium import MIXED_CALLS, open_tab
+
+THEMES = ["dark", "light"]
 
 # Gives the page `contrast`, and `decode`, which turns a screenshot into a reader of any box of it.
 PIXELS = """() => {
@@ -111,5 +115,70 @@ def a_shift_can_be_played(theme):
         return [f"{theme}: {fault}" for fault in faults]
 
 
-faults = [fault for theme in ["dark", "light"] for fault in a_shift_can_be_played(theme)]
+# A box with nothing in it can only be there for its color. This marks each one, in the usual colors.
+MARK_PAINTED_BOXES = """() => {
+  for (const it of document.querySelectorAll(".page :not(svg, svg *, input)")) {
+    const { backgroundColor, boxShadow } = getComputedStyle(it)
+    const is_empty = it.querySelector(".sr-only") ? it.matches("li") : it.innerHTML == ""
+    it.toggleAttribute("data-painted", is_empty && (backgroundColor != "rgba(0, 0, 0, 0)" || boxShadow != "none"))
+  }
+}"""
+
+# These leave out a replay's shelves and its unlit letters, which are dim in the usual colors too.
+WORDS = ".page :not(:disabled, .flag:not(.lit) *)"
+MARKS = ["[data-painted]", "button > svg", ".symbol", ".lit .gap", ".core", ".outline:not(.tower *)", ".line"]
+
+
+def faults_of(tab, screen):
+    """In each theme, all of the screen's words have to be readable, and all of its marks seen."""
+    tab.send("Emulation.setEmulatedMedia", features=[])
+    tab.resize(1280, 800)
+    tab.resize(1280, tab.run("() => document.documentElement.scrollHeight"))
+    tab.run(MARK_PAINTED_BOXES)
+    for theme in THEMES:
+        use_theme(tab, theme)
+        faults = unreadable(tab, WORDS)
+        faults += unseen(tab, *(selector for selector in MARKS if tab.boxes(selector)))
+        yield from (f"{screen}, {theme}: {fault}" for fault in faults)
+
+
+def alike_marks(tab):
+    """The states of a scene's mark that can't be told apart."""
+    for theme in THEMES:
+        use_theme(tab, theme)
+        for one, other in itertools.combinations(["waiting", "current", "spotted", "missed"], 2):
+            tab.run("state => document.querySelector('.lamps li').className = state", one)
+            [(_, count)] = pixels_changed(tab, ".lamps li:first-child", f"it.className = '{other}'", "0")
+            if count < 15:
+                yield f"{theme}: a scene that's {one} looks {other}"
+
+
+def every_screen_shows():
+    with open_tab("/?shift=7", 1280, 800) as tab:
+        faults = [*faults_of(tab, "the first screen")]
+        tab.click("Start shift 7")
+        tab.play(MIXED_CALLS[:8])
+        tab.wait_for(".play .shelf")
+        tab.click("Shelf J")
+        faults += faults_of(tab, "a scene")
+        tab.call("A")
+        tab.wait(2500)
+        faults += faults_of(tab, "its replay")
+        tab.click("C and F")
+        tab.wait(2500)
+        faults += faults_of(tab, "the answer's row")
+
+        tab.click("See what fools you")
+        faults += faults_of(tab, "the summary")
+        tab.click("Drills")
+        faults += faults_of(tab, "the grid of drills")
+        tab.click("Oncoming, lopsided")
+        tab.play(["AB"] * 9)
+        faults += faults_of(tab, "a drill's last screen")
+        return [*faults, *alike_marks(tab)]
+
+
+faults = every_screen_shows()
+for theme in THEMES:
+    faults += a_shift_can_be_played(theme)
 assert faults == [], "\n".join(faults)
