@@ -7,5 +7,6 @@
 @import "./styles/summary.css";
 @import "./styles/drills.css";
 @import "./styles/title.css";
+@import "./styles/contrast.css";
 
 @palette { color: #ffc531; gray: cool }
