@@ -7,19 +7,20 @@ It's a web page of HTML and SVG, written in Stet. Stet's pages are experimental,
     stet run --watch       # serves it at http://127.0.0.1:8080, and needs Node 22.15 or later
     stet prove             # proves the claims
     stet test              # runs the tests, some of them in Chromium
-    stet test --scripts    # also runs the pixel tests, which need Python 3
+    stet test --scripts    # also runs the scripts in test/, which need Python 3.10 or later
     stet release           # writes the site to site/dist
 
 ## How to play
 
 - **Tap two shelves,** or type their letters. A key that types something outside ASCII, such as "ф", means the letter at its place on a US keyboard. A tap that just misses goes to the nearest shelf. Tapping a shelf again lets it go, as does Escape. You get eight seconds, and one call that stands. A right call earns from 1,000 points down to 100, and a wrong or late one earns nothing.
+- **A key of the keypad counts once, as it's pressed,** as a shelf does, however long it's held and whatever other fingers are down. Only a mouse's main button presses it, and Enter, Space and a screen reader each work it once. A finger that slides on a key doesn't scroll the page. While one that began elsewhere is scrolling it, the browser reports no press, on a key or a shelf.
 - **A call waits 0.75 s before it stands,** on the scene's clock, while the shelves run on. Until then, a third shelf takes the place of the newer of the two and starts the wait again, a tap on either of the two lets that one go, and Escape lets both go. Once it stands it's final, and the scene ends.
 - **The replay** tips the floor over and makes time its height, so that each shelf sweeps out a tube and only two of the tubes touch. Choose a pair to see how narrowly it missed, drag to turn the floor, or wind the clock. The answer's two tubes stay bright, whichever pair is chosen. Letters that would cover each other step aside, and a stem ties each to its tube.
 - **The summary** comes after nine scenes, which grow from four shelves to ten. Each mix of three crossing angles and three speed gaps is the answer once. It ranks the bands by the share of their collisions that you missed. A safe pair that you called is marked and counted as a false alarm, but doesn't rank. Its table names each scene's right pair.
 
 About a call that's waiting:
 
-- **The wait never runs past the eight seconds.** The safety brakes can't be put off, so a call that's completed after 7.25 s stands at 8 s, and earns what it was worth at its tap. There's less time to change such a call. The ticket didn't cover this case, so it's open to the owner: the other way is to brake at 8 s and hold the verdict back, while the call could only be let go.
+- **The wait never runs past the eight seconds.** The safety brakes can't be put off, so a call that's completed after 7.25 s stands at 8 s, and earns what it was worth at its tap. There's less time to change such a call, and a wrong one is a false alarm.
 - **The wait costs nothing.** The points, the time to spare and the summary's times go by the tap that completed the call. "Worth" stays at that tap's figure. "Brakes in" runs on, and goes back to the time to spare when the call stands.
 - **Nothing shows or sounds whether it's right, and nothing is saved,** until it stands. A call that's changed, let go or left by a reload leaves no trace in the score, the summary, the history or a level.
 - **Each tap sounds one note:** that for holding if it chooses a shelf, even in place of another, and that for letting go if it lets one go. Escape is silent.
@@ -28,10 +29,18 @@ Your best score and your last 20 shifts are kept in the browser. `?shift=7` in t
 
 - **A shift counts only once.** The browser remembers its number when its first scene ends, by a call that stands or by the brakes, even if you then leave. A play is a repeat if the number was already remembered at that moment, by any tab. A repeat plays as usual, but never changes your best score or your history, and its link, its summary and its challenge say so.
 - **The newest 500 numbers are remembered,** and a repeat doesn't renew one. A random shift never gets one of them. A forgotten shift counts again, and a first play counts even if its number is forgotten before it's finished. So two first plays of a forgotten shift may both count.
+- **"New best!" stands only beside this shift's score.** Once another tab has beaten that, the summary says "Your best" and the higher one. A tie changes nothing.
+- **The record trusts its player, and doesn't stop deliberate cheating.** A shift that's reloaded before its first scene ends still counts, as does one whose answers were learned in another tab. The browser's question before leaving pauses a scene, with the shelves showing.
 - **A half-played shift can't be resumed.** The browser is told to ask before you leave one, though a phone may drop the tab without asking.
 - **A hidden tab pauses the scene,** and a call's wait with it. A gap between frames counts for a quarter of a second at most, so below four frames a second the shelves run slow.
 - **Calls are timed by the frame.** Two calls in one frame earn the same.
 - **Gaps end at the floor's edge.** The replay measures a pair's gap until one shelf's center leaves the floor, and says so if they were still closing.
+
+### On the screen
+
+- **No notice covers a scene or a replay.** The challenge's notice shows only on the summary, one at a time, and is gone for good once you leave. If the browser answers after you've left, none shows. The notice that a save failed has its own place under the top bar, or after the panel during a scene.
+- **Large text keeps its size.** With font sizes from 16 to 24 pixels, on upright phones 360 pixels wide or more, no screen scrolls sideways, the replay's slider is at least 100 pixels wide, and the countdown's bar at least 40. Rows wrap to make room, and the grid of drills may become one column.
+- **In a high-contrast theme,** the chosen row and keys take the theme's highlight, and the drawings keep their own colors on a dark ground. A scene's mark is filled if it was spotted, struck through if it was missed, and thickly outlined while it's played.
 
 ### Drills
 
@@ -75,6 +84,7 @@ In the summary and the history:
 - **The summary counts fairly.** Each finished scene counts its collision once, as spotted or missed, and a wrong call adds one false alarm. Each of those is counted in its own band, once by angle and once by speed.
 - **The worst bands are those with the greatest share of collisions missed,** ties included, whatever the false alarms. If you missed any collision, at least one band is picked, and otherwise none is.
 - **Adding a shift to the history keeps the best score and the newest 20 shifts.**
+- **"New best!" is only ever given with this shift's own score,** and just when the shift beat the best as it ended and no higher score has been saved since. Otherwise the figure is the saved best, or this shift's score if that counts and is higher. Noting that a shift beat the best as it ended is only tested.
 - **A play is a repeat exactly when its number is already remembered.** A number stays remembered until 500 newer ones push it out, a repeat doesn't renew it, and a random shift never gets it. That a repeat stays out of your best score and your history is only tested.
 
 In drills:
@@ -90,6 +100,9 @@ In drills:
 - **That the page draws the courses that were checked,** and wheel tracks as long as a second and a half of travel. A test player who sees only the drawing finds the one collision in each scene of two shifts.
 - **That the clock keeps real time.** `frame_gap` stays within a millisecond of it, from 24 to 1,500 frames a second and with uneven frames. The page's speed, points and deadline are read back at 60 and 144, though the test browser rounds those frames to whole milliseconds.
 - **The controls and the screens.** That a tap takes the nearest shelf and a letter its own, on six keyboard layouts whose events are made by hand, and that no answer is shown before the round is over. In ten sizes of window, down to 320 pixels wide or 300 high, the whole floor shows, Tab reaches each of the replay's controls, and the summary fits, as do the grid of drills, a drill's kind and level, and its last screen. A whole drill is played by keyboard. On six upright phones, 720 pixels high or more, the verdict, the answer's row and the button that leads on all show without scrolling.
+- **The keypad.** Three fingers, the mouse, Enter, Space and a bare click press and lift in a drawn order, on the keys and on the shelves, and each press has to be one tap at its own moment. No real screen reader has been tried. A bare click with a mouse's count, as some of them send, is dropped if it comes within half a second of a lift that had no click.
+- **Notices.** Each way out of the summary is tried with a clipboard that copies or refuses, and that answers before, during or after the time away. A shift is played with no room to save, in three sizes of window, and nothing may be on top of a scene or a replay.
+- **Large text and high contrast.** Each screen is measured at every font size from 16 to 24 pixels, on eight phones from 360 to 720 pixels wide. In Chromium's dark and light high-contrast themes, screenshots have to show the icons, bars and marks, and words need a contrast of 4.5 to 1, apart from disabled buttons and the replay's dimmed letters.
 - **A waiting call.** A right one and a wrong one are read back side by side, frame by frame, with their notes. One that's changed, let go or left by a reload stays out of the summary, the history, the remembered numbers and a level. Letters, the keypad and a finger all change one.
 - **The replay.** Its gaps, angles and speeds, and the shapes in its picture. It lists the four narrowest misses of 2.5 m or less, leaving out pairs that only move apart, and also the pair that was called and a drill's look-alike. No letter is under another or under a tag, or far from its tube, from any side or from above. Screenshots of one ten-shelf replay, on a desktop and a phone, have to show each tube, path and letter, and the answer's two tubes equally bright.
 - **The summary.** Measuring a pair's angle and speed gap, turning the counts into a chart, a table and sentences, and saving the history as soon as a shift's score is final. Two tabs that finish different shifts together both count, though a browser can lose one of two saves that are only milliseconds apart.
@@ -107,11 +120,13 @@ The tests hear the notes through a fake speaker, so nothing checks what the brow
 | game.stet | Which screen is up, and the shift or the drill that's being played |
 | views/ | The screens and their drawings. Their styles are in site/styles |
 | player.tests | The test player |
-| waiting.tests | A call's wait, and changing it |
+| waiting.tests, keypad.tests | A call's wait, changing it, and the ways to press a key |
 | repeats.tests | That a shift counts only once. rules/seen.stet has the remembered numbers |
 | drills.tests | Choosing, playing and ending a drill |
 | layout.tests, letters.tests | What has to show in a small window, and where the replay's letters go |
 | views/floor.tests, tubes.tests | The pixel tests. The scripts in test/ run them, so `stet test` itself lists them as not tested. host/screenshots.py reads their screenshots |
+
+The Python scripts in test/ play the built site in Chromium, through test/helpers/chromium.py. They check the notices, large text and high contrast, since Stet's test tabs can't be given a font size, a theme or a clipboard that refuses.
 
 The claims are about the values in site/src/rules, apart from the one on a random shift's number. The compiler also limits which code may do four things:
 
@@ -120,4 +135,4 @@ The claims are about the values in site/src/rules, apart from the one on a rando
 - Only game.stet may move a level.
 - Only `sound.play` may send a tone to the speaker.
 
-The page uses Stet's look, icons, data table, tabs, toasts, shortcuts and gestures. The grid of drills is nine buttons, with no rows to sort, so it isn't a data table. The page leaves out extra/zoomable, which pans a flat picture where the replay has to turn a solid one, and widgets/tooltips, since the chart's marks are named by SVG's own titles, and listed under it for a keyboard or a finger.
+The page uses Stet's look, icons, data table, tabs, toasts, notices, shortcuts and gestures. The grid of drills is nine buttons, with no rows to sort, so it isn't a data table. The page leaves out extra/zoomable, which pans a flat picture where the replay has to turn a solid one, and widgets/tooltips, since the chart's marks are named by SVG's own titles, and listed under it for a keyboard or a finger.
