@@ -100,7 +100,7 @@ In drills:
 - **That the page draws the courses that were checked,** and wheel tracks as long as a second and a half of travel. A test player who sees only the drawing finds the one collision in each scene of two shifts.
 - **That the clock keeps real time.** `frame_gap` stays within a millisecond of it, from 24 to 1,500 frames a second and with uneven frames. The page's speed, points and deadline are read back at 60 and 144, though the test browser rounds those frames to whole milliseconds.
 - **The controls and the screens.** That a tap takes the nearest shelf and a letter its own, on six keyboard layouts whose events are made by hand, and that no answer is shown before the round is over. In ten sizes of window, down to 320 pixels wide or 300 high, the whole floor shows, Tab reaches each of the replay's controls, and the summary fits, as do the grid of drills, a drill's kind and level, and its last screen. A whole drill is played by keyboard. On six upright phones, 720 pixels high or more, the verdict, the answer's row and the button that leads on all show without scrolling.
-- **The keypad.** Three fingers, the mouse, Enter, Space and a bare click press and lift in a drawn order, on the keys and on the shelves, and each press has to be one tap at its own moment. No real screen reader has been tried. A bare click with a mouse's count, as some of them send, is dropped if it comes within half a second of a lift that had no click.
+- **The keypad.** Three fingers, the mouse, Enter, Space and a bare click press and lift in a drawn order, on the keys and on the shelves, and each press has to be one tap at its own moment. Two of a mouse's buttons are tried in every order. No real screen reader has been tried. A bare click with a mouse's count, as some of them send, is dropped if it comes within half a second of a lift that had no click.
 - **Notices.** Each way out of the summary is tried with a clipboard that copies or refuses, and that answers before, during or after the time away. A shift is played with no room to save, in three sizes of window, and nothing may be on top of a scene or a replay.
 - **Large text and high contrast.** Each screen is measured at every font size from 16 to 24 pixels, on eight phones from 360 to 720 pixels wide. In Chromium's dark and light high-contrast themes, screenshots have to show the icons, bars and marks, and words need a contrast of 4.5 to 1, apart from disabled buttons and the replay's dimmed letters.
 - **A waiting call.** A right one and a wrong one are read back side by side, frame by frame, with their notes. One that's changed, let go or left by a reload stays out of the summary, the history, the remembered numbers and a level. Letters, the keypad and a finger all change one.
@@ -126,7 +126,7 @@ The tests hear the notes through a fake speaker, so nothing checks what the brow
 | layout.tests, letters.tests | What has to show in a small window, and where the replay's letters go |
 | views/floor.tests, tubes.tests | The pixel tests. The scripts in test/ run them, so `stet test` itself lists them as not tested. host/screenshots.py reads their screenshots |
 
-The Python scripts in test/ play the built site in Chromium, through test/helpers/chromium.py. They check the notices, large text and high contrast, since Stet's test tabs can't be given a font size, a theme or a clipboard that refuses.
+The Python scripts in test/ play the built site in Chromium, through test/helpers/chromium.py. They check the notices, large text, high contrast and the mouse's buttons, since Stet's test tabs can't be given a font size, a theme, a clipboard that refuses or two buttons at once.
 
 The claims are about the values in site/src/rules, apart from the one on a random shift's number. The compiler also limits which code may do four things:
 

@@ -131,6 +131,8 @@ view Keypad(round: Round, is_open: Bool) {
         disabled={not is_open}
         on.pointerdown={if event.button == 0 { game.tap(index) }}
         on.pointerup={@lifted_at = event.time_stamp}
+        // The main button's lift comes as a move if another button is still down.
+        on.pointermove={if event.button == 0 { @lifted_at = event.time_stamp }}
         on.click={click(event, index)}
         on.keydown={press_space(event, index)}
         // Firefox may click even if the keydown was prevented.
