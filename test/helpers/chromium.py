@@ -39,6 +39,9 @@ BUTTON = """label => [...document.querySelectorAll("button, summary")]
   .find(it => (it.ariaLabel ?? it.textContent).startsWith(label))"""
 
 
+KEY_CODES = {"Tab": 9, "Enter": 13, "Escape": 27}
+
+
 class Files(http.server.SimpleHTTPRequestHandler):
     def log_message(self, *_):
         pass
@@ -156,6 +159,13 @@ class Tab:
         self.run(f"label => ({BUTTON})(label).scrollIntoView({{ block: 'center' }})", label)
         box = self.run(f"label => ({BUTTON})(label).getBoundingClientRect().toJSON()", label)
         self.touch((box["x"] + box["width"] / 2, box["y"] + box["height"] / 2))
+
+    def press(self, key):
+        """Presses a key of the keyboard, wherever the focus is."""
+        event = {"key": key, "windowsVirtualKeyCode": KEY_CODES[key]}
+        self.send("Input.dispatchKeyEvent", type="keyDown", text="\r" if key == "Enter" else "", **event)
+        self.send("Input.dispatchKeyEvent", type="keyUp", **event)
+        self.wait(0)
 
     def call(self, letters):
         """Chooses these shelves as soon as the scene begins, and waits for its replay."""
