@@ -2,7 +2,7 @@
 """Large text fits an upright phone. A test tab's font size can't be set."""
 import itertools
 
-from helpers.chromium import MIXED_CALLS, open_tab
+from helpers.chromium import MIXED_CALLS, PHONES, open_tab
 
 
 def page_width(tab):
@@ -67,7 +67,6 @@ READ_TEXT = """() => {
   return [pieces.map(it => it.size), faults]
 }"""
 
-PHONES = [(360, 640), (375, 667), (390, 800), (412, 915), (430, 932), (480, 854), (600, 960), (720, 1280)]
 LEAST_WIDTHS = {".controls input": 100, ".fuse": 40, ".meter": 20}
 
 

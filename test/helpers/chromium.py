@@ -141,6 +141,17 @@ class Tab:
     def texts(self, selector):
         return self.run("selector => [...document.querySelectorAll(selector)].map(it => it.textContent)", selector)
 
+    def spoken(self, selector):
+        """The texts and buttons that a screen reader finds in the first match, each with any shortcut."""
+        element = self.send("Runtime.evaluate", expression=f"document.querySelector({json.dumps(selector)})")
+        found = []
+        for node in self.send("Accessibility.queryAXTree", objectId=element["result"]["objectId"])["nodes"]:
+            role, name = node["role"]["value"], node.get("name", {}).get("value")
+            if not node["ignored"] and role in ["StaticText", "button"]:
+                keys = [it["value"]["value"] for it in node["properties"] if it["name"] == "keyshortcuts"]
+                found.append(" ".join([f"{name} button" if role == "button" else name, *keys]))
+        return found
+
     def click(self, label):
         """Clicks the button whose name begins with this, even if it's covered."""
         self.run(f"label => ({BUTTON})(label).click()", label)
@@ -184,3 +195,5 @@ class Tab:
 
 # Every kind of verdict for shift 7: scene 1 is called wrong, and scene 3 runs out.
 MIXED_CALLS = ["AB", "BD", "", "AB", "AD", "CG", "EH", "AC", "CF"]
+
+PHONES = [(360, 640), (375, 667), (390, 800), (412, 915), (430, 932), (480, 854), (600, 960), (720, 1280)]
