@@ -21,6 +21,11 @@
 .announcement span { color: var(--faint); font-size: 1.15rem; }
 .announcement b { color: var(--safety); font-size: 1.5rem; }
 
+/* With large text, some prompts take two lines. An unseen copy of the longest keeps the keys still. */
+.prompt { display: grid; }
+.prompt::before { content: attr(data-longest); visibility: hidden; }
+.prompt::before, .prompt span { grid-area: 1 / 1; }
+
 .keypad { display: grid; grid-template-columns: repeat(5, 1fr); gap: 0.5rem; }
 
 .keypad button {

@@ -10,6 +10,9 @@ import ../rules/warehouse { deadline }
 import ../words { letter, pair_name, seconds }
 import ./floor { Floor, Letter, Rack, Wake, half_size, placement }
 
+// No choice leads to a longer prompt, so play.css keeps room for this one.
+const first_prompt = "Which two will meet?"
+
 pub view Play(round: Round, is_waiting: Bool) {
   live camera = Camera { is_upright: device.is_upright }
 
@@ -43,7 +46,7 @@ pub view Play(round: Round, is_waiting: Bool) {
       }
     </div>
     <aside class="panel">
-      <h2 role="status">{prompt(round)}</h2>
+      <h2 class="prompt" role="status" data-longest={first_prompt}><span>{prompt(round)}</span></h2>
       <Keypad round={round} is_open={not is_waiting and round.ending is none}/>
       <p class="hint">
         "Tap two shelves, or type their letters. Tap one again to let it go. You have a moment to change a call."
@@ -56,7 +59,7 @@ fn prompt(round: Round) -> Text {
   if round.call() is some(call) { return "You called {pair_name(call)}" }
   if round.ending is not none { return "The safety brakes are on" }
   match round.choice {
-    :nothing => "Which two will meet?"
+    :nothing => first_prompt
     :held(index) => "Which will {letter(index)} meet?"
     :calling(older, newer, _) => "Calling {pair_name(Pair.between(older, newer))}"
   }
