@@ -111,6 +111,14 @@ def the_usual_text_needs_no_scrolling():
         assert 674 <= keypad["top"] <= 675 and scroll_to(tab, FOOT) == 0, keypad
 
 
+def the_page_does_not_follow_a_shelf():
+    with begin(24, 390, 800) as tab:
+        assert scroll_to(tab, 160) == 160
+        before = edges(tab)
+        tab.wait(2000)
+        assert moved(tab, before) <= 1, f"it crept {moved(tab, before):.0f} px"
+
+
 def every_kind_of_choice(a, b, c):
     """Holds a shelf, calls, changes the call, and lets go in each way."""
     one_by_one = [(a, held(a)), (b, calling(a, b)), (c, calling(a, c)), (a, held(c)), (c, "Which two will meet?")]
@@ -164,5 +172,6 @@ for window in [(390, 800), (360, 720)]:
 for font_size, window in itertools.product([23, 24], [(360, 720), (375, 667)]):
     a_changed_call_moves_nothing(font_size, *window)
 the_floor_stays_at_the_foot_of_the_page()
+the_page_does_not_follow_a_shelf()
 no_choice_moves_anything_on_any_phone()
 a_screen_reader_finds_only_the_prompt()
