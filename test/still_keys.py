@@ -159,6 +159,28 @@ def no_choice_moves_anything_on_any_phone():
     assert faults == [], "\n".join(faults)
 
 
+def nothing_moves_while_a_call_can_be_made(font_size, width, height):
+    """Each scene of a shift runs to its last frame, scrolled further than the one before."""
+    faults = []
+    with begin(font_size, width, height) as tab:
+        for scene in range(1, 10):
+            tab.wait_for(".play .shelf")
+            y = scroll_to(tab, scroll_to(tab, FOOT) * scene // 9)
+            before, most = edges(tab), 0
+            # None of these calls waits long enough to stand.
+            for letter in "ABAB-CDCD-BDBD-ACAC-ADAD-BCBC--":
+                if letter != "-":
+                    tab.click(f"Shelf {letter}")
+                tab.wait(250)
+                most = max(most, moved(tab, before))
+            assert tab.texts("h2, .left") == ["Brakes in 0.3 s", "Which two will meet?"], tab.texts("h2, .left")
+            if most > 1:
+                faults.append(f"scene {scene}, {width} wide at {font_size} px, {y} down: things move by {most:.0f} px")
+            tab.wait_for(".replay")
+            tab.click(*tab.texts(".replay .primary"))
+    assert faults == [], "\n".join(faults)
+
+
 def a_screen_reader_finds_only_the_prompt():
     with begin(24, 390, 800) as tab:
         for letter, prompt in CALL:
@@ -174,4 +196,6 @@ for font_size, window in itertools.product([23, 24], [(360, 720), (375, 667)]):
 the_floor_stays_at_the_foot_of_the_page()
 the_page_does_not_follow_a_shelf()
 no_choice_moves_anything_on_any_phone()
+for font_size, window in [(16, (360, 560)), (20, (375, 667)), (24, (390, 800))]:
+    nothing_moves_while_a_call_can_be_made(font_size, *window)
 a_screen_reader_finds_only_the_prompt()
