@@ -3,6 +3,9 @@
 /* There's no time to scroll, so the floor fits under the countdown however low the window is. */
 .play .picture { max-height: min(var(--tallest), 100dvh - var(--bar) - 3rem); touch-action: manipulation; }
 
+/* The browser would otherwise scroll the page to keep a moving shelf's letter still. */
+.play .picture { overflow-anchor: none; }
+
 .play .shelf, .reach { cursor: pointer; }
 .reach { fill: transparent; }
 .wake { pointer-events: none; transition: opacity 0.7s; }
