@@ -1,42 +1,15 @@
 #!/usr/bin/env python3
 """No choice moves a key or the floor. A test tab's font size can't be set."""
-import contextlib
 import itertools
 import random
 
 from helpers.chromium import MIXED_CALLS, PHONES, open_tab
-
-FOOT = 10_000
-
-
-@contextlib.contextmanager
-def begin(font_size, width, height):
-    """Starts shift 7 on a touch screen."""
-    with open_tab("/?shift=7", width, height) as tab:
-        tab.send("Emulation.setTouchEmulationEnabled", enabled=True)
-        tab.set_font_size(font_size)
-        tab.click("Start shift 7")
-        tab.wait_for(".play .shelf")
-        yield tab
-
-
-def scroll_to(tab, y):
-    """Returns how far the page could scroll."""
-    return tab.run("y => (scrollTo(0, y), scrollY)", y)
+from helpers.phone import FOOT, begin, edges, moved, scroll_to
 
 
 def key_middle(tab, letter):
     [key] = tab.boxes(f"[aria-label='Shelf {letter}']")
     return key["x"] + key["width"] / 2, key["y"] + key["height"] / 2
-
-
-def edges(tab):
-    return [box[side] for box in tab.boxes(".floor, .keypad button") for side in ["left", "top", "right", "bottom"]]
-
-
-def moved(tab, before):
-    """How far any edge of a key or the floor now is from where it was."""
-    return max(abs(now - then) for now, then in zip(edges(tab), before, strict=True))
 
 
 def two_taps_land_where_they_were_aimed(width, height):
@@ -111,14 +84,6 @@ def the_usual_text_needs_no_scrolling():
         assert 674 <= keypad["top"] <= 675 and scroll_to(tab, FOOT) == 0, keypad
 
 
-def the_page_does_not_follow_a_shelf():
-    with begin(24, 390, 800) as tab:
-        assert scroll_to(tab, 160) == 160
-        before = edges(tab)
-        tab.wait(2000)
-        assert moved(tab, before) <= 1, f"it crept {moved(tab, before):.0f} px"
-
-
 def every_kind_of_choice(a, b, c):
     """Holds a shelf, calls, changes the call, and lets go in each way."""
     one_by_one = [(a, held(a)), (b, calling(a, b)), (c, calling(a, c)), (a, held(c)), (c, "Which two will meet?")]
@@ -159,28 +124,6 @@ def no_choice_moves_anything_on_any_phone():
     assert faults == [], "\n".join(faults)
 
 
-def nothing_moves_while_a_call_can_be_made(font_size, width, height):
-    """Each scene of a shift runs to its last frame, scrolled further than the one before."""
-    faults = []
-    with begin(font_size, width, height) as tab:
-        for scene in range(1, 10):
-            tab.wait_for(".play .shelf")
-            y = scroll_to(tab, scroll_to(tab, FOOT) * scene // 9)
-            before, most = edges(tab), 0
-            # None of these calls waits long enough to stand.
-            for letter in "ABAB-CDCD-BDBD-ACAC-ADAD-BCBC--":
-                if letter != "-":
-                    tab.click(f"Shelf {letter}")
-                tab.wait(250)
-                most = max(most, moved(tab, before))
-            assert tab.texts("h2, .left") == ["Brakes in 0.3 s", "Which two will meet?"], tab.texts("h2, .left")
-            if most > 1:
-                faults.append(f"scene {scene}, {width} wide at {font_size} px, {y} down: things move by {most:.0f} px")
-            tab.wait_for(".replay")
-            tab.click(*tab.texts(".replay .primary"))
-    assert faults == [], "\n".join(faults)
-
-
 def a_screen_reader_finds_only_the_prompt():
     with begin(24, 390, 800) as tab:
         for letter, prompt in CALL:
@@ -194,8 +137,5 @@ for window in [(390, 800), (360, 720)]:
 for font_size, window in itertools.product([23, 24], [(360, 720), (375, 667)]):
     a_changed_call_moves_nothing(font_size, *window)
 the_floor_stays_at_the_foot_of_the_page()
-the_page_does_not_follow_a_shelf()
 no_choice_moves_anything_on_any_phone()
-for font_size, window in [(16, (360, 560)), (20, (375, 667)), (24, (390, 800))]:
-    nothing_moves_while_a_call_can_be_made(font_size, *window)
 a_screen_reader_finds_only_the_prompt()
