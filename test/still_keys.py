@@ -4,7 +4,7 @@ import itertools
 import random
 
 from helpers.chromium import MIXED_CALLS, PHONES, open_tab
-from helpers.phone import FOOT, begin, edges, moved, scroll_to
+from helpers.phone import FOOT, begin, scroll_to
 
 
 def key_middle(tab, letter):
@@ -23,31 +23,42 @@ def two_taps_land_where_they_were_aimed(width, height):
         assert tab.texts(".verdict h2") == ["Spotted! +775"]
 
 
-# The prompt's size, and whether all its lines lie in its own box, above the keys.
-READ_PROMPT = """() => {
-  const prompt = document.querySelector("h2"), range = new Range()
-  const text = document.createTreeWalker(prompt, NodeFilter.SHOW_TEXT).nextNode()
-  range.selectNode(text)
-  const room = prompt.getBoundingClientRect(), keys = document.querySelector(".keypad").getBoundingClientRect()
-  const fits = line =>
-    room.left <= line.left && line.right <= room.right && room.top - 1 <= line.top && line.bottom <= room.bottom + 1
-  const size = parseFloat(getComputedStyle(text.parentElement).fontSize)
-  const usual = parseFloat(getComputedStyle(document.documentElement).fontSize)
-  return [(size / usual).toFixed(2), [...range.getClientRects()].every(fits) && room.bottom <= keys.top]
+# Takes each step, and reads back the prompt, its size beside the usual text, whether all its lines
+# lie in its own box above the keys, and how far any edge of a key or the floor has moved.
+TAKE_STEPS = """async steps => {
+  const edges = () => [...document.querySelectorAll(".floor, .keypad button")]
+    .map(it => it.getBoundingClientRect()).flatMap(box => [box.left, box.top, box.right, box.bottom])
+  const size_of = element => parseFloat(getComputedStyle(element).fontSize)
+  const before = edges(), seen = []
+  for (const step of steps) {
+    if (step == "Escape") document.activeElement.dispatchEvent(new KeyboardEvent("keydown", { key: step, bubbles: true }))
+    else document.querySelector(`[aria-label="Shelf ${step}"]`).click()
+    await pass_time(0)
+
+    const prompt = document.querySelector("h2"), range = new Range()
+    const text = document.createTreeWalker(prompt, NodeFilter.SHOW_TEXT).nextNode()
+    range.selectNode(text)
+    const room = prompt.getBoundingClientRect(), keys = document.querySelector(".keypad").getBoundingClientRect()
+    const fits = line =>
+      room.left <= line.left && line.right <= room.right && room.top - 1 <= line.top && line.bottom <= room.bottom + 1
+    seen.push([
+      prompt.textContent,
+      (size_of(text.parentElement) / size_of(document.documentElement)).toFixed(2),
+      [...range.getClientRects()].every(fits) && room.bottom <= keys.top,
+      Math.max(...edges().map((edge, i) => Math.abs(edge - before[i]))),
+    ])
+  }
+  return seen
 }"""
 
 
 def expect_all_stays(tab, steps):
     """Each step is a shelf's letter or Escape, with the prompt that follows it."""
-    before = edges(tab)
-    for step, prompt in steps:
-        if step == "Escape":
-            tab.press(step)
-        else:
-            tab.click(f"Shelf {step}")
-        assert tab.texts("h2") == [prompt], tab.texts("h2")
-        assert tab.run(READ_PROMPT) == ["1.35", True], f"'{prompt}' is cut off or resized"
-        assert moved(tab, before) <= 1, f"'{prompt}' moves things by {moved(tab, before):.0f} px"
+    seen = tab.run(TAKE_STEPS, [step for step, _ in steps])
+    for (_, wanted), (prompt, size, is_whole, distance) in zip(steps, seen, strict=True):
+        assert prompt == wanted, (prompt, wanted)
+        assert size == "1.35" and is_whole, f"'{prompt}' is cut off or resized"
+        assert distance <= 1, f"'{prompt}' moves things by {distance:.0f} px"
 
 
 def held(letter):
@@ -103,7 +114,6 @@ def faults_of(tab, scene):
                 expect_all_stays(tab, every_kind_of_choice(*draws.sample(letters, 3)))
             except AssertionError as fault:
                 yield f"{scene}, {width} wide at {font_size} px, {y} down: {fault}"
-                tab.press("Escape")
 
 
 def no_choice_moves_anything_on_any_phone():

@@ -1,6 +1,15 @@
 #!/usr/bin/env python3
 """A page that's scrolled stays still while its scene runs. A test tab's font size can't be set."""
-from helpers.phone import FOOT, begin, edges, moved, scroll_to
+from helpers.phone import FOOT, begin, scroll_to
+
+
+def edges(tab):
+    return [box[side] for box in tab.boxes(".floor, .keypad button") for side in ["left", "top", "right", "bottom"]]
+
+
+def moved(tab, before):
+    """How far any edge of a key or the floor now is from where it was."""
+    return max(abs(now - then) for now, then in zip(edges(tab), before, strict=True))
 
 
 def the_page_does_not_follow_a_shelf():

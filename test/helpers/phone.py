@@ -1,4 +1,4 @@
-"""Opens a scene on a phone, scrolls it, and measures where its keys and its floor are."""
+"""Opens a scene on a phone, and scrolls it."""
 import contextlib
 
 from helpers.chromium import open_tab
@@ -18,14 +18,5 @@ def begin(font_size, width, height):
 
 
 def scroll_to(tab, y):
-    """Returns how far the page could scroll."""
+    """Returns where the page stops, which is no further down than its foot."""
     return tab.run("y => (scrollTo(0, y), scrollY)", y)
-
-
-def edges(tab):
-    return [box[side] for box in tab.boxes(".floor, .keypad button") for side in ["left", "top", "right", "bottom"]]
-
-
-def moved(tab, before):
-    """How far any edge of a key or the floor now is from where it was."""
-    return max(abs(now - then) for now, then in zip(edges(tab), before, strict=True))
