@@ -1,5 +1,6 @@
 #!/usr/bin/env python3
-"""No notice covers a scene or a replay. A test tab's clipboard can't refuse or be slow."""
+"""No notice covers a scene or a replay, or offers what does nothing. A test tab's clipboard can't
+refuse or be slow."""
 import itertools
 
 from helpers.chromium import MIXED_CALLS, open_tab
@@ -60,6 +61,47 @@ def refusal_stays_on_the_summary_and_only_there():
         assert notice(tab) == "", notice(tab)
         tab.tap("Next scene")
         assert tab.texts(".announcement strong") == ["Scene 2"]
+
+
+def shown(tab, selector):
+    """The lines of text that each match has on the screen."""
+    return tab.run("it => [...document.querySelectorAll(it)].flatMap(it => it.innerText.split('\\n'))", selector)
+
+
+def challenge_by_keyboard(tab, is_allowed):
+    """Returns the words that the notice should have, a second after it appears."""
+    tab.tab_to("Challenge a friend")
+    tab.press("Enter")
+    answer(tab, is_allowed)
+    return COPIED if is_allowed else REFUSED + tab.run("() => `://${location.host}/?shift=7`")
+
+
+def copied_notice_names_no_key_and_goes_by_itself():
+    with open_tab("/?shift=7", 1280, 800) as tab:
+        finish_shift(tab)
+        challenge_by_keyboard(tab, True)
+        assert shown(tab, ".toast") == [COPIED, "×"], shown(tab, ".toast")
+        tab.wait(3000)
+        assert shown(tab, ".toast") == [COPIED, "×"], shown(tab, ".toast")
+        tab.wait(2000)
+        assert notice(tab) == "", notice(tab)
+
+
+def refusal_names_no_key_and_closes_by_keyboard():
+    with open_tab("/?shift=7", 1280, 800) as tab:
+        finish_shift(tab)
+        words = challenge_by_keyboard(tab, False)
+        assert shown(tab, ".toast") == [words, "×"], shown(tab, ".toast")
+        tab.tab_to("Dismiss")
+        tab.press("Enter")
+        assert notice(tab) == "", notice(tab)
+
+        for _ in range(2):
+            challenge_by_keyboard(tab, False)
+        assert shown(tab, ".toast") == [words, "×"], shown(tab, ".toast")
+        tab.tab_to("New shift")
+        tab.press("Enter")
+        assert tab.boxes(".play") and notice(tab) == "", notice(tab)
 
 
 def expect_nothing_covers(tab):
@@ -133,6 +175,8 @@ def expect_failure_shows(tab, height):
 
 copied_notice_leaves_the_keypad_free()
 refusal_stays_on_the_summary_and_only_there()
+copied_notice_names_no_key_and_goes_by_itself()
+refusal_names_no_key_and_closes_by_keyboard()
 for way_out in ["Replay 1", "Drills", "Drill ", "New shift"]:
     no_way_out_takes_a_notice_along(way_out)
 for window in [(375, 667), (740, 300), (1280, 800)]:

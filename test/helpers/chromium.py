@@ -39,7 +39,7 @@ BUTTON = """label => [...document.querySelectorAll("button, summary")]
   .find(it => (it.ariaLabel ?? it.textContent).startsWith(label))"""
 
 
-KEY_CODES = {"Tab": 9, "Enter": 13, "Escape": 27}
+KEY_CODES = {"Tab": 9, "Enter": 13}
 
 
 class Files(http.server.SimpleHTTPRequestHandler):
@@ -177,6 +177,14 @@ class Tab:
         self.send("Input.dispatchKeyEvent", type="keyDown", text="\r" if key == "Enter" else "", **event)
         self.send("Input.dispatchKeyEvent", type="keyUp", **event)
         self.wait(0)
+
+    def tab_to(self, label):
+        """Presses Tab until the button whose name begins with this has the focus."""
+        for _ in range(60):
+            if self.run(f"label => ({BUTTON})(label) == document.activeElement", label):
+                return
+            self.press("Tab")
+        raise AssertionError(f"Tab never reached {label}")
 
     def call(self, letters):
         """Chooses these shelves as soon as the scene begins, and waits for its replay."""
