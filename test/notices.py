@@ -7,6 +7,7 @@ from helpers.chromium import MIXED_CALLS, open_tab
 
 COPIED = "Copied your score, with a link to the same nine scenes."
 REFUSED = "This browser wouldn't copy the link. It's http"
+UNSAVED = "Your changes couldn't be saved on this device."
 
 
 def finish_shift(tab):
@@ -68,12 +69,22 @@ def shown(tab, selector):
     return tab.run("it => [...document.querySelectorAll(it)].flatMap(it => it.innerText.split('\\n'))", selector)
 
 
-def challenge_by_keyboard(tab, is_allowed):
-    """Returns the words that the notice should have, a second after it appears."""
-    tab.tab_to("Challenge a friend")
-    tab.press("Enter")
-    answer(tab, is_allowed)
+def use(tab, label, way):
+    if way == "a finger":
+        tab.tap(label)
+    else:
+        tab.tab_to(label)
+        tab.press("Enter")
+
+
+def challenge_words(tab, is_allowed):
     return COPIED if is_allowed else REFUSED + tab.run("() => `://${location.host}/?shift=7`")
+
+
+def challenge_by_keyboard(tab, is_allowed):
+    """This ends a second after the notice appears."""
+    use(tab, "Challenge a friend", "a key")
+    answer(tab, is_allowed)
 
 
 def copied_notice_names_no_key_and_goes_by_itself():
@@ -90,18 +101,51 @@ def copied_notice_names_no_key_and_goes_by_itself():
 def refusal_names_no_key_and_closes_by_keyboard():
     with open_tab("/?shift=7", 1280, 800) as tab:
         finish_shift(tab)
-        words = challenge_by_keyboard(tab, False)
+        words = challenge_words(tab, False)
+        challenge_by_keyboard(tab, False)
         assert shown(tab, ".toast") == [words, "×"], shown(tab, ".toast")
-        tab.tab_to("Dismiss")
-        tab.press("Enter")
+        use(tab, "Dismiss", "a key")
         assert notice(tab) == "", notice(tab)
 
         for _ in range(2):
             challenge_by_keyboard(tab, False)
         assert shown(tab, ".toast") == [words, "×"], shown(tab, ".toast")
-        tab.tab_to("New shift")
-        tab.press("Enter")
+        use(tab, "New shift", "a key")
         assert tab.boxes(".play") and notice(tab) == "", notice(tab)
+
+
+def faults_of(tab, selector, words, button, closed_by):
+    """What's wrong with a notice, which should have its words and one button that closes it."""
+    if not tab.run("it => !!document.querySelector(it).closest('[aria-live=polite], [role=alert]')", selector):
+        yield "isn't announced"
+    if shown(tab, selector) != [words, button]:
+        yield f"shows {shown(tab, selector)[1:]} after its words"
+    if [it for it in tab.spoken(selector) if it != button] != [words, "Dismiss button"]:
+        yield f"reads as {tab.spoken(selector)[1:]} after its words"
+    use(tab, "Dismiss", closed_by)
+    if tab.boxes(selector):
+        yield f"isn't closed by {closed_by}"
+
+
+def each_notice_offers_only_a_way_to_close_it():
+    ways, faults = [*itertools.product(["a finger", "a key"], repeat=2)], []
+    with open_tab("/?shift=7", 390, 800) as tab:
+        finish_shift(tab)
+        for is_allowed, (raised_by, closed_by) in itertools.product([True, False], ways):
+            use(tab, "Challenge a friend", raised_by)
+            answer(tab, is_allowed)
+            for fault in faults_of(tab, ".toast", challenge_words(tab, is_allowed), "×", closed_by):
+                faults.append(f"{'copied' if is_allowed else 'refused'}, by {raised_by}: it {fault}")
+
+    # Once this notice has been dismissed, it doesn't come again in that tab.
+    for raised_by, closed_by in ways:
+        with open_tab("/", 390, 800) as tab:
+            tab.fill_storage()
+            use(tab, "Sound", raised_by)
+            tab.wait_for(".notices")
+            for fault in faults_of(tab, ".notices > *", UNSAVED, "Dismiss", closed_by):
+                faults.append(f"not saved, by {raised_by}: it {fault}")
+    assert faults == [], "\n".join(faults)
 
 
 def expect_nothing_covers(tab):
@@ -153,7 +197,7 @@ def no_way_out_takes_a_notice_along(way_out):
 
 def a_failed_save_is_told_without_covering_anything(width, height):
     with open_tab("/?shift=7", width, height) as tab:
-        tab.run("() => { Storage.prototype.setItem = () => { throw new DOMException('', 'QuotaExceededError') } }")
+        tab.fill_storage()
         tab.click("Start shift 7")
         for letters in MIXED_CALLS:
             tab.wait_for(".play .shelf")
@@ -177,6 +221,7 @@ copied_notice_leaves_the_keypad_free()
 refusal_stays_on_the_summary_and_only_there()
 copied_notice_names_no_key_and_goes_by_itself()
 refusal_names_no_key_and_closes_by_keyboard()
+each_notice_offers_only_a_way_to_close_it()
 for way_out in ["Replay 1", "Drills", "Drill ", "New shift"]:
     no_way_out_takes_a_notice_along(way_out)
 for window in [(375, 667), (740, 300), (1280, 800)]:

@@ -119,7 +119,7 @@ def faults_of(tab, scene):
 def no_choice_moves_anything_on_any_phone():
     with begin(16, *PHONES[0]) as tab:
         # From scene 2 on, a failed save's notice makes the page longer.
-        tab.run("() => { Storage.prototype.setItem = () => { throw new DOMException('', 'QuotaExceededError') } }")
+        tab.fill_storage()
         faults = [*faults_of(tab, "scene 1")]
         tab.play(MIXED_CALLS[:8])
         tab.wait_for(".play .shelf")

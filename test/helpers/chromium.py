@@ -120,6 +120,10 @@ class Tab:
         self.send("Page.setFontSizes", fontSizes={"standard": pixels})
         assert self.run("() => getComputedStyle(document.documentElement).fontSize") == f"{pixels}px"
 
+    def fill_storage(self):
+        """Makes every save fail from now on."""
+        self.run("() => { Storage.prototype.setItem = () => { throw new DOMException('', 'QuotaExceededError') } }")
+
     def wait(self, milliseconds):
         self.run("pass_time", milliseconds)
 
