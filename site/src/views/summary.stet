@@ -39,7 +39,7 @@ pub view Summary(shift: Shift) {
   }
 
   // Only a toast that has a button goes when its caller stops, as this does with the summary. The
-  // button is left blank, and summary.css hides it.
+  // button is left blank, and summary.css hides it and its key.
   task show_notice {
     restart on @notice
 
