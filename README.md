@@ -39,7 +39,9 @@ Your best score and your last 20 shifts are kept in the browser. `?shift=7` in t
 ### On the screen
 
 - **No notice covers a scene or a replay.** The challenge's notice shows only on the summary, one at a time, and is gone for good once you leave. If the browser answers after you've left, none shows. The notice that a save failed has its own place under the top bar, or after the panel during a scene.
-- **Large text keeps its size.** With font sizes from 16 to 24 pixels, on upright phones 360 pixels wide or more, no screen scrolls sideways, the replay's slider is at least 100 pixels wide, and the countdown's bar at least 40. Rows wrap to make room, and the grid of drills may become one column.
+- **No notice offers a key or a button that does nothing.** Each is announced, and has only its words and the button that closes it, which Tab reaches.
+- **Large text keeps its size.** With font sizes from 16 to 24 pixels, on upright phones 360 pixels wide or more, no screen scrolls sideways, the replay's slider is at least 100 pixels wide, and the countdown's bar at least 40. Rows wrap to make room, and the grid of drills may become one column. With large text you may have to scroll down to the keypad, or to a replay's verdict. A scene starts at the top of the page.
+- **The keys and the floor stay still while you can make or change a call.** On those phones and at those font sizes, choosing a shelf, changing a call and letting go move neither, however far you've scrolled, and nor does the shelves' own motion. The prompt shows whole, and keeps room for two lines if "Which two will meet?" needs them. The keys may drop a line once the eight seconds are up. A failed save's notice is the one exception: the page scrolls to it if you switch the sound and that can't be saved, and gets shorter when you dismiss it.
 - **In a high-contrast theme,** the chosen row and keys take the theme's highlight, and the drawings keep their own colors on a dark ground. A scene's mark is filled if it was spotted, struck through if it was missed, and thickly outlined while it's played.
 
 ### Drills
@@ -99,9 +101,10 @@ In drills:
 - **That the margin is visible.** Screenshots of one ten-shelf scene, on a desktop and a phone, are compared with the checked outlines to within a pixel, or about 2 cm. Each shelf has to reach its outline, and the floor has to show everywhere else, under nothing but faint lights, wheel tracks and a chosen shelf's ring.
 - **That the page draws the courses that were checked,** and wheel tracks as long as a second and a half of travel. A test player who sees only the drawing finds the one collision in each scene of two shifts.
 - **That the clock keeps real time.** `frame_gap` stays within a millisecond of it, from 24 to 1,500 frames a second and with uneven frames. The page's speed, points and deadline are read back at 60 and 144, though the test browser rounds those frames to whole milliseconds.
-- **The controls and the screens.** That a tap takes the nearest shelf and a letter its own, on six keyboard layouts whose events are made by hand, and that no answer is shown before the round is over. In ten sizes of window, down to 320 pixels wide or 300 high, the whole floor shows, Tab reaches each of the replay's controls, and the summary fits, as do the grid of drills, a drill's kind and level, and its last screen. A whole drill is played by keyboard. On six upright phones, 720 pixels high or more, the verdict, the answer's row and the button that leads on all show without scrolling.
+- **The controls and the screens.** That a tap takes the nearest shelf and a letter its own, on six keyboard layouts whose events are made by hand, and that no answer is shown before the round is over. In ten sizes of window, down to 320 pixels wide or 300 high, the whole floor shows, Tab reaches each of the replay's controls, and the summary fits, as do the grid of drills, a drill's kind and level, and its last screen. A whole drill is played by keyboard. With the usual 16-pixel text, on six upright phones 720 pixels high or more, the verdict, the answer's row and the button that leads on all show without scrolling. With larger text, the verdict or the keypad may need a scroll.
 - **The keypad.** Three fingers, the mouse, Enter, Space and a bare click press and lift in a drawn order, on the keys and on the shelves, and each press has to be one tap at its own moment. Two of a mouse's buttons are tried in every order. No real screen reader has been tried. A bare click with a mouse's count, as some of them send, is dropped if it comes within half a second of a lift that had no click.
-- **Notices.** Each way out of the summary is tried with a clipboard that copies or refuses, and that answers before, during or after the time away. A shift is played with no room to save, in three sizes of window, and nothing may be on top of a scene or a replay.
+- **That the keys and the floor stay still.** Each kind of choice is made in two scenes of a shift and one of a drill, at every font size from 16 to 24 pixels, on eight phones, at the top of the page, at its foot and between. On three phones, a shift is also measured frame by frame, with each scene scrolled further. Nothing may move by more than a pixel.
+- **Notices.** Each way out of the summary is tried with a clipboard that copies or refuses, and that answers before, during or after the time away. A shift is played with no room to save, in three sizes of window, and nothing may be on top of a scene or a replay. Each notice is raised and closed by a finger and by a key, and read back from the screen and from what Chromium gives a screen reader.
 - **Large text and high contrast.** Each screen is measured at every font size from 16 to 24 pixels, on eight phones from 360 to 720 pixels wide. In Chromium's dark and light high-contrast themes, screenshots have to show the icons, bars and marks, and words need a contrast of 4.5 to 1, apart from disabled buttons and the replay's dimmed letters.
 - **A waiting call.** A right one and a wrong one are read back side by side, frame by frame, with their notes. One that's changed, let go or left by a reload stays out of the summary, the history, the remembered numbers and a level. Letters, the keypad and a finger all change one.
 - **The replay.** Its gaps, angles and speeds, and the shapes in its picture. It lists the four narrowest misses of 2.5 m or less, leaving out pairs that only move apart, and also the pair that was called and a drill's look-alike. No letter is under another or under a tag, or far from its tube, from any side or from above. Screenshots of one ten-shelf replay, on a desktop and a phone, have to show each tube, path and letter, and the answer's two tubes equally bright.
@@ -126,7 +129,7 @@ The tests hear the notes through a fake speaker, so nothing checks what the brow
 | layout.tests, letters.tests | What has to show in a small window, and where the replay's letters go |
 | views/floor.tests, tubes.tests | The pixel tests. The scripts in test/ run them, so `stet test` itself lists them as not tested. host/screenshots.py reads their screenshots |
 
-The Python scripts in test/ play the built site in Chromium, through test/helpers/chromium.py. They check the notices, large text, high contrast and the mouse's buttons, since Stet's test tabs can't be given a font size, a theme, a clipboard that refuses or two buttons at once.
+The Python scripts in test/ play the built site in Chromium, through test/helpers/chromium.py. They check the notices, large text, that the keys stay still, high contrast and the mouse's buttons, since Stet's test tabs can't be given a font size, a theme, a clipboard that refuses or two buttons at once.
 
 The claims are about the values in site/src/rules, apart from the one on a random shift's number. The compiler also limits which code may do four things:
 
