@@ -29,7 +29,7 @@ Your best score and your last 20 shifts are kept in the browser. `?shift=7` in t
 
 - **A shift counts only once.** The browser remembers its number when its first scene ends, by a call that stands or by the brakes, even if you then leave. A play is a repeat if the number was already remembered at that moment, by any tab. A repeat plays as usual, but never changes your best score or your history, and its link, its summary and its challenge say so.
 - **The newest 500 numbers are remembered,** and a repeat doesn't renew one. A random shift never gets one of them. A forgotten shift counts again, and a first play counts even if its number is forgotten before it's finished. So two first plays of a forgotten shift may both count.
-- **"New best!" stands only beside this shift's score.** Once another tab has beaten that, the summary says "Your best" and the higher one. A tie changes nothing.
+- **"New best!" stands only beside this shift's score.** Once another tab has beaten that, the summary says "Your best" and the higher one. A tie changes nothing. A player's first saved shift is never "New best!", since it has none to beat.
 - **The record trusts its player, and doesn't stop deliberate cheating.** A shift that's reloaded before its first scene ends still counts, as does one whose answers were learned in another tab. The browser's question before leaving pauses a scene, with the shelves showing.
 - **A half-played shift can't be resumed.** The browser is told to ask before you leave one, though a phone may drop the tab without asking.
 - **A hidden tab pauses the scene,** and a call's wait with it. A gap between frames counts for a quarter of a second at most, so below four frames a second the shelves run slow.
