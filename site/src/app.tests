@@ -1,8 +1,9 @@
 import test_tabs { BrowserTab, css, open_blank_tab, open_tab, wait }
-import ./player {
-  begin, call, centers, move_on, name, numbers, text_of, skip_to_last_scene, the_collision,
-  time_drawn, wait_for_replay, wait_for_shelves,
+import ./helpers/player {
+  begin, call, move_on, name, scene_clock, skip_to_last_scene, the_collision, wait_for_replay,
+  wait_for_shelves,
 }
+import ./helpers/reading { centers, numbers, text_of, time_drawn }
 import ./rules/approach { corners }
 import ./rules/plan { scene_of }
 import ./rules/point { Point }
@@ -41,11 +42,11 @@ test "the shelves' speed, the points and the deadline are the same on any screen
   set_time_limit(180s)
   rate = each(60, 144)
   tab = begin(7, frame_rate: rate)
-  (start, frame) = (time_drawn(tab, scene_of(7, 0)), 1000 / rate + 2)
+  (start, frame) = (scene_clock(tab), 1000 / rate + 2)
   expect start <= 100
 
   wait(Duration.from_ms(6000 - start))
-  now = time_drawn(tab, scene_of(7, 0))
+  now = scene_clock(tab)
   expect (now - 6000).abs() <= frame
   expect text_of(tab, ".countdown b") == "{100 + 900 * (8000 - now) / 8000} | 2.0 s"
 
@@ -262,7 +263,7 @@ test "a scene waits for a player who has gone to another tab" {
   wait(500ms)
 
   expect text_of(tab, "h2") == "Which two will meet?"
-  expect 1400 <= time_drawn(tab, scene_of(7, 0)) <= 1750
+  expect 1400 <= scene_clock(tab) <= 1750
 }
 
 test "a reload doesn't throw away a half-played shift without asking" {

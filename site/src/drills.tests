@@ -1,32 +1,24 @@
 // Drilling one kind of crossing, as a player does it.
-import test_tabs { BrowserTab, css, open_blank_tab, open_tab, wait }
-import ./player {
-  FakeSpeaker, begin, call, choose, move_on, name, numbers, text_of, the_collision, wait_for_replay,
-  wait_for_shelves,
+import test_tabs { BrowserTab, css, open_tab, wait }
+import ./helpers/player {
+  Call, begin, begin_drill, begin_side_on_lopsided, call, choose, end_scene, move_on, name,
+  open_grid, open_with_old_save, play, the_collision, wait_for_replay, wait_for_shelves,
+}
+import ./helpers/reading { numbers, text_of }
+import ./helpers/speaker { FakeSpeaker }
+import ./helpers/stored {
+  old_history, store_side_on_lopsided, stored_drills, stored_history, stored_seen,
 }
 import ./rules/plan { scene_of }
 import ./sound { Speaker }
 
 with test_tabs, Speaker = FakeSpeaker {}
 
-pub fn open_grid() -> BrowserTab {
-  tab = open_tab("/")
-  tab.set_frame_rate(4)
-  tab.click("Drills")
-  tab
-}
-
 const kind_names: List<Text> = [
   "Merging, matched", "Merging, uneven", "Merging, lopsided",
   "Side-on, matched", "Side-on, uneven", "Side-on, lopsided",
   "Oncoming, matched", "Oncoming, uneven", "Oncoming, lopsided",
 ]
-
-pub fn begin_drill(kind: Str) -> BrowserTab {
-  tab = open_grid()
-  tab.click(css(".kinds b", text: kind))
-  tab
-}
 
 fn grid_levels(tab: BrowserTab) -> Text {
   tab.texts(css(".kinds .level")).join("").replace("Level ", "")
@@ -38,39 +30,6 @@ fn saved_levels() -> Text {
   levels = grid_levels(tab)
   tab.close()
   levels
-}
-
-pub type Call = right | wrong | late
-
-// Ends a scene that's about to begin, and leaves its shelves braking.
-pub fn end_scene(tab: BrowserTab, how: Call) {
-  wait_for_shelves(tab)
-  if how == :late { return wait(8250ms) }
-  answer = the_collision(tab)
-  call(tab, if how == :right { answer } else if answer == (0, 1) { (0, 2) } else { (0, 1) })
-}
-
-// Plays these scenes and their replays, and returns each one's level and its number of shelves.
-pub fn play(tab: BrowserTab, calls: [Call]) -> List<(Int, Int)> {
-  var played = List<(Int, Int)>()
-  for how in calls {
-    wait_for_shelves(tab)
-    level = text_of(tab, ".drilling b").replace("Level ", "").to_int() else panic("no level shows")
-    played.push((level, tab.count(css(".shelf"))))
-    end_scene(tab, how)
-    move_on(tab)
-  }
-
-  played
-}
-
-const drills_key = "which-shelves-will-meet.drills"
-
-// Saves side-on, lopsided at this level, as another tab would.
-pub fn set_level(tab: BrowserTab, level: Int, endings: Str = "", is_heard: Bool = true) {
-  kind = `{"angle":"square","speed":"lopsided"}`
-  text = "\{\"kinds\":[[{kind},\{\"level\":{level},\"endings\":[{endings}]}]]}"
-  tab.store(:local, drills_key, text, is_heard: is_heard)
 }
 
 test "the grid has all nine kinds at level 3, and leads back to a link's first screen" {
@@ -96,9 +55,7 @@ test "a drill's scene is named, played, scored and heard as a shift's is" {
 }
 
 test "at level 1, calling the other two shelves is calling the look-alike" {
-  tab = open_grid()
-  set_level(tab, 1)
-  tab.click(css(".kinds b", text: "Side-on, lopsided"))
+  tab = begin_side_on_lopsided(1)
   wait_for_shelves(tab)
   answer = the_collision(tab)
   [a, b] = [0, 1, 2, 3].filter(it => it != answer.0 and it != answer.1) else panic("two are left")
@@ -125,10 +82,10 @@ test "tabs that drill different kinds both keep their progress" {
 
 test "a scene moves the level from where another tab has left it, and the next is dealt there" {
   tab = begin_drill("Side-on, lopsided")
-  set_level(tab, 7, is_heard: false)
+  store_side_on_lopsided(tab, 7, is_heard: false)
   end_scene(tab, :wrong)
   expect saved_levels() == "333336333"
-  set_level(tab, 2, is_heard: false)
+  store_side_on_lopsided(tab, 2, is_heard: false)
   move_on(tab)
 
   expect play(tab, [:right]) == [(2, 5)] and saved_levels() == "333332333"
@@ -230,32 +187,6 @@ test "with no misses, neither the summary nor the grid suggests a kind" {
   expect tab.count(css(".kinds b")) == 9 and suggested_in_grid(tab) == ""
 }
 
-const history_key = "which-shelves-will-meet.history"
-const seen_key = "which-shelves-will-meet.seen"
-
-// What the page saved before there were drills, for shift 7 with a wrong call in scene 5 and none
-// in scene 6.
-const old_history = `{"best_score":3850,"shifts":[[`
-  + `{"crossing":{"degrees":110,"speed_gap":14},"mark":"spotted"},`
-  + `{"crossing":{"degrees":142,"speed_gap":79},"mark":"spotted"},`
-  + `{"crossing":{"degrees":31,"speed_gap":45},"mark":"spotted"},`
-  + `{"crossing":{"degrees":33,"speed_gap":80},"mark":"spotted"},`
-  + `{"crossing":{"degrees":125,"speed_gap":34},"mark":"missed"},`
-  + `{"crossing":{"degrees":75,"speed_gap":21},"mark":"false_alarm"},`
-  + `{"crossing":{"degrees":151,"speed_gap":8},"mark":"missed"},`
-  + `{"crossing":{"degrees":72,"speed_gap":34},"mark":"spotted"},`
-  + `{"crossing":{"degrees":40,"speed_gap":8},"mark":"spotted"},`
-  + `{"crossing":{"degrees":106,"speed_gap":69},"mark":"spotted"}]]}`
-
-pub fn open_with_old_save() -> BrowserTab {
-  tab = open_blank_tab()
-  tab.store(:local, history_key, old_history)
-  tab.store(:local, seen_key, `{"numbers":[7]}`)
-  tab.visit("/")
-  tab.set_frame_rate(4)
-  tab
-}
-
 test "an old save opens, and only the saved history decides the suggestion" {
   set_time_limit(240s)
   tab = open_with_old_save()
@@ -277,10 +208,6 @@ test "an old save opens, and only the saved history decides the suggestion" {
 
 fn endings(tab: BrowserTab) -> Text { tab.texts(css(".endings li")).join(" ") }
 
-fn record(tab: BrowserTab) -> (Text?, Text?) {
-  (tab.stored(:local, history_key), tab.stored(:local, seen_key))
-}
-
 const mixed_calls: List<Call> = [
   :right, :right, :right, :right, :wrong, :right, :right, :late, :right,
 ]
@@ -292,7 +219,8 @@ test "a drill's level follows the calls, is saved at once, and leaves the record
   expect play(tab, mixed_calls)
     == [(3, 6), (3, 6), (4, 6), (4, 6), (5, 7), (4, 6), (4, 6), (5, 7), (4, 6)]
   expect text_of(tab, "h2") == "Level 3 to 4" and text_of(tab, ".figures dd") == "7 of 9"
-  expect endings(tab) == "4" and record(tab) == (old_history, `{"numbers":[7]}`)
+  expect endings(tab) == "4"
+  expect stored_history(tab) == old_history and stored_seen(tab) == `{"numbers":[7]}`
   expect text_of(tab, ".summary > header button") == "Drill again | Drills | New shift"
 
   tab.click("Drills")
@@ -305,7 +233,7 @@ test "a drill's level follows the calls, is saved at once, and leaves the record
   tab.reload()
 
   expect tab.browser_messages().is_empty() and saved_levels() == "333333533"
-  expect (tab.stored(:local, drills_key) else "").contains(`{"level":5,"endings":[4]}`)
+  expect (stored_drills(tab) else "").contains(`{"level":5,"endings":[4]}`)
   expect text_of(tab, ".score") == "Your best 3,850"
 }
 
@@ -339,7 +267,8 @@ test "a drill that's left to run out falls to level 1, and its misses aren't in 
   set_time_limit(180s)
   tab = begin_drill("Merging, matched")
   expect play(tab, List.filled(9, Call.late)) == [(3, 6), (2, 5)] + List.filled(7, (1, 4))
-  expect text_of(tab, "h2") == "Level 3 to 1" and record(tab) == (none, none)
+  expect text_of(tab, "h2") == "Level 3 to 1"
+  expect stored_history(tab) is none and stored_seen(tab) is none
   tab.click("Drills")
 
   expect grid_levels(tab) == "133333333" and suggested_in_grid(tab) == ""
@@ -347,14 +276,12 @@ test "a drill that's left to run out falls to level 1, and its misses aren't in 
 
 test "a level stops at 9, and an eleventh finished drill pushes out the first" {
   set_time_limit(240s)
-  tab = open_grid()
-  set_level(tab, 8, endings: "1,2,3,4,5,6,7,6,7,8")
-  tab.click(css(".kinds b", text: "Side-on, lopsided"))
+  tab = begin_side_on_lopsided(8, endings: "1,2,3,4,5,6,7,6,7,8")
   expect play(tab, List.filled(9, Call.right)) == [(8, 9), (8, 9)] + List.filled(7, (9, 10))
   expect text_of(tab, "h2") == "Level 8 to 9" and endings(tab) == "2 3 4 5 6 7 6 7 8 9"
 
   // What another tab does later doesn't change where this drill ended.
-  set_level(tab, 2)
+  store_side_on_lopsided(tab, 2)
   expect text_of(tab, "h2") == "Level 8 to 9"
 }
 
@@ -371,16 +298,14 @@ test "a shift that follows a drill is an ordinary one, which counts and moves no
     move_on(tab)
   }
 
-  expect record(tab).1 is not none and saved_levels() == "133333333"
+  expect stored_seen(tab) is not none and saved_levels() == "133333333"
   tab.reload()
   expect tab.browser_messages() == ["Leave site?"]
 }
 
 test "every scene is fresh, in one drill and in the next" {
   set_time_limit(180s)
-  tab = open_grid()
-  set_level(tab, 1)
-  tab.click(css(".kinds b", text: "Side-on, lopsided"))
+  tab = begin_side_on_lopsided(1)
   var starts = Set<Text>()
   for scene in 1..=11 {
     wait_for_shelves(tab)
@@ -418,9 +343,7 @@ test "a whole drill can be chosen, played and left by keyboard" {
 }
 
 test "levels that can't be read start again at 3" {
-  tab = open_grid()
-  set_level(tab, each(0, 10))
-  tab.click(css(".kinds b", text: "Side-on, lopsided"))
+  tab = begin_side_on_lopsided(each(0, 10))
 
   expect play(tab, [:wrong]) == [(3, 6)] and saved_levels() == "333332333"
 }
@@ -433,5 +356,5 @@ test "nothing that a player does at random in a drill makes the page fail, or to
   _ = play(tab, List.filled(8, Call.wrong))
   tab.run_random_steps(100)
 
-  expect tab.stored(:local, history_key) == old_history
+  expect stored_history(tab) == old_history
 }

@@ -1,11 +1,12 @@
 // A key counts once, as it's pressed. In scene 1 of shift 7, the answer is C and D.
 import random
 import test_tabs { BrowserTab, becomes_true, css, wait }
-import ./player { FakeSpeaker, begin_on_phone, move_on, name, numbers, text_of, wait_for_shelves }
+import ./helpers/player { begin_on_phone, move_on, name, run_to, wait_for_shelves }
+import ./helpers/reading { numbers, ringed, text_of }
+import ./helpers/speaker { FakeSpeaker }
 import ./rules/plan { scene_of }
 import ./rules/round { Round }
 import ./sound { Speaker }
-import ./waiting { ringed, run_to }
 
 with test_tabs, Speaker = FakeSpeaker {}
 

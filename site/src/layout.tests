@@ -1,9 +1,10 @@
 // A phone, or a window that's zoomed in, has to offer all that a large window does.
 import test_tabs { BoundingBox, BrowserTab, css, wait }
-import ./drills { Call, end_scene, open_grid, open_with_old_save, play, set_level }
-import ./player {
-  begin, call, move_on, numbers, skip_to_last_scene, wait_for_replay, wait_for_shelves,
+import ./helpers/player {
+  Call, begin, begin_drill, begin_side_on_lopsided, call, end_scene, move_on, open_with_old_save,
+  play, skip_to_last_scene, wait_for_replay, wait_for_shelves,
 }
+import ./helpers/reading { numbers }
 
 with test_tabs
 
@@ -62,10 +63,6 @@ fn is_in_window(box: BoundingBox, width: Int, height: Int) -> Bool {
     and box.y + box.height < F64(height + 1)
 }
 
-pub fn overlap(a: BoundingBox, b: BoundingBox) -> Bool {
-  a.x < b.x + b.width and b.x < a.x + a.width and a.y < b.y + b.height and b.y < a.y + a.height
-}
-
 test "in any window, the whole floor and the countdown show during play" {
   set_time_limit(120s)
   tab = begin(7, frame_rate: 4)
@@ -95,7 +92,7 @@ test "in any window, Tab brings each of the replay's controls into plain view" {
 
       // The button that leads on floats over the list in an upright window.
       if tab.is_focused("Next scene") { continue }
-      expect tab.bounding_boxes(controls).count(box => overlap(box, focused)) == 1
+      expect tab.bounding_boxes(controls).count(box => box.overlaps(focused)) == 1
     }
   }
 }
@@ -119,7 +116,7 @@ fn expect_the_outcome_shows(tab: BrowserTab, width: Int, height: Int) {
   boxes = tab.bounding_boxes(css(".verdict, .findings .collision, .replay .primary"))
   expect boxes.size == 3 and tab.bounding_box(css("html")).y == 0.0
   for box in boxes {
-    expect is_in_window(box, width, height) and boxes.count(other => overlap(box, other)) == 1
+    expect is_in_window(box, width, height) and boxes.count(other => box.overlaps(other)) == 1
   }
 }
 
@@ -164,10 +161,8 @@ test "in any window, the grid is three by three, and Tab brings each kind into v
     tiles = tab.bounding_boxes(css(".kinds button"))
     expect 9.all_below(i => tiles[i].x == tiles[i % 3].x and tiles[i].y == tiles[i / 3 * 3].y)
     expect tiles[0].x < tiles[1].x < tiles[2].x and tiles[0].y < tiles[3].y < tiles[6].y
-    expect not overlap(
-      tab.bounding_box(css(".advice")),
-      tab.bounding_box(css(".suggested svg g + g")),
-    )
+    advice = tab.bounding_box(css(".advice"))
+    expect not advice.overlaps(tab.bounding_box(css(".suggested svg g + g")))
 
     tab.focus("Back")
     for place in 1..=9 {
@@ -181,10 +176,9 @@ test "in any window, the grid is three by three, and Tab brings each kind into v
 
 test "in any window, a drill's scene shows the whole floor, the kind and the level" {
   set_time_limit(180s)
-  tab = open_grid()
 
   // The longest name, beside a score of four figures.
-  tab.click(css(".kinds b", text: "Oncoming, lopsided"))
+  tab = begin_drill("Oncoming, lopsided")
   _ = play(tab, [:right, :right])
   wait_for_shelves(tab)
 
@@ -194,16 +188,14 @@ test "in any window, a drill's scene shows the whole floor, the kind and the lev
     expect not tab.overflows_horizontally(css("html, .drilling"))
     boxes = tab.bounding_boxes(css(".floor, .countdown > *, .drilling, .lamps, .score"))
     for box in boxes {
-      expect is_in_window(box, width, height) and boxes.count(other => overlap(box, other)) == 1
+      expect is_in_window(box, width, height) and boxes.count(other => box.overlaps(other)) == 1
     }
   }
 }
 
 test "on any tall phone, a drill's verdict shows with the answer and the way on" {
   set_time_limit(180s)
-  tab = open_grid()
-  set_level(tab, 9)
-  tab.click(css(".kinds b", text: "Side-on, lopsided"))
+  tab = begin_side_on_lopsided(9)
 
   for how in Call.all {
     end_scene(tab, how)
@@ -219,9 +211,7 @@ test "on any tall phone, a drill's verdict shows with the answer and the way on"
 
 test "in any window, nothing on a drill's last screen is cut off at the side" {
   set_time_limit(300s)
-  tab = open_grid()
-  set_level(tab, 1, endings: "9,9,9,9,9,9,9,9,9")
-  tab.click(css(".kinds b", text: "Side-on, lopsided"))
+  tab = begin_side_on_lopsided(1, endings: "9,9,9,9,9,9,9,9,9")
   _ = play(tab, List.filled(9, Call.wrong))
   expect tab.count(css(".endings li")) == 10
 

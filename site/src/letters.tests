@@ -1,8 +1,10 @@
 // Once a replay has opened, every letter can be read, and plainly belongs to its shelf.
 import test_tabs { BoundingBox, BrowserTab, css, wait }
-import ./drills { end_scene, open_grid, set_level }
-import ./layout { overlap }
-import ./player { FakeSpeaker, begin, call, move_on, skip_to_last_scene, wait_for_replay }
+import ./helpers/player {
+  begin, begin_side_on_lopsided, call, end_scene, move_on, skip_to_last_scene, wait_for_replay,
+}
+import ./helpers/speaker { FakeSpeaker }
+import ./helpers/stored { store_side_on_lopsided }
 import ./rules/point { Point }
 import ./sound { Speaker }
 
@@ -20,7 +22,7 @@ test "no letter covers another, on a desktop or a phone" {
   boxes = tab.bounding_boxes(css(".flag"))
 
   expect boxes.size == 10
-  for box in boxes { expect boxes.count(other => overlap(box, other)) == 1 }
+  for box in boxes { expect boxes.count(other => box.overlaps(other)) == 1 }
 }
 
 fn middle(box: BoundingBox) -> Point {
@@ -47,7 +49,7 @@ fn expect_plain_letters(tab: BrowserTab, owners: Str) {
 
   for i, disc in discs {
     expect (middle(letters[i]) - middle(disc)).length() < 1.5 and holds(picture, middle(disc))
-    expect (discs + tags).count(other => overlap(disc, other)) == 1
+    expect (discs + tags).count(other => disc.overlaps(other)) == 1
 
     // It sits on nothing that's another's, and is on its own or tied to it by a short line.
     distances = homes.map(home => (home - middle(disc)).length() / disc.width)
@@ -89,18 +91,20 @@ test "the letters stay plain from every side, and from above at any moment" {
 
 test "a look-alike's extra tag covers no letter and no other tag" {
   set_time_limit(300s)
-  tab = open_grid()
+  tab = begin_side_on_lopsided(9)
   tab.resize(1280, 800)
   var most_tags = 0
-  for scene in 0..6 {
-    set_level(tab, 9)
-    if scene == 0 { tab.click(css(".kinds b", text: "Side-on, lopsided")) } else { move_on(tab) }
+  for _ in 0..6 {
     end_scene(tab, :wrong)
     wait_for_replay(tab)
     expect_plain_letters(tab, ".foot")
     tags = tab.bounding_boxes(css(".tag"))
-    expect tags.all(tag => tags.count(other => overlap(tag, other)) == 1)
+    expect tags.all(tag => tags.count(other => tag.overlaps(other)) == 1)
     most_tags = max(most_tags, tags.size)
+
+    // The wrong call has lowered the level.
+    store_side_on_lopsided(tab, 9)
+    move_on(tab)
   }
 
   expect most_tags == 7

@@ -1,22 +1,16 @@
 // A shift counts only the first time that it's played.
-import json
 import random
 import test_tabs { BrowserTab, css, open_blank_tab, open_tab, wait }
-import ./player { FakeSpeaker, begin, call, move_on, skip_to_last_scene, text_of, wait_for_shelves }
-import ./rules/history { History }
+import ./helpers/player { begin, call, move_on, open_link, skip_to_last_scene, wait_for_shelves }
+import ./helpers/reading { best_shown, offer, text_of }
+import ./helpers/speaker { FakeSpeaker }
+import ./helpers/stored {
+  best_and_count, store_history, store_seen, store_unreadable_seen, stored_seen,
+}
 import ./rules/plan { scene_of }
 import ./sound { Speaker }
 
 with test_tabs, Speaker = FakeSpeaker {}
-
-const history_key = "which-shelves-will-meet.history"
-
-// The best score that's saved, and the number of shifts.
-fn record(tab: BrowserTab) -> (Int, Int) {
-  text = tab.stored(:local, history_key) else return (0, 0)
-  history = json.try_decode<History>(text) else panic("the history can't be read")
-  (history.best_score, history.shifts.size)
-}
 
 // Makes the right call in a scene that's about to begin, this long into it. Scenes count from 1.
 fn spot(tab: BrowserTab, shift: Int, scene: Int, time: Duration) {
@@ -43,19 +37,8 @@ fn spot_all(shift: Int, time: Duration) -> BrowserTab {
   tab
 }
 
-fn best_shown(tab: BrowserTab) -> Text { text_of(tab, ".figures div:last-child *") }
-
 const not_counted = "Played before, so not counted"
 const wont_count = "You've seen these scenes, so this won't count."
-
-fn open_link(shift: Int) -> BrowserTab {
-  tab = open_tab("/?shift={shift}")
-  tab.set_frame_rate(4)
-  tab
-}
-
-// The first screen's button, and any warning that's beside it.
-fn offer(tab: BrowserTab) -> Text { text_of(tab, ".title .primary, .title .hint") }
 
 fn offer_for(shift: Int) -> Text {
   tab = open_link(shift)
@@ -72,7 +55,7 @@ test "a shift that's played again from memory leaves the record for an honest on
 
   repeat = spot_all(7, 1s)
   expect text_of(repeat, "hgroup *") == "Shift 7 is over | 7,983 points | {not_counted}"
-  expect best_shown(repeat) == "Your best | 4,950" and record(repeat) == (4950, 1)
+  expect best_shown(repeat) == "Your best | 4,950" and best_and_count(repeat) == (4950, 1)
   repeat.click("Challenge a friend")
   message = repeat.copied() else panic("nothing was copied")
   expect message.starts_with("I scored 7,983 on a repeat of these nine scenes: http")
@@ -111,7 +94,7 @@ test "a shift is remembered once its first scene has ended, even if it's then le
   spot_the_rest(tab, 7, 4s)
   move_on(tab)
   expect text_of(tab, "hgroup *") == "Shift 7 is over | 4,950 points | {not_counted}"
-  expect best_shown(tab) == "Your best | 0" and record(tab) == (0, 0)
+  expect best_shown(tab) == "Your best | 0" and best_and_count(tab) == (0, 0)
 }
 
 test "of two tabs on one shift, the first to end a scene counts, though it finishes last" {
@@ -125,10 +108,10 @@ test "of two tabs on one shift, the first to end a scene counts, though it finis
 
   spot_the_rest(two, 7, 1s)
   move_on(two)
-  expect two.is_visible(not_counted) and record(two) == (0, 0)
+  expect two.is_visible(not_counted) and best_and_count(two) == (0, 0)
   spot_the_rest(one, 7, 4s)
   move_on(one)
-  expect not one.is_visible(not_counted) and record(one) == (4950, 1)
+  expect not one.is_visible(not_counted) and best_and_count(one) == (4950, 1)
 }
 
 test "a play is a repeat if another tab ends the scene first, though both began it unseen" {
@@ -137,32 +120,24 @@ test "a play is a repeat if another tab ends the scene first, though both began 
   call(two, (0, 1))
   call(one, (2, 3))
   spot_the_rest(one, 7, 0s)
-  expect record(one) == (0, 0)
+  expect best_and_count(one) == (0, 0)
   spot_the_rest(two, 7, 0s)
 
-  expect record(two) == (8000, 1)
-}
-
-const seen_key = "which-shelves-will-meet.seen"
-
-// Saves these numbers as another tab would, with the oldest first.
-fn remember(tab: BrowserTab, numbers: [Int], is_heard: Bool = true) {
-  listed = numbers.map(number => "{number}").join(",")
-  tab.store(:local, seen_key, "\{\"numbers\":[{listed}]}", is_heard: is_heard)
+  expect best_and_count(two) == (8000, 1)
 }
 
 test "a tab that missed the news of another's play still doesn't count" {
   set_time_limit(120s)
   tab = begin(7, frame_rate: 4)
-  remember(tab, [7], is_heard: false)
+  store_seen(tab, [7], is_heard: false)
   call(tab, (2, 3))
   spot_the_rest(tab, 7, 0s)
 
-  expect record(tab) == (0, 0)
+  expect best_and_count(tab) == (0, 0)
 }
 
 test "the 501st shift pushes out the oldest, even if that was just repeated" {
-  remember(open_blank_tab(), List.filled_by(500, i => i + 1))
+  store_seen(open_blank_tab(), List.filled_by(500, i => i + 1))
   expect offer_for(1) == "Play shift 1 again | {wont_count}"
   for shift in [1, 501] { call(begin(shift, frame_rate: 4), (0, 1)) }
 
@@ -173,12 +148,12 @@ test "two first plays of a forgotten shift both count" {
   set_time_limit(120s)
   one = begin(7, frame_rate: 4)
   call(one, (2, 3))
-  remember(one, List.filled_by(500, i => i + 8))
+  store_seen(one, List.filled_by(500, i => i + 8))
   two = begin(7, frame_rate: 4)
   call(two, (2, 3))
   for tab in [one, two] { spot_the_rest(tab, 7, 0s) }
 
-  expect record(one) == (9000, 2)
+  expect best_and_count(one) == (9000, 2)
 }
 
 // What the page saved for shift 7, with every call right at 4 s, before it remembered numbers.
@@ -198,23 +173,23 @@ fn old_save() -> Text {
 test "what was saved before numbers were remembered still opens, with none remembered" {
   set_time_limit(180s)
   tab = open_blank_tab()
-  tab.store(:local, history_key, old_save())
+  store_history(tab, old_save())
   tab.visit("/?shift=7")
   expect text_of(tab, ".score") == "Your best 4,950" and offer(tab) == "Start shift 7"
   tab.close()
 
   again = spot_all(7, 2s)
-  expect best_shown(again) == "New best! | 6,975" and record(again) == (6975, 2)
+  expect best_shown(again) == "New best! | 6,975" and best_and_count(again) == (6975, 2)
 }
 
 test "a first play counts even if the remembered numbers can't be read" {
   set_time_limit(120s)
-  open_blank_tab().store(:local, seen_key, "[oops")
+  store_unreadable_seen(open_blank_tab())
   tab = begin(7, frame_rate: 4)
   call(tab, (2, 3))
   spot_the_rest(tab, 7, 0s)
 
-  expect record(tab) == (9000, 1) and offer_for(7) == "Play shift 7 again | {wont_count}"
+  expect best_and_count(tab) == (9000, 1) and offer_for(7) == "Play shift 7 again | {wont_count}"
 }
 
 // A tab that's open on a shift's link. `is_first` is none until its first scene has ended.
@@ -263,7 +238,7 @@ test "however plays overlap or are left, just the first of each shift counts, if
       tab.close()
     }
 
-    expect record(watcher) == expected
+    expect best_and_count(watcher) == expected
   }
 }
 
@@ -271,7 +246,7 @@ test "however plays overlap or are left, just the first of each shift counts, if
 fn numbers_after_a_call(tab: BrowserTab) -> List<Int> {
   wait_for_shelves(tab)
   call(tab, (0, 1))
-  text = tab.stored(:local, seen_key) else panic("nothing was remembered")
+  text = stored_seen(tab) else panic("nothing was remembered")
   text.replace("[", ",").replace("]", ",").split(',').list().filter_map(word => word.to_int())
 }
 
@@ -282,7 +257,7 @@ const first_draw = 359_800
 test "a random shift passes over a remembered number, even one that came after the page opened" {
   tab = open_tab("/")
   is_remembered = each(false, true)
-  if is_remembered { remember(tab, [first_draw], is_heard: false) }
+  if is_remembered { store_seen(tab, [first_draw], is_heard: false) }
   tab.click("Start a shift")
   numbers = numbers_after_a_call(tab)
 
@@ -292,7 +267,7 @@ test "a random shift passes over a remembered number, even one that came after t
 test "a new shift after a repeat counts" {
   set_time_limit(180s)
   tab = begin(7, frame_rate: 4)
-  remember(tab, [7])
+  store_seen(tab, [7])
   skip_to_last_scene(tab)
   move_on(tab)
   expect tab.is_visible(not_counted)
@@ -301,13 +276,13 @@ test "a new shift after a repeat counts" {
   spot_the_rest(tab, drawn, 0s)
   move_on(tab)
 
-  expect not tab.is_visible(not_counted) and record(tab).1 == 1
+  expect not tab.is_visible(not_counted) and best_and_count(tab).1 == 1
 }
 
 // Plays shift 7 for a new best. "New shift" will then draw `later_draw`.
 fn after_a_new_best() -> BrowserTab {
   tab = begin(7, frame_rate: 4)
-  tab.store(:local, history_key, old_save())
+  store_history(tab, old_save())
   call(tab, (2, 3))
   spot_the_rest(tab, 7, 0s)
   move_on(tab)
@@ -321,7 +296,7 @@ test "a repeat that follows a new best in the same tab isn't called one too" {
   set_time_limit(180s)
   tab = after_a_new_best()
   tab.click("New shift")
-  remember(tab, [7, later_draw])
+  store_seen(tab, [7, later_draw])
   skip_to_last_scene(tab)
   move_on(tab)
 
@@ -331,7 +306,7 @@ test "a repeat that follows a new best in the same tab isn't called one too" {
 test "a new shift passes over a remembered number too" {
   set_time_limit(180s)
   tab = after_a_new_best()
-  remember(tab, [7, later_draw], is_heard: false)
+  store_seen(tab, [7, later_draw], is_heard: false)
   tab.click("New shift")
 
   expect numbers_after_a_call(tab).size == 3

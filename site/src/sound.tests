@@ -1,5 +1,7 @@
 import test_tabs { wait }
-import ./player { FakeSpeaker, begin, call, choose, move_on, text_of, wait_for_shelves }
+import ./helpers/player { begin, call, choose, move_on, wait_for_shelves }
+import ./helpers/reading { text_of }
+import ./helpers/speaker { FakeSpeaker }
 
 with test_tabs, Speaker = FakeSpeaker {}
 

@@ -1,9 +1,10 @@
 // The replay has to show each shelf's tube, path and letter, so this looks at the pixels that
 // Chromium paints. test/tubes.sh runs it.
 import test_tabs { BrowserTab, browser_only, css, wait }
-import ./player { begin, call, numbers, skip_to_last_scene, wait_for_replay }
+import ./helpers/player { begin, call, skip_to_last_scene, wait_for_replay }
+import ./helpers/reading { numbers }
+import ./helpers/screenshots { Picture, Screenshots }
 import ./rules/point { Point }
-import ./screenshots { Picture, Screenshots }
 
 with test_tabs, Screenshots = process("host/screenshots.py")
 

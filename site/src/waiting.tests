@@ -1,36 +1,20 @@
 // A call waits for a moment before it stands. In scene 1 of shift 7, the answer is C and D.
 import test_tabs { BrowserTab, css, wait }
-import ./player {
-  FakeSpeaker, begin, begin_on_phone, call, choose, move_on, name, skip_to_last_scene, text_of,
-  time_drawn, wait_for_replay, wait_for_shelves,
+import ./helpers/player {
+  begin, begin_on_phone, call, choose, move_on, name, run_to, scene_clock, skip_to_last_scene,
+  wait_for_replay, wait_for_shelves,
 }
+import ./helpers/reading { ringed, text_of }
+import ./helpers/speaker { FakeSpeaker }
+import ./helpers/stored { stored_history }
 import ./rules/plan { scene_of }
 import ./sound { Speaker }
 
 with test_tabs, Speaker = FakeSpeaker {}
 
-fn clock(tab: BrowserTab) -> Int { time_drawn(tab, scene_of(7, 0)) }
-
-// Lets the first scene run on to this time, in milliseconds, which has to be a frame's.
-pub fn run_to(tab: BrowserTab, time: Int) {
-  wait(Duration.from_ms(time - clock(tab)))
-  expect clock(tab) == time
-}
-
 fn tap_at(tab: BrowserTab, time: Int, letter: Str) {
   run_to(tab, time)
   tab.click("Shelf {letter}")
-}
-
-// The letters of the shelves that are ringed. The keypad has to agree.
-pub fn ringed(tab: BrowserTab) -> Text {
-  var letters = ""
-  for index, letter in ["A", "B", "C", "D"] {
-    if tab.count(css(".paint-{index} .ring")) == 1 { letters.add(letter) }
-  }
-
-  expect tab.texts(css(".keypad [aria-pressed=true]")).join("") == letters
-  letters
 }
 
 fn is_braking(tab: BrowserTab) -> Bool { tab.count(css(".braking")) == 1 }
@@ -65,7 +49,7 @@ test "a call in the last moments stands when the safety brakes come on, and stil
   tab.press("a")
   expect text_of(tab, "h2") == "You called C and D" and score(tab) == "156" and is_braking(tab)
   wait(750ms)
-  expect clock(tab) == 8398
+  expect scene_clock(tab) == 8398
   wait_for_replay(tab)
 
   expect text_of(tab, ".verdict *") == "Spotted! +156 | You called C and D with 0.5 s to spare."
@@ -97,12 +81,6 @@ fn spot_the_rest(tab: BrowserTab) {
   move_on(tab)
 }
 
-const history_key = "which-shelves-will-meet.history"
-
-fn saved_history(tab: BrowserTab) -> Text {
-  tab.stored(:local, history_key) else panic("no history was saved")
-}
-
 test "a third shelf takes the newer one's place, and the slip leaves no trace" {
   set_time_limit(180s)
   tab = begin(7, frame_rate: 20)
@@ -121,7 +99,8 @@ test "a third shelf takes the newer one's place, and the slip leaves no trace" {
   expect text_of(tab, ".figures dd") == "9 of 9 | 4.0 s | 4,905"
   expect tab.texts(css(".details")) == List.filled(6, "all spotted")
   expect tab.texts(css("td:nth-child(7)")) == ["4.4 s"] + List<Text>.filled(8, "4.0 s")
-  expect saved_history(tab).contains("spotted") and not saved_history(tab).contains("false_alarm")
+  history = stored_history(tab) else panic("no history was saved")
+  expect history.contains("spotted") and not history.contains("false_alarm")
 }
 
 test "a tap on one of the two lets it go, and leaves the other held" {
@@ -154,7 +133,8 @@ test "Escape lets both go, and the scene then counts as one with no call" {
 
   expect text_of(tab, "h2") == "4,400 points"
   expect text_of(tab, ".angles .details") == "all spotted | 1 missed | all spotted"
-  expect saved_history(tab).contains("missed") and not saved_history(tab).contains("false_alarm")
+  history = stored_history(tab) else panic("no history was saved")
+  expect history.contains("missed") and not history.contains("false_alarm")
 }
 
 // All that shows in each frame of the wait, with C's partner left unnamed, and the notes heard.
@@ -240,7 +220,7 @@ test "while a shift's last call waits, nothing is saved, so the browser asks bef
   choose(tab, (2, 5))
   wait(500ms)
   expect text_of(tab, "h2") == "Calling C and F"
-  expect tab.stored(:local, history_key) is none
+  expect stored_history(tab) is none
   tab.reload()
 
   expect tab.browser_messages() == ["Leave site?"]

@@ -2,10 +2,11 @@
 // or style they come from. test/pixels.sh runs them, since a Python helper has to read the
 // screenshots.
 import test_tabs { BoundingBox, BrowserTab, browser_only, css, wait }
-import ../player { begin, call, skip_to_last_scene, time_drawn }
+import ../helpers/player { begin, call, skip_to_last_scene }
+import ../helpers/reading { time_drawn }
+import ../helpers/screenshots { Picture, Screenshots }
 import ../rules/plan { scene_of }
 import ../rules/scene { Scene }
-import ../screenshots { Picture, Screenshots }
 
 with test_tabs, Screenshots = process("../host/screenshots.py")
 

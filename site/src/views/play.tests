@@ -1,6 +1,7 @@
 import random
 import test_tabs { BrowserTab, css, wait }
-import ../player { begin, name, numbers, skip_to_last_scene, text_of }
+import ../helpers/player { begin, name, skip_to_last_scene }
+import ../helpers/reading { numbers, text_of }
 import ../rules/pair { all_pairs }
 
 with test_tabs

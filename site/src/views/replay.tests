@@ -2,7 +2,8 @@
 // m apart across their drift, of which their outlines take up 0.677 m and 0.782 m, so they clear by
 // 1.77 m. That's after 9.274 s.
 import test_tabs { BrowserTab, css, wait }
-import ../player { begin, call, centers, numbers, text_of, wait_for_replay, wait_for_shelves }
+import ../helpers/player { begin, call, wait_for_replay, wait_for_shelves }
+import ../helpers/reading { centers, numbers, text_of }
 import ../rules/point { Point }
 
 with test_tabs

@@ -1,10 +1,12 @@
 // The table of scenes needs Chromium, where a whole shift takes a while even at four frames a
 // second.
 import test_tabs { BrowserTab, css, open_tab, wait }
-import ../player {
-  begin, call, choose, move_on, numbers, play_shift_seven, skip_to_last_scene, text_of,
-  the_collision, wait_for_shelves,
+import ../helpers/player {
+  begin, call, choose, move_on, play_shift_seven, skip_to_last_scene, the_collision,
+  wait_for_shelves,
 }
+import ../helpers/reading { numbers, text_of }
+import ../helpers/stored { store_history, stored_history }
 
 with test_tabs
 
@@ -122,18 +124,16 @@ test "a scene can be replayed from a sorted table, which leaves the score alone"
   expect text_of(tab, "h2") == "4,425 points"
 }
 
-const key = "which-shelves-will-meet.history"
-
 // One earlier shift, in which the player missed three oncoming pairs whose speeds matched.
-fn remember(tab: BrowserTab, best_score: Int) {
+fn store_earlier_shift(tab: BrowserTab, best_score: Int) {
   miss = `{"crossing":{"degrees":150,"speed_gap":10},"mark":"missed"}`
-  tab.store(:local, key, "\{\"best_score\":{best_score},\"shifts\":[[{miss},{miss},{miss}]]}")
+  store_history(tab, "\{\"best_score\":{best_score},\"shifts\":[[{miss},{miss},{miss}]]}")
 }
 
 test "earlier shifts can be counted in, and a replay doesn't count a shift twice" {
   set_time_limit(180s)
   tab = begin(7, frame_rate: 4)
-  remember(tab, 5000)
+  store_earlier_shift(tab, 5000)
   play_shift_seven(tab)
   tab.click("Replay 9")
   tab.click("Back to the summary")
@@ -152,7 +152,7 @@ test "earlier shifts can be counted in, and a replay doesn't count a shift twice
 test "the keyboard can find out an earlier shift's angles and speed gaps" {
   set_time_limit(180s)
   tab = begin(7, frame_rate: 4)
-  remember(tab, 5000)
+  store_earlier_shift(tab, 5000)
   play_shift_seven(tab)
   tab.press_in("This shift", "right")
   expect tab.count(css(".judgment")) == 13
@@ -164,7 +164,7 @@ test "the keyboard can find out an earlier shift's angles and speed gaps" {
 test "whatever a mark says on hover can also be read on the page, for either period" {
   set_time_limit(180s)
   tab = begin(7, frame_rate: 4)
-  remember(tab, 5000)
+  store_earlier_shift(tab, 5000)
   play_shift_seven(tab)
 
   for (period, count) in [("This shift", 10), ("Last 2 shifts", 13)] {
@@ -207,16 +207,16 @@ test "a shift is kept even if its tab is closed straight after the last call sta
 test "a higher score is a new best" {
   set_time_limit(180s)
   tab = begin(7, frame_rate: 4)
-  remember(tab, 4424)
+  store_earlier_shift(tab, 4424)
   play_shift_seven(tab)
 
-  expect tab.is_visible("New best!") and (tab.stored(:local, key) else "").contains(":4425,")
+  expect tab.is_visible("New best!") and (stored_history(tab) else "").contains(":4425,")
 }
 
 test "a history that can't be read doesn't spoil the shift" {
   set_time_limit(180s)
   tab = begin(7, frame_rate: 4)
-  tab.store(:local, key, "[oops")
+  store_history(tab, "[oops")
   play_shift_seven(tab)
 
   expect text_of(tab, ".figures dd") == "6 of 9 | 2.3 s | 4,425"

@@ -1,5 +1,6 @@
 import test_tabs { open_blank_tab, open_tab, wait }
-import ../player { centers, text_of }
+import ../helpers/reading { centers, text_of }
+import ../helpers/stored { store_history }
 import ../rules/plan { scene_of }
 import ../rules/point { Point }
 
@@ -27,7 +28,7 @@ test "the scene stands still for someone who has asked for less motion" {
 
 test "a returning player sees their best score" {
   tab = open_blank_tab()
-  tab.store(:local, "which-shelves-will-meet.history", `{"best_score":5120,"shifts":[]}`)
+  store_history(tab, `{"best_score":5120,"shifts":[]}`)
   tab.visit("/")
 
   expect text_of(tab, ".score") == "Your best 5,120"

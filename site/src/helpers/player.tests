@@ -1,57 +1,22 @@
-// A player for the page tests. It finds the collision from nothing but what the page draws.
+// A player for the page tests, who opens shifts and drills and plays their scenes.
 import test_tabs { BrowserTab, becomes_true, css, open_blank_tab, open_tab, wait }
-import ./rules/point { Point }
-import ./rules/scene { Scene }
-import ./sound { Speaker }
-
-// With this, a test can list the tones that were started, and doesn't need Chromium for them.
-pub data FakeSpeaker {}
-
-pub FakeSpeaker is Speaker {
-  fn wake(self) {}
-  fn start_tone(self, _hertz: F64, _delay: Duration) {}
-}
-
-// The numbers in an attribute such as "matrix(1 0 0 1 20 30)" or "10,20 30,40".
-pub fn numbers(tab: BrowserTab, selector: Str, attribute: Str) -> List<F64> {
-  text = tab.attribute(css(selector), attribute) else panic("{selector} has no {attribute}")
-  spaced = text.replace("(", " ").replace(")", " ").replace(",", " ")
-  spaced.split(' ').list().filter_map(word => word.to_float())
-}
-
-pub fn text_of(tab: BrowserTab, selector: Str) -> Text { tab.texts(css(selector)).join(" | ") }
-
-// Where each shelf is drawn, in centimeters.
-pub fn centers(tab: BrowserTab) -> List<Point> {
-  List.filled_by(tab.count(css(".shelf")), index => {
-    matrix = numbers(tab, ".shelf.paint-{index}", "transform")
-    Point { x: matrix[4], y: matrix[5] }
-  })
-}
-
-// How far along their courses the shelves are drawn, in milliseconds. They all have to agree.
-pub fn time_drawn(tab: BrowserTab, scene: Scene) -> Int {
-  drawn = centers(tab)
-  (start, velocity) = (Point.of(scene.shelves[0].start), Point.of(scene.shelves[0].velocity))
-  time = ((drawn[0] / 100.0 - start).dot(velocity) / velocity.dot(velocity)).round()
-
-  expect drawn.size == scene.shelves.size
-  for index, shelf in scene.shelves {
-    wanted = Point.of(shelf.start) + Point.of(shelf.velocity) * time
-    expect (drawn[index] - wanted * 100.0).length() < 0.02
-  }
-
-  time.to_int_clamped()
-}
+import ../rules/plan { scene_of }
+import ./reading { centers, text_of, time_drawn }
+import ./stored { old_history, store_history, store_seen, store_side_on_lopsided }
 
 pub fn wait_for_shelves(tab: BrowserTab) {
   expect becomes_true(3s, () => tab.count(css(".play .shelf")) > 0)
 }
 
-// Opens the shift with this number, and waits until its first scene is moving.
-pub fn begin(shift: Int, frame_rate: Int = 10) -> BrowserTab {
+pub fn open_link(shift: Int, frame_rate: Int = 4) -> BrowserTab {
   tab = open_tab("/?shift={shift}")
   tab.set_frame_rate(frame_rate)
+  tab
+}
+
+// Opens the shift with this number, and waits until its first scene is moving.
+pub fn begin(shift: Int, frame_rate: Int = 10) -> BrowserTab {
+  tab = open_link(shift, frame_rate: frame_rate)
   tab.click(css("button.primary"))
   wait_for_shelves(tab)
   tab
@@ -69,6 +34,47 @@ pub fn begin_on_phone(width: Int, height: Int, frame_rate: Int = 4) -> BrowserTa
   tab
 }
 
+pub fn open_with_old_save() -> BrowserTab {
+  tab = open_blank_tab()
+  store_history(tab, old_history)
+  store_seen(tab, [7])
+  tab.visit("/")
+  tab.set_frame_rate(4)
+  tab
+}
+
+pub fn open_grid() -> BrowserTab {
+  tab = open_tab("/")
+  tab.set_frame_rate(4)
+  tab.click("Drills")
+  tab
+}
+
+pub fn pick_kind(tab: BrowserTab, kind: Str) { tab.click(css(".kinds b", text: kind)) }
+
+pub fn begin_drill(kind: Str) -> BrowserTab {
+  tab = open_grid()
+  pick_kind(tab, kind)
+  tab
+}
+
+// Begins a drill of side-on, lopsided, once that kind has been saved at this level.
+pub fn begin_side_on_lopsided(level: Int, endings: Str = "") -> BrowserTab {
+  tab = open_grid()
+  store_side_on_lopsided(tab, level, endings: endings)
+  pick_kind(tab, "Side-on, lopsided")
+  tab
+}
+
+// The clock of shift 7's first scene, in milliseconds.
+pub fn scene_clock(tab: BrowserTab) -> Int { time_drawn(tab, scene_of(7, 0)) }
+
+// Lets that scene run on to this time, which has to be a frame's.
+pub fn run_to(tab: BrowserTab, time: Int) {
+  wait(Duration.from_ms(time - scene_clock(tab)))
+  expect scene_clock(tab) == time
+}
+
 pub fn name(index: Int) -> Text { "{Char("ABCDEFGHIJ"[index])}" }
 
 pub fn choose(tab: BrowserTab, pair: (Int, Int)) {
@@ -81,6 +87,7 @@ pub fn call(tab: BrowserTab, pair: (Int, Int)) {
   expect becomes_true(1s, () => tab.count(css(".braking")) == 1)
 }
 
+// This takes two seconds, and goes by nothing but what the page draws.
 pub fn the_collision(tab: BrowserTab) -> (Int, Int) {
   [pair] = foresee(tab) else panic("there should be exactly one collision course")
   pair
@@ -113,6 +120,30 @@ fn foresee(tab: BrowserTab) -> List<(Int, Int)> {
 pub fn move_on(tab: BrowserTab) {
   expect becomes_true(11s, () => tab.count(css(".replay")) == 1)
   tab.click(css(".replay button.primary"))
+}
+
+pub type Call = right | wrong | late
+
+// Ends a scene that's about to begin, and leaves its shelves braking.
+pub fn end_scene(tab: BrowserTab, how: Call) {
+  wait_for_shelves(tab)
+  if how == :late { return wait(8250ms) }
+  answer = the_collision(tab)
+  call(tab, if how == :right { answer } else if answer == (0, 1) { (0, 2) } else { (0, 1) })
+}
+
+// Plays these scenes and their replays, and returns each one's level and its number of shelves.
+pub fn play(tab: BrowserTab, calls: [Call]) -> List<(Int, Int)> {
+  var played = List<(Int, Int)>()
+  for how in calls {
+    wait_for_shelves(tab)
+    level = text_of(tab, ".drilling b").replace("Level ", "").to_int() else panic("no level shows")
+    played.push((level, tab.count(css(".shelf"))))
+    end_scene(tab, how)
+    move_on(tab)
+  }
+
+  played
 }
 
 pub fn skip_to_last_scene(tab: BrowserTab) {
