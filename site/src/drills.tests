@@ -1,8 +1,9 @@
 // Drilling one kind of crossing, as a player does it.
 import test_tabs { BrowserTab, css, open_tab, wait }
 import ./helpers/player {
-  Call, begin, begin_drill, begin_side_on_lopsided, call, choose, end_scene, move_on, name,
-  open_grid, open_with_old_save, play, the_collision, wait_for_replay, wait_for_shelves,
+  Move, begin, begin_drill, begin_side_on_lopsided, call, choose, end_scene, from_memory, move_on,
+  name, open_grid, open_with_old_save, play, play_shift, the_collision, wait_for_replay,
+  wait_for_shelves,
 }
 import ./helpers/reading { numbers, text_of }
 import ./helpers/speaker { FakeSpeaker }
@@ -30,6 +31,19 @@ fn saved_levels() -> Text {
   levels = grid_levels(tab)
   tab.close()
   levels
+}
+
+// Plays these scenes, and returns each one's level and its number of shelves.
+fn levels_played(tab: BrowserTab, moves: [Move]) -> List<(Int, Int)> {
+  var played = List<(Int, Int)>()
+  for move in moves {
+    wait_for_shelves(tab)
+    level = text_of(tab, ".drilling b").replace("Level ", "").to_int() else panic("no level shows")
+    played.push((level, tab.count(css(".shelf"))))
+    play(tab, [move])
+  }
+
+  played
 }
 
 test "the grid has all nine kinds at level 3, and leads back to a link's first screen" {
@@ -88,12 +102,12 @@ test "a scene moves the level from where another tab has left it, and the next i
   store_side_on_lopsided(tab, 2, is_heard: false)
   move_on(tab)
 
-  expect play(tab, [:right]) == [(2, 5)] and saved_levels() == "333332333"
+  expect levels_played(tab, [:right]) == [(2, 5)] and saved_levels() == "333332333"
 }
 
 test "leaving a scene before it ends leaves the level alone" {
   tab = begin_drill("Merging, matched")
-  _ = play(tab, [:right])
+  play(tab, [:right])
   wait(8s)
   tab.reload()
 
@@ -132,32 +146,23 @@ test "a drill's level still moves if the browser has no room to save it" {
   tab = begin_drill("Merging, matched")
   tab.set_storage_full(true)
 
-  expect play(tab, [:wrong, :wrong, :right, :right, :right]).map(it => it.0) == [3, 2, 1, 1, 2]
+  expect levels_played(tab, [:wrong, :wrong, :right, :right, :right]).map(it => it.0)
+    == [3, 2, 1, 1, 2]
 }
 
-// Plays a shift to its summary, with a right call at 4 s in every scene but the fifth and sixth.
-fn play_shift(shift: Int, fifth: Call, sixth: Call) -> BrowserTab {
-  tab = begin(shift, frame_rate: 4)
-  for index in 0..9 {
-    wait_for_shelves(tab)
-    wait(4s)
-    answer = scene_of(shift, index).answer
-    how: Call = if index == 4 { fifth } else if index == 5 { sixth } else { :right }
-    if how != :late {
-      call(tab, if how == :right { (answer.low, answer.high) } else { (0, 1) })
-    }
-
-    move_on(tab)
-  }
-
-  tab
+// Shift 7, with a wrong call in scene 5, none in scene 6, and the rest right.
+fn two_oncoming_misses() -> List<Move> {
+  var moves = from_memory(7, 4s)
+  moves[4] = :blind((0, 1), 4s)
+  moves[5] = :late
+  moves
 }
 
 fn suggested_in_grid(tab: BrowserTab) -> Text { text_of(tab, ".kinds button:has(.advice) b") }
 
 test "the summary ranks by collisions missed, and leads straight to the drill for them" {
   set_time_limit(180s)
-  tab = play_shift(7, :wrong, :late)
+  tab = play_shift(7, two_oncoming_misses())
   expect text_of(tab, "h2") == "3,850 points"
   expect text_of(tab, ".angles .count") == "missed 0 of 3 | missed 0 of 3 | missed 2 of 3"
   expect text_of(tab, ".angles .details") == "all spotted | 1 false alarm | 2 missed"
@@ -180,7 +185,7 @@ test "the summary ranks by collisions missed, and leads straight to the drill fo
 
 test "with no misses, neither the summary nor the grid suggests a kind" {
   set_time_limit(180s)
-  tab = play_shift(7, :right, :right)
+  tab = play_shift(7, from_memory(7, 4s))
   expect text_of(tab, ".summary > header button") == "Drills | Challenge a friend | New shift"
   tab.click("Drills")
 
@@ -199,7 +204,7 @@ test "an old save opens, and only the saved history decides the suggestion" {
   expect repeat.texts(css(".count")) == List.filled(6, "missed 3 of 3")
   expect repeat.is_visible("Drill oncoming, matched")
 
-  clean = play_shift(8, :right, :right)
+  clean = play_shift(8, from_memory(8, 4s))
   expect clean.is_visible("No angle fooled you.") and clean.is_visible("Drill oncoming, matched")
   clean.click("Last 2 shifts")
   expect text_of(clean, ".angles .count") == "missed 0 of 6 | missed 0 of 6 | missed 2 of 6"
@@ -208,15 +213,15 @@ test "an old save opens, and only the saved history decides the suggestion" {
 
 fn endings(tab: BrowserTab) -> Text { tab.texts(css(".endings li")).join(" ") }
 
-const mixed_calls: List<Call> = [
+const mixed_calls: List<Move> = [
   :right, :right, :right, :right, :wrong, :right, :right, :late, :right,
 ]
 
 test "a drill's level follows the calls, is saved at once, and leaves the record alone" {
   set_time_limit(240s)
-  tab = play_shift(7, :wrong, :late)
+  tab = play_shift(7, two_oncoming_misses())
   tab.click("Drill oncoming, matched")
-  expect play(tab, mixed_calls)
+  expect levels_played(tab, mixed_calls)
     == [(3, 6), (3, 6), (4, 6), (4, 6), (5, 7), (4, 6), (4, 6), (5, 7), (4, 6)]
   expect text_of(tab, "h2") == "Level 3 to 4" and text_of(tab, ".figures dd") == "7 of 9"
   expect endings(tab) == "4"
@@ -227,7 +232,7 @@ test "a drill's level follows the calls, is saved at once, and leaves the record
   expect suggested_in_grid(tab) == "Oncoming, uneven"
   tab.click("Back")
   tab.click("Drill again")
-  expect play(tab, [:right]) == [(4, 6)] and saved_levels() == "333333433"
+  expect levels_played(tab, [:right]) == [(4, 6)] and saved_levels() == "333333433"
   end_scene(tab, :right)
   expect tab.count(css(".braking")) == 1
   tab.reload()
@@ -240,7 +245,7 @@ test "a drill's level follows the calls, is saved at once, and leaves the record
 test "the last screen charts each scene's level, and replays any of them" {
   set_time_limit(180s)
   tab = begin_drill("Merging, lopsided")
-  _ = play(tab, mixed_calls)
+  play(tab, mixed_calls)
   expect tab.texts(css(".step text")).join("") == "3344544544"
   heights = List.filled_by(10, i => numbers(tab, ":nth-child({i + 1} of .step)", "transform")[1])
   expect heights == [142.0, 142.0, 124.0, 124.0, 106.0, 124.0, 124.0, 106.0, 124.0, 124.0]
@@ -266,7 +271,7 @@ test "the last screen charts each scene's level, and replays any of them" {
 test "a drill that's left to run out falls to level 1, and its misses aren't in the history" {
   set_time_limit(180s)
   tab = begin_drill("Merging, matched")
-  expect play(tab, List.filled(9, Call.late)) == [(3, 6), (2, 5)] + List.filled(7, (1, 4))
+  expect levels_played(tab, List.filled(9, Move.late)) == [(3, 6), (2, 5)] + List.filled(7, (1, 4))
   expect text_of(tab, "h2") == "Level 3 to 1"
   expect stored_history(tab) is none and stored_seen(tab) is none
   tab.click("Drills")
@@ -277,7 +282,8 @@ test "a drill that's left to run out falls to level 1, and its misses aren't in 
 test "a level stops at 9, and an eleventh finished drill pushes out the first" {
   set_time_limit(240s)
   tab = begin_side_on_lopsided(8, endings: "1,2,3,4,5,6,7,6,7,8")
-  expect play(tab, List.filled(9, Call.right)) == [(8, 9), (8, 9)] + List.filled(7, (9, 10))
+  expect levels_played(tab, List.filled(9, Move.right))
+    == [(8, 9), (8, 9)] + List.filled(7, (9, 10))
   expect text_of(tab, "h2") == "Level 8 to 9" and endings(tab) == "2 3 4 5 6 7 6 7 8 9"
 
   // What another tab does later doesn't change where this drill ended.
@@ -288,7 +294,7 @@ test "a level stops at 9, and an eleventh finished drill pushes out the first" {
 test "a shift that follows a drill is an ordinary one, which counts and moves no level" {
   set_time_limit(180s)
   tab = begin_drill("Merging, matched")
-  _ = play(tab, List.filled(9, Call.wrong))
+  play(tab, List.filled(9, Move.wrong))
   tab.click("New shift")
   expect text_of(tab, ".announcement *") == "Scene 1 | 4 shelves, one collision course"
   for _ in 0..2 {
@@ -310,7 +316,7 @@ test "every scene is fresh, in one drill and in the next" {
   for scene in 1..=11 {
     wait_for_shelves(tab)
     starts.add(tab.attribute(css(".shelf.paint-0"), "transform") else panic("no shelf"))
-    _ = play(tab, [:wrong])
+    play(tab, [:wrong])
     if scene == 9 { tab.click("Drill again") }
   }
 
@@ -345,7 +351,7 @@ test "a whole drill can be chosen, played and left by keyboard" {
 test "levels that can't be read start again at 3" {
   tab = begin_side_on_lopsided(each(0, 10))
 
-  expect play(tab, [:wrong]) == [(3, 6)] and saved_levels() == "333332333"
+  expect levels_played(tab, [:wrong]) == [(3, 6)] and saved_levels() == "333332333"
 }
 
 test "nothing that a player does at random in a drill makes the page fail, or touches the record" {
@@ -353,7 +359,7 @@ test "nothing that a player does at random in a drill makes the page fail, or to
   tab = open_with_old_save()
   tab.click("Drills")
   tab.click(css(".suggested"))
-  _ = play(tab, List.filled(8, Call.wrong))
+  play(tab, List.filled(8, Move.wrong))
   tab.run_random_steps(100)
 
   expect stored_history(tab) == old_history

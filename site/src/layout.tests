@@ -1,7 +1,7 @@
 // A phone, or a window that's zoomed in, has to offer all that a large window does.
 import test_tabs { BoundingBox, BrowserTab, css, wait }
 import ./helpers/player {
-  Call, begin, begin_drill, begin_side_on_lopsided, call, end_scene, move_on, open_with_old_save,
+  Move, begin, begin_drill, begin_side_on_lopsided, call, end_scene, move_on, open_with_old_save,
   play, skip_to_last_scene, wait_for_replay, wait_for_shelves,
 }
 import ./helpers/reading { numbers }
@@ -179,7 +179,7 @@ test "in any window, a drill's scene shows the whole floor, the kind and the lev
 
   // The longest name, beside a score of four figures.
   tab = begin_drill("Oncoming, lopsided")
-  _ = play(tab, [:right, :right])
+  play(tab, [:right, :right])
   wait_for_shelves(tab)
 
   for (width, height) in windows.list() + [(390, 800)] {
@@ -197,8 +197,8 @@ test "on any tall phone, a drill's verdict shows with the answer and the way on"
   set_time_limit(180s)
   tab = begin_side_on_lopsided(9)
 
-  for how in Call.all {
-    end_scene(tab, how)
+  for move in [Move.right, Move.wrong, Move.late] {
+    end_scene(tab, move)
     wait_for_replay(tab)
     for (width, height) in tall_phones {
       tab.resize(width, height)
@@ -212,7 +212,7 @@ test "on any tall phone, a drill's verdict shows with the answer and the way on"
 test "in any window, nothing on a drill's last screen is cut off at the side" {
   set_time_limit(300s)
   tab = begin_side_on_lopsided(1, endings: "9,9,9,9,9,9,9,9,9")
-  _ = play(tab, List.filled(9, Call.wrong))
+  play(tab, List.filled(9, Move.wrong))
   expect tab.count(css(".endings li")) == 10
 
   for (width, height) in windows {

@@ -1,41 +1,18 @@
 // A shift counts only the first time that it's played.
 import random
 import test_tabs { BrowserTab, css, open_blank_tab, open_tab, wait }
-import ./helpers/player { begin, call, move_on, open_link, skip_to_last_scene, wait_for_shelves }
+import ./helpers/player {
+  begin, call, end_scene, from_memory, move_on, open_link, play, play_shift, skip_to_last_scene,
+  spot_the_rest, wait_for_shelves,
+}
 import ./helpers/reading { best_shown, offer, text_of }
 import ./helpers/speaker { FakeSpeaker }
 import ./helpers/stored {
   best_and_count, store_history, store_seen, store_unreadable_seen, stored_seen,
 }
-import ./rules/plan { scene_of }
 import ./sound { Speaker }
 
 with test_tabs, Speaker = FakeSpeaker {}
-
-// Makes the right call in a scene that's about to begin, this long into it. Scenes count from 1.
-fn spot(tab: BrowserTab, shift: Int, scene: Int, time: Duration) {
-  answer = scene_of(shift, scene - 1).answer
-  wait_for_shelves(tab)
-  wait(time)
-  call(tab, (answer.low, answer.high))
-}
-
-// Goes on from the first scene's end to the last call.
-fn spot_the_rest(tab: BrowserTab, shift: Int, time: Duration) {
-  for scene in 2..=9 {
-    move_on(tab)
-    spot(tab, shift, scene, time)
-  }
-}
-
-// Opens the shift's link in a new tab, and plays it to its summary.
-fn spot_all(shift: Int, time: Duration) -> BrowserTab {
-  tab = begin(shift, frame_rate: 4)
-  spot(tab, shift, 1, time)
-  spot_the_rest(tab, shift, time)
-  move_on(tab)
-  tab
-}
 
 const not_counted = "Played before, so not counted"
 const wont_count = "You've seen these scenes, so this won't count."
@@ -49,11 +26,11 @@ fn offer_for(shift: Int) -> Text {
 
 test "a shift that's played again from memory leaves the record for an honest one to beat" {
   set_time_limit(300s)
-  first = spot_all(7, 4s)
+  first = play_shift(7, from_memory(7, 4s))
   expect text_of(first, "hgroup *") == "Shift 7 is over | 4,950 points"
   expect offer_for(7) == "Play shift 7 again | {wont_count}" and offer_for(8) == "Start shift 8"
 
-  repeat = spot_all(7, 1s)
+  repeat = play_shift(7, from_memory(7, 1s))
   expect text_of(repeat, "hgroup *") == "Shift 7 is over | 7,983 points | {not_counted}"
   expect best_shown(repeat) == "Your best | 4,950" and best_and_count(repeat) == (4950, 1)
   repeat.click("Challenge a friend")
@@ -61,20 +38,20 @@ test "a shift that's played again from memory leaves the record for an honest on
   expect message.starts_with("I scored 7,983 on a repeat of these nine scenes: http")
     and message.ends_with("/?shift=7")
 
-  honest = spot_all(8, 2s)
+  honest = play_shift(8, from_memory(8, 2s))
   expect best_shown(honest) == "New best! | 6,975" and honest.is_visible("Last 2 shifts")
 }
 
 test "a new best stands through another tab's tie, and gives way to its higher score" {
   set_time_limit(300s)
-  expect best_shown(spot_all(6, 6s)) == "Your best | 2,925"
-  first = spot_all(7, 4s)
+  expect best_shown(play_shift(6, from_memory(6, 6s))) == "Your best | 2,925"
+  first = play_shift(7, from_memory(7, 4s))
   expect best_shown(first) == "New best! | 4,950"
 
-  expect best_shown(spot_all(9, 4s)) == "Your best | 4,950"
+  expect best_shown(play_shift(9, from_memory(9, 4s))) == "Your best | 4,950"
   expect best_shown(first) == "New best! | 4,950"
 
-  expect best_shown(spot_all(8, 2s)) == "New best! | 6,975"
+  expect best_shown(play_shift(8, from_memory(8, 2s))) == "New best! | 6,975"
   expect text_of(first, "h2") == "4,950 points" and best_shown(first) == "Your best | 6,975"
 }
 
@@ -90,9 +67,7 @@ test "a shift is remembered once its first scene has ended, even if it's then le
   tab.reload()
 
   tab.click("Play shift 7 again")
-  spot(tab, 7, 1, 4s)
-  spot_the_rest(tab, 7, 4s)
-  move_on(tab)
+  play(tab, from_memory(7, 4s))
   expect text_of(tab, "hgroup *") == "Shift 7 is over | 4,950 points | {not_counted}"
   expect best_shown(tab) == "Your best | 0" and best_and_count(tab) == (0, 0)
 }
@@ -102,12 +77,10 @@ test "of two tabs on one shift, the first to end a scene counts, though it finis
   (one, two) = (open_link(7), open_link(7))
   expect offer(one) == "Start shift 7" and offer(two) == "Start shift 7"
   one.click("Start shift 7")
-  spot(one, 7, 1, 4s)
+  end_scene(one, :blind((2, 3), 4s))
   two.click("Play shift 7 again")
-  spot(two, 7, 1, 1s)
 
-  spot_the_rest(two, 7, 1s)
-  move_on(two)
+  play(two, from_memory(7, 1s))
   expect two.is_visible(not_counted) and best_and_count(two) == (0, 0)
   spot_the_rest(one, 7, 4s)
   move_on(one)
@@ -178,7 +151,7 @@ test "what was saved before numbers were remembered still opens, with none remem
   expect text_of(tab, ".score") == "Your best 4,950" and offer(tab) == "Start shift 7"
   tab.close()
 
-  again = spot_all(7, 2s)
+  again = play_shift(7, from_memory(7, 2s))
   expect best_shown(again) == "New best! | 6,975" and best_and_count(again) == (6975, 2)
 }
 
@@ -193,23 +166,23 @@ test "a first play counts even if the remembered numbers can't be read" {
 }
 
 // A tab that's open on a shift's link. `is_first` is none until its first scene has ended.
-data Play { tab: BrowserTab, shift: Int, is_first: Bool? = none, score: Int = 0 }
+data Visit { tab: BrowserTab, shift: Int, is_first: Bool? = none, score: Int = 0 }
 
 test "however plays overlap or are left, just the first of each shift counts, if it's finished" {
   set_time_limit(300s)
-  var rng = random.new(each(0..4)), plays = List<Play>(), seen = Set<Int>(), expected = (0, 0)
+  var rng = random.new(each(0..4)), visits = List<Visit>(), seen = Set<Int>(), expected = (0, 0)
   watcher = open_blank_tab()
 
   for _ in 0..24 {
-    if plays.size < 3 {
+    if visits.size < 3 {
       shift = 7 + rng.below(4)
-      plays.push(Play { tab: open_link(shift), shift })
+      visits.push(Visit { tab: open_link(shift), shift })
     }
 
-    var play = plays.swap_remove(rng.below(plays.size))
-    (tab, is_left) = (play.tab, rng.below(5) == 0)
+    var visit = visits.swap_remove(rng.below(visits.size))
+    (tab, is_left) = (visit.tab, rng.below(5) == 0)
     (time, points) = [(0ms, 1000), (250ms, 971), (500ms, 943)][rng.below(3)]
-    if play.is_first is none {
+    if visit.is_first is none {
       tab.click(css("button.primary"))
       if is_left {
         wait(3s)
@@ -220,18 +193,18 @@ test "however plays overlap or are left, just the first of each shift counts, if
       if rng.below(3) == 0 {
         wait(10s)
       } else {
-        spot(tab, play.shift, 1, time)
-        play.score = points
+        end_scene(tab, from_memory(visit.shift, time)[0])
+        visit.score = points
       }
 
-      play.is_first = not seen.has(play.shift)
-      seen.add(play.shift)
-      plays.push(play)
+      visit.is_first = not seen.has(visit.shift)
+      seen.add(visit.shift)
+      visits.push(visit)
     } else {
       if not is_left {
-        spot_the_rest(tab, play.shift, time)
-        if play.is_first == true {
-          expected = (max(expected.0, play.score + 8 * points), expected.1 + 1)
+        spot_the_rest(tab, visit.shift, time)
+        if visit.is_first == true {
+          expected = (max(expected.0, visit.score + 8 * points), expected.1 + 1)
         }
       }
 
@@ -283,9 +256,7 @@ test "a new shift after a repeat counts" {
 fn after_a_new_best() -> BrowserTab {
   tab = begin(7, frame_rate: 4)
   store_history(tab, old_save())
-  call(tab, (2, 3))
-  spot_the_rest(tab, 7, 0s)
-  move_on(tab)
+  play(tab, from_memory(7, 0s))
   expect best_shown(tab) == "New best! | 9,000"
   tab
 }

@@ -1,13 +1,12 @@
 // A call waits for a moment before it stands. In scene 1 of shift 7, the answer is C and D.
 import test_tabs { BrowserTab, css, wait }
 import ./helpers/player {
-  begin, begin_on_phone, call, choose, move_on, name, run_to, scene_clock, skip_to_last_scene,
-  wait_for_replay, wait_for_shelves,
+  begin, begin_on_phone, choose, move_on, name, run_to, scene_clock, skip_to_last_scene,
+  spot_the_rest, wait_for_replay,
 }
 import ./helpers/reading { ringed, text_of }
 import ./helpers/speaker { FakeSpeaker }
 import ./helpers/stored { stored_history }
-import ./rules/plan { scene_of }
 import ./sound { Speaker }
 
 with test_tabs, Speaker = FakeSpeaker {}
@@ -67,20 +66,6 @@ test "a hidden tab pauses a call's wait" {
   expect text_of(tab, "h2") == "Calling C and D"
 }
 
-// Calls scenes 2 to 9 right at 4 s, and goes on to the summary.
-fn spot_the_rest(tab: BrowserTab) {
-  tab.set_frame_rate(4)
-  for index in 1..9 {
-    move_on(tab)
-    wait_for_shelves(tab)
-    wait(4s)
-    answer = scene_of(7, index).answer
-    call(tab, (answer.low, answer.high))
-  }
-
-  move_on(tab)
-}
-
 test "a third shelf takes the newer one's place, and the slip leaves no trace" {
   set_time_limit(180s)
   tab = begin(7, frame_rate: 20)
@@ -93,7 +78,9 @@ test "a third shelf takes the newer one's place, and the slip leaves no trace" {
   expect score(tab) == "0" and tab.stored_keys(:local).is_empty()
   run_to(tab, 5150)
   expect score(tab) == "505"
-  spot_the_rest(tab)
+  tab.set_frame_rate(4)
+  spot_the_rest(tab, 7, 4s)
+  move_on(tab)
 
   expect text_of(tab, "h2") == "4,905 points"
   expect text_of(tab, ".figures dd") == "9 of 9 | 4.0 s | 4,905"
@@ -129,7 +116,9 @@ test "Escape lets both go, and the scene then counts as one with no call" {
   wait_for_replay(tab)
   expect text_of(tab, ".verdict h2") == "The brakes got there first"
   expect tab.count(css(".findings li")) > 0 and tab.count(css(".yours")) == 0
-  spot_the_rest(tab)
+  tab.set_frame_rate(4)
+  spot_the_rest(tab, 7, 4s)
+  move_on(tab)
 
   expect text_of(tab, "h2") == "4,400 points"
   expect text_of(tab, ".angles .details") == "all spotted | 1 missed | all spotted"

@@ -1,7 +1,7 @@
 // A player for the page tests, who opens shifts and drills and plays their scenes.
 import test_tabs { BrowserTab, becomes_true, css, open_blank_tab, open_tab, wait }
 import ../rules/plan { scene_of }
-import ./reading { centers, text_of, time_drawn }
+import ./reading { centers, time_drawn }
 import ./stored { old_history, store_history, store_seen, store_side_on_lopsided }
 
 pub fn wait_for_shelves(tab: BrowserTab) {
@@ -122,59 +122,69 @@ pub fn move_on(tab: BrowserTab) {
   tab.click(css(".replay button.primary"))
 }
 
-pub type Call = right | wrong | late
+// What the player does in one scene. All but a blind call begin by watching for the collision, so
+// `right` and `wrong` are called at 2 s.
+pub type Move =
+  | right
+  | right_at(time: Duration)
+  | wrong
+  | late
+  | blind(pair: (Int, Int), time: Duration)
 
 // Ends a scene that's about to begin, and leaves its shelves braking.
-pub fn end_scene(tab: BrowserTab, how: Call) {
+pub fn end_scene(tab: BrowserTab, move: Move) {
   wait_for_shelves(tab)
-  if how == :late { return wait(8250ms) }
-  answer = the_collision(tab)
-  call(tab, if how == :right { answer } else if answer == (0, 1) { (0, 2) } else { (0, 1) })
+  match move {
+    :right => call(tab, the_collision(tab))
+    :right_at(time) => {
+      answer = the_collision(tab)
+      wait(time - 2s)
+      call(tab, answer)
+    }
+    :wrong => call(tab, if the_collision(tab) == (0, 1) { (0, 2) } else { (0, 1) })
+    :late => {
+      _ = the_collision(tab)
+      wait(6250ms)
+    }
+    :blind(pair, time) => {
+      wait(time)
+      call(tab, pair)
+    }
+  }
 }
 
-// Plays these scenes and their replays, and returns each one's level and its number of shelves.
-pub fn play(tab: BrowserTab, calls: [Call]) -> List<(Int, Int)> {
-  var played = List<(Int, Int)>()
-  for how in calls {
-    wait_for_shelves(tab)
-    level = text_of(tab, ".drilling b").replace("Level ", "").to_int() else panic("no level shows")
-    played.push((level, tab.count(css(".shelf"))))
-    end_scene(tab, how)
+// Plays a scene for each move, and leaves its replay. Nine moves lead to the summary.
+pub fn play(tab: BrowserTab, moves: [Move]) {
+  for move in moves {
+    end_scene(tab, move)
     move_on(tab)
   }
+}
 
-  played
+// Opens the shift's link in a new tab, and plays it.
+pub fn play_shift(shift: Int, moves: [Move]) -> BrowserTab {
+  tab = begin(shift, frame_rate: 4)
+  play(tab, moves)
+  tab
+}
+
+// The moves of a player who knows the shift's nine answers, and calls each at this time.
+pub fn from_memory(shift: Int, time: Duration) -> List<Move> {
+  List.filled_by(9, index => {
+    answer = scene_of(shift, index).answer
+    Move.blind((answer.low, answer.high), time)
+  })
+}
+
+// Goes on from a shift's first scene, which has been called, and stops as the last call stands.
+pub fn spot_the_rest(tab: BrowserTab, shift: Int, time: Duration) {
+  for move in from_memory(shift, time)[1..] {
+    move_on(tab)
+    end_scene(tab, move)
+  }
 }
 
 pub fn skip_to_last_scene(tab: BrowserTab) {
-  for _ in 0..8 {
-    wait_for_shelves(tab)
-    call(tab, (0, 1))
-    move_on(tab)
-  }
-
+  play(tab, List.filled(8, Move.blind((0, 1), 0s)))
   wait_for_shelves(tab)
-}
-
-// Plays shift 7 to its summary. These are its collision courses, and what the player does.
-//
-//     1  110°  0.14  spots it at 2 s
-//     2  142°  0.79  spots it at 2 s
-//     3   31°  0.45  calls A and B
-//     4   33°  0.80  runs out of time
-//     5  125°  0.34  spots it at 2 s
-//     6  151°  0.08  spots it at 2 s
-//     7   72°  0.34  spots it at 2 s
-//     8   40°  0.08  spots it at 4 s
-//     9  106°  0.69  runs out of time
-//
-// In scene 3, A and B cross at 164° with a speed gap of 0.14.
-pub fn play_shift_seven(tab: BrowserTab) {
-  for scene in 1..=9 {
-    wait_for_shelves(tab)
-    pair = the_collision(tab)
-    if scene == 8 { wait(2s) }
-    if scene == 3 { call(tab, (0, 1)) } else if scene != 4 and scene != 9 { call(tab, pair) }
-    move_on(tab)
-  }
 }

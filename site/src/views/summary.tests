@@ -2,23 +2,30 @@
 // second.
 import test_tabs { BrowserTab, css, open_tab, wait }
 import ../helpers/player {
-  begin, call, choose, move_on, play_shift_seven, skip_to_last_scene, the_collision,
-  wait_for_shelves,
+  Move, begin, call, choose, move_on, play, play_shift, skip_to_last_scene, wait_for_shelves,
 }
 import ../helpers/reading { numbers, text_of }
 import ../helpers/stored { store_history, stored_history }
 
 with test_tabs
 
-fn finished() -> BrowserTab {
-  tab = begin(7, frame_rate: 4)
-  play_shift_seven(tab)
-  tab
-}
+// A way to play shift 7. Beside each move are the angle and the speed gap of that scene's
+// collision.
+const mixed_moves: List<Move> = [
+  :right,         // 110°, 0.14
+  :right,         // 142°, 0.79
+  :wrong,         // 31°, 0.45, and the call is A and B, which are 164°, 0.14
+  :late,          // 33°, 0.80
+  :right,         // 125°, 0.34
+  :right,         // 151°, 0.08
+  :right,         // 72°, 0.34
+  :right_at(4s),  // 40°, 0.08
+  :late,          // 106°, 0.69
+]
 
 test "the summary adds up the shift" {
   set_time_limit(180s)
-  tab = finished()
+  tab = play_shift(7, mixed_moves)
 
   expect text_of(tab, "hgroup *") == "Shift 7 is over | 4,425 points"
   expect text_of(tab, ".figures dd") == "6 of 9 | 2.3 s | 4,425"
@@ -27,7 +34,7 @@ test "the summary adds up the shift" {
 
 test "the summary says which angles and speeds fooled the player" {
   set_time_limit(180s)
-  tab = finished()
+  tab = play_shift(7, mixed_moves)
 
   expect text_of(tab, "h4")
     == "You were fooled most by merging angles. | You were fooled most by lopsided speeds."
@@ -43,7 +50,7 @@ test "the summary says which angles and speeds fooled the player" {
 
 test "the chart puts each judgment at its angle and speed gap, and reddens its sector" {
   set_time_limit(180s)
-  tab = finished()
+  tab = play_shift(7, mixed_moves)
   expect tab.count(css(".judgment.spotted")) == 6 and tab.count(css(".judgment.missed")) == 3
 
   // A gap of 0.14 is 70 + 14 × 2.4 = 103.6 units out, and 164° is 16° up from the right.
@@ -57,12 +64,7 @@ test "the chart puts each judgment at its angle and speed gap, and reddens its s
 
 test "a player who spots everything isn't told of a weakness" {
   set_time_limit(180s)
-  tab = begin(12, frame_rate: 4)
-  for _ in 0..9 {
-    wait_for_shelves(tab)
-    call(tab, the_collision(tab))
-    move_on(tab)
-  }
+  tab = play_shift(12, List.filled(9, Move.right))
 
   expect text_of(tab, "h2") == "6,975 points" and tab.count(css(".worst")) == 0
   expect text_of(tab, "h4") == "No angle fooled you. | No speed fooled you."
@@ -79,7 +81,7 @@ test "a player who never calls has no average, and no one weakness" {
 
 test "a shift can be shared, and a new one starts from nothing" {
   set_time_limit(180s)
-  tab = finished()
+  tab = play_shift(7, mixed_moves)
   tab.click("Challenge a friend")
   message = tab.copied() else panic("nothing was copied")
   expect message.starts_with("I scored 4,425 on these nine scenes: http")
@@ -92,7 +94,7 @@ test "a shift can be shared, and a new one starts from nothing" {
 
 test "the address doesn't go on naming a linked shift once another has begun" {
   set_time_limit(180s)
-  tab = finished()
+  tab = play_shift(7, mixed_moves)
   expect tab.address() == "/?shift=7"
   tab.click("New shift")
   expect tab.address() == "/" and text_of(tab, ".announcement strong") == "Scene 1"
@@ -103,7 +105,7 @@ test "the address doesn't go on naming a linked shift once another has begun" {
 
 test "the table lists each scene's call, answer, crossing and points" {
   set_time_limit(180s)
-  tab = finished()
+  tab = play_shift(7, mixed_moves)
 
   expect tab.texts(css("tbody td"))[8..32] == [
     "Replay 2", "Spotted B and D", "B and D", "5", "142°", "0.79 m/s", "2.0 s", "775",
@@ -114,7 +116,7 @@ test "the table lists each scene's call, answer, crossing and points" {
 
 test "a scene can be replayed from a sorted table, which leaves the score alone" {
   set_time_limit(180s)
-  tab = finished()
+  tab = play_shift(7, mixed_moves)
   tab.click("Collision angle")
   expect tab.texts(css("tbody button"))[..3] == ["Replay 3", "Replay 4", "Replay 8"]
   tab.click("Replay 8")
@@ -134,7 +136,7 @@ test "earlier shifts can be counted in, and a replay doesn't count a shift twice
   set_time_limit(180s)
   tab = begin(7, frame_rate: 4)
   store_earlier_shift(tab, 5000)
-  play_shift_seven(tab)
+  play(tab, mixed_moves)
   tab.click("Replay 9")
   tab.click("Back to the summary")
   expect tab.is_visible("Your best") and text_of(tab, ".figures dd") == "6 of 9 | 2.3 s | 5,000"
@@ -153,7 +155,7 @@ test "the keyboard can find out an earlier shift's angles and speed gaps" {
   set_time_limit(180s)
   tab = begin(7, frame_rate: 4)
   store_earlier_shift(tab, 5000)
-  play_shift_seven(tab)
+  play(tab, mixed_moves)
   tab.press_in("This shift", "right")
   expect tab.count(css(".judgment")) == 13
   tab.press_in(css("summary"), "enter")
@@ -165,7 +167,7 @@ test "whatever a mark says on hover can also be read on the page, for either per
   set_time_limit(180s)
   tab = begin(7, frame_rate: 4)
   store_earlier_shift(tab, 5000)
-  play_shift_seven(tab)
+  play(tab, mixed_moves)
 
   for (period, count) in [("This shift", 10), ("Last 2 shifts", 13)] {
     tab.click(period)
@@ -208,7 +210,7 @@ test "a higher score is a new best" {
   set_time_limit(180s)
   tab = begin(7, frame_rate: 4)
   store_earlier_shift(tab, 4424)
-  play_shift_seven(tab)
+  play(tab, mixed_moves)
 
   expect tab.is_visible("New best!") and (stored_history(tab) else "").contains(":4425,")
 }
@@ -217,7 +219,7 @@ test "a history that can't be read doesn't spoil the shift" {
   set_time_limit(180s)
   tab = begin(7, frame_rate: 4)
   store_history(tab, "[oops")
-  play_shift_seven(tab)
+  play(tab, mixed_moves)
 
   expect text_of(tab, ".figures dd") == "6 of 9 | 2.3 s | 4,425"
     and tab.count(css("[role=tab]")) == 0
