@@ -1,8 +1,8 @@
 // A phone, or a window that's zoomed in, has to offer all that a large window does.
 import test_tabs { BoundingBox, BrowserTab, css, wait }
 import ./helpers/player {
-  Move, begin, begin_drill, begin_side_on_lopsided, call, end_scene, move_on, open_with_old_save,
-  play, skip_to_last_scene, wait_for_replay, wait_for_shelves,
+  Move, begin, begin_drill, begin_on_phone, begin_side_on_lopsided, call, end_scene, from_memory,
+  move_on, open_with_old_save, play, skip_to_last_scene, wait_for_replay, wait_for_shelves,
 }
 import ./helpers/reading { numbers }
 
@@ -41,6 +41,21 @@ test "a scene's points aren't cut off on a phone" {
   move_on(tab)
 
   expect not tab.overflows_horizontally(css(":has(> table)"))
+}
+
+fn scrolled(tab: BrowserTab) -> F64 { 0.0 - tab.bounding_box(css("html")).y }
+
+test "a replay and the summary open at the top, however far the last screen was scrolled" {
+  set_time_limit(180s)
+  tab = begin_on_phone(360, 640)
+  play(tab, from_memory(7, 0s))
+
+  for (button, screen) in [("Replay 9", ".replay"), ("Back to the summary", ".summary")] {
+    tab.scroll_by(css("main .hint"), 0.0, 10_000.0)
+    expect scrolled(tab) > 100.0
+    tab.tap(button)
+    expect tab.count(css(screen)) == 1 and scrolled(tab) == 0.0
+  }
 }
 
 test "the whole floor shows on a phone that's on its side" {

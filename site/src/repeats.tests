@@ -2,13 +2,13 @@
 import random
 import test_tabs { BrowserTab, css, open_blank_tab, open_tab, wait }
 import ./helpers/player {
-  begin, call, end_scene, from_memory, move_on, open_link, play, play_shift, skip_to_last_scene,
-  spot_the_rest, wait_for_shelves,
+  Move, begin, call, end_scene, from_memory, move_on, open_link, pick_kind, play, play_shift,
+  skip_to_last_scene, spot_the_rest, wait_for_replay, wait_for_shelves,
 }
 import ./helpers/reading { best_shown, offer, text_of }
 import ./helpers/speaker { FakeSpeaker }
 import ./helpers/stored {
-  best_and_count, store_history, store_seen, store_unreadable_seen, stored_seen,
+  best_and_count, seen_numbers, store_history, store_seen, store_unreadable_seen,
 }
 import ./sound { Speaker }
 
@@ -219,8 +219,7 @@ test "however plays overlap or are left, just the first of each shift counts, if
 fn numbers_after_a_call(tab: BrowserTab) -> List<Int> {
   wait_for_shelves(tab)
   call(tab, (0, 1))
-  text = stored_seen(tab) else panic("nothing was remembered")
-  text.replace("[", ",").replace("]", ",").split(',').list().filter_map(word => word.to_int())
+  seen_numbers(tab)
 }
 
 // A test's first tab draws the same random numbers on every run. If it starts at once, it gets
@@ -281,4 +280,48 @@ test "a new shift passes over a remembered number too" {
   tab.click("New shift")
 
   expect numbers_after_a_call(tab).size == 3
+}
+
+test "shift 0 is a shift like any other, and a page with no link doesn't stand for it" {
+  set_time_limit(120s)
+  tab = begin(0, frame_rate: 4)
+  wait_for_replay(tab)
+  expect text_of(tab, ".verdict p") == "It was A and C that would have met."
+  expect offer_for(0) == "Play shift 0 again | {wont_count}"
+
+  unlinked = open_tab("/")
+  expect offer(unlinked) == "Start a shift"
+  unlinked.click("Start a shift")
+  [first, drawn] =
+    numbers_after_a_call(unlinked) else panic("the new shift should have a new number")
+  expect first == 0 and drawn != 0
+}
+
+test "a linked shift that's passed over for a drill and a new shift is still unseen" {
+  set_time_limit(180s)
+  tab = open_link(7)
+  tab.click("Drills")
+  pick_kind(tab, "Merging, matched")
+  play(tab, List.filled(9, Move.late))
+  expect text_of(tab, "h2") == "Level 3 to 1"
+    and text_of(tab, ".figures :is(dt, dd)") == "Spotted | 0 of 9"
+  expect tab.address() == "/?shift=7"
+
+  tab.click("New shift")
+  expect tab.address() == "/"
+  end_scene(tab, :late)
+
+  expect seen_numbers(tab).size == 1 and offer_for(7) == "Start shift 7"
+}
+
+test "a shift that can't be saved is the best on its summary, and is then forgotten" {
+  set_time_limit(180s)
+  tab = begin(7, frame_rate: 4)
+  tab.set_storage_full(true)
+  play(tab, from_memory(7, 4s))
+  expect best_shown(tab) == "Your best | 4,950"
+  expect tab.has_text(css(".notices"), "Your changes couldn't be saved on this device.")
+  tab.reload()
+
+  expect offer(tab) == "Start shift 7" and text_of(tab, ".score") == ""
 }

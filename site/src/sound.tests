@@ -1,5 +1,5 @@
-import test_tabs { wait }
-import ./helpers/player { begin, call, choose, move_on, wait_for_shelves }
+import test_tabs { open_tab, wait }
+import ./helpers/player { begin, call, choose, move_on, wait_for_replay, wait_for_shelves }
 import ./helpers/reading { text_of }
 import ./helpers/speaker { FakeSpeaker }
 
@@ -70,4 +70,14 @@ test "no call makes a sound until the sound is turned on again" {
   expect Speaker.start_tone.calls.is_empty()
   tab.click("Sound")
   expect heard(() => tab.click("Shelf A")) == [(587.0, 0)]
+}
+
+test "turning the sound off in another tab silences a scene that's running" {
+  tab = begin(7)
+  open_tab("/").click("Sound")
+  expect tab.attribute("Sound", "aria-pressed") == "false"
+  call(tab, (2, 3))
+  wait_for_replay(tab)
+
+  expect text_of(tab, ".verdict h2").starts_with("Spotted!") and Speaker.start_tone.calls.is_empty()
 }

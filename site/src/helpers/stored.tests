@@ -19,6 +19,12 @@ pub fn best_and_count(tab: BrowserTab) -> (Int, Int) {
   (history.best_score, history.shifts.size)
 }
 
+// The shifts' numbers that are remembered, with the oldest first.
+pub fn seen_numbers(tab: BrowserTab) -> List<Int> {
+  text = stored_seen(tab) else panic("nothing was remembered")
+  text.replace("[", ",").replace("]", ",").split(',').list().filter_map(word => word.to_int())
+}
+
 // The rest save as another tab would. Unless `is_heard`, the page misses the news.
 
 pub fn store_history(tab: BrowserTab, text: Str) { tab.store(:local, history_key, text) }

@@ -68,6 +68,17 @@ test "a pair that's still closing at the floor's edge isn't said to clear by the
   expect tab.count(css(".edge")) == 1
 }
 
+test "a long replay's ruler is marked every four seconds, and its clock stops at the floor's edge" {
+  tab = begin(327)
+  wait(2s)
+  call(tab, (0, 1))
+  wait_for_replay(tab)
+
+  expect text_of(tab, "[aria-pressed=true] .edge") == "and still closing when one leaves the floor"
+  expect text_of(tab, ".ruler text") == "4 s | 8 s | 12 s | 16 s"
+  expect text_of(tab, ".clock") == "17.3 s"
+}
+
 test "a scene with no call says which pair it was" {
   tab = begin(7)
   wait_for_replay(tab)

@@ -2,9 +2,10 @@
 // second.
 import test_tabs { BrowserTab, css, open_tab, wait }
 import ../helpers/player {
-  Move, begin, call, choose, move_on, play, play_shift, skip_to_last_scene, wait_for_shelves,
+  Move, begin, call, choose, from_memory, move_on, play, play_shift, skip_to_last_scene,
+  wait_for_shelves,
 }
-import ../helpers/reading { numbers, text_of }
+import ../helpers/reading { best_shown, numbers, text_of }
 import ../helpers/stored { store_history, stored_history }
 
 with test_tabs
@@ -213,6 +214,22 @@ test "a higher score is a new best" {
   play(tab, mixed_moves)
 
   expect tab.is_visible("New best!") and (stored_history(tab) else "").contains(":4425,")
+}
+
+test "a first shift of no points can be beaten, and the new best outlasts a replay and the grid" {
+  set_time_limit(240s)
+  expect best_shown(play_shift(8, List.filled(9, Move.late))) == "Your best | 0"
+  title = open_tab("/")
+  expect title.is_visible("Start a shift") and text_of(title, ".score") == ""
+  title.close()
+
+  tab = play_shift(7, from_memory(7, 4s))
+  expect best_shown(tab) == "New best! | 4,950"
+  for (away, back) in [("Replay 1", "Back to the summary"), ("Drills", "Back")] {
+    tab.click(away)
+    tab.click(back)
+    expect best_shown(tab) == "New best! | 4,950"
+  }
 }
 
 test "a history that can't be read doesn't spoil the shift" {
