@@ -1,11 +1,10 @@
-// The page's frame, which shows one screen at a time and hears the keyboard.
+// The page's frame, which shows one screen at a time.
 import icons { Icon }
 import notices { Notices }
-import widgets/shortcuts { Command }
 import widgets/toasts
 import ./device
 import ./game
-import ./rules/plan { levels, scene_count }
+import ./keyboard
 import ./sound
 import ./views/drill_summary { DrillSummary }
 import ./views/drills { Drills }
@@ -14,7 +13,6 @@ import ./views/replay { Replay }
 import ./views/scoreboard { Scoreboard }
 import ./views/summary { Summary }
 import ./views/title { Title }
-import ./words { letter }
 
 with sound.Speaker = sound.BrowserSpeaker {}
 
@@ -27,32 +25,6 @@ claim never uses Window.next_frame except [
 
 // Every tone goes through `play`, which knows whether the sound is on.
 claim never uses sound.Speaker.start_tone except [sound.play]
-
-type Key = shelf(Size) | let_go
-
-const commands = all_commands()
-
-fn all_commands() -> List<Command<Key>> {
-  var all: List<Command<Key>> = [Command { id: :let_go, label: "Let go", keys: "escape" }]
-  for index in 0..levels[scene_count - 1].shelf_count {
-    name = letter(index)
-    for modifier in ["", "shift+"] {
-      keys = "{modifier}{name.lower_ascii()}"
-      all.push(Command { id: :shelf(index), label: "Shelf {name}", keys })
-    }
-  }
-
-  all
-}
-
-// A key that types something outside ASCII means the letter at its place on a US keyboard.
-fn key_meant(edit listener: shortcuts.Listener, event: KeyEvent) -> Key? {
-  if not event.key.is_ascii() and event.code.strip_prefix("Key") is some(place) {
-    return listener.press(KeyEvent { ..event, key: place }, commands)
-  }
-
-  listener.press(event, commands)
-}
 
 // On a phone, the last screen may have been scrolled.
 task start_at_the_top {
@@ -68,20 +40,9 @@ view AllNotices() {
 }
 
 view Page() {
-  var listener = shortcuts.Listener()
-
   live is_in_scene = game.screen is :ready | :playing
 
-  fn hear(event: KeyEvent) {
-    // A key that's held down would take hold of a shelf and let it go, over and over.
-    if event.repeat or game.screen != :playing { return }
-    match key_meant(edit @listener, event) else return {
-      :shelf(index) => game.tap(index)
-      :let_go => game.let_go()
-    }
-  }
-
-  <div class="page dark" on.keydown={hear(event)}>
+  <div class="page dark" on.keydown={keyboard.hear(event)}>
     <header>
       <h1>"Which Shelves Will Meet"</h1>
       if game.screen is not :title | :drills {

@@ -81,3 +81,12 @@ test "turning the sound off in another tab silences a scene that's running" {
 
   expect text_of(tab, ".verdict h2").starts_with("Spotted!") and Speaker.start_tone.calls.is_empty()
 }
+
+test "the sound stays off once it's been turned off" {
+  tab = open_tab("/")
+  expect tab.attribute("Sound", "aria-pressed") == "true"
+  tab.click("Sound")
+  tab.reload()
+
+  expect tab.attribute("Sound", "aria-pressed") == "false"
+}

@@ -1,10 +1,94 @@
 import random
-import test_tabs { BrowserTab, css, wait }
-import ../helpers/player { begin, name, skip_to_last_scene }
-import ../helpers/reading { numbers, text_of }
+import test_tabs { BrowserTab, css, open_blank_tab, wait }
+import ../helpers/player { begin, name, skip_to_last_scene, wait_for_shelves }
+import ../helpers/reading { centers, numbers, text_of, time_drawn }
+import ../rules/approach { corners }
 import ../rules/pair { all_pairs }
+import ../rules/plan { scene_of }
 
 with test_tabs
+
+test "a shelf can be held and let go by a tap, its button or its letter" {
+  tab = begin(7)
+  tab.click(css(".shelf.paint-2"))
+  expect text_of(tab, "h2") == "Which will C meet?" and tab.count(css(".paint-2 .ring")) == 1
+  expect text_of(tab, ".keypad [aria-pressed=true]") == "C"
+  tab.click("Shelf C")
+  expect text_of(tab, "h2") == "Which two will meet?" and tab.count(css(".ring")) == 0
+  tab.key_down("d")
+  tab.key_repeat("d")
+  tab.key_up("d")
+  expect text_of(tab, "h2") == "Which will D meet?"
+  tab.press("escape")
+  expect text_of(tab, "h2") == "Which two will meet?"
+}
+
+test "other keys and the right button choose nothing" {
+  tab = begin(7)
+  for key in ["e", "ctrl+a", "1"] { tab.press(key) }
+  tab.right_click(css(".shelf.paint-0"))
+
+  expect text_of(tab, "h2") == "Which two will meet?"
+}
+
+test "a press on a shelf's corner takes that shelf, even within reach of another" {
+  set_time_limit(180s)
+  tab = begin(12, frame_rate: 4)
+
+  // This moves the test to Chromium, which knows what's on top.
+  expect tab.bounding_box(css(".picture")).width > 800.0
+  skip_to_last_scene(tab)
+  wait(4750ms)
+
+  // D is now brushing past I, which is drawn later and whose center is within reach.
+  scene = scene_of(12, 8)
+  corner = corners(scene.shelves[3], time_drawn(tab, scene))[1] * 100.0
+  spot = centers(tab)[3].toward(corner, 0.9)
+  expect (spot - centers(tab)[8]).length() < 110.0
+  tab.point_at(css(".picture"), 20.0 + spot.x / 2.0, 20.0 + spot.y / 2.0)
+  tab.pointer_down()
+
+  expect text_of(tab, "h2") == "Which will D meet?"
+}
+
+test "a press that just misses a shelf's corner takes that shelf, and not one that's further off" {
+  set_time_limit(180s)
+  tab = begin(12, frame_rate: 4)
+  skip_to_last_scene(tab)
+  wait(4750ms)
+
+  // This is 3 cm off D's corner, and over 40 cm from any part of I.
+  scene = scene_of(12, 8)
+  corner = corners(scene.shelves[3], time_drawn(tab, scene))[1] * 100.0
+  spot = centers(tab)[3].toward(corner, 1.04)
+  tab.point_at(css(".picture"), 20.0 + spot.x / 2.0, 20.0 + spot.y / 2.0)
+  tab.pointer_down()
+
+  expect text_of(tab, "h2") == "Which will D meet?"
+}
+
+test "on a phone the floor is turned, and a finger only has to land near a shelf" {
+  set_time_limit(120s)
+  tab = open_blank_tab()
+  tab.resize(390, 760)
+  tab.add_touch_screen()
+  tab.visit("/?shift=7")
+  tab.set_frame_rate(4)
+  tab.tap("Start shift 7")
+  wait_for_shelves(tab)
+  expect tab.attribute(css(".picture"), "viewBox") == "0 0 740 1040"
+
+  // C starts at (590, 767) in the turned picture, so this is half a meter outside its outline.
+  tab.finger_down(css(".picture"), 590.0, 812.0)
+  tab.finger_up()
+  expect text_of(tab, "h2") == "Which will C meet?"
+  tab.tap(css(".shelf.paint-3"))
+  wait(4750ms)
+
+  expect tab.has_text(css(".verdict"), "Spotted!") and not tab.overflows_horizontally(css("html"))
+  next = tab.bounding_box("Next scene")
+  expect next.y + next.height <= 760.0
+}
 
 // A shelf as the page draws it, in centimeters.
 data Drawn { center: Point, ahead: Point, half_length: F64, half_width: F64 }
