@@ -1,5 +1,5 @@
 // The replay has to show each shelf's tube, path and letter, so this looks at the pixels that
-// Chromium paints. test/pixels.sh runs it.
+// Chromium paints. test/tube_pixels.sh runs it.
 import test_tabs { BrowserTab, browser_only, css, wait }
 import ./helpers/player { begin, call, skip_to_last_scene, wait_for_replay }
 import ./helpers/reading { numbers }

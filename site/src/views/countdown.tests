@@ -1,5 +1,5 @@
 // The countdown's bar warns by its color, so this looks at the pixels that Chromium paints.
-// test/pixels.sh runs it.
+// test/countdown_pixels.sh runs it.
 import test_tabs { BrowserTab, browser_only, css, wait }
 import ../helpers/player { begin, choose, run_to }
 import ../helpers/reading { text_of }

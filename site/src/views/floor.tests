@@ -1,6 +1,5 @@
 // The margin has to be visible, so these look at the pixels that Chromium paints, whichever element
-// or style they come from. test/pixels.sh runs them, since a Python helper has to read the
-// screenshots.
+// or style they come from. test/floor_pixels.sh runs them.
 import test_tabs { BoundingBox, BrowserTab, browser_only, css, wait }
 import ../helpers/player { begin, call, skip_to_last_scene }
 import ../helpers/reading { time_drawn }
