@@ -88,7 +88,7 @@ view Page() {
             "Back to the summary"
           </button>
         </Replay>
-        :ready | :playing => <Play round={game.series.round} is_waiting={game.screen == :ready}/>
+        :ready | :playing => <Play round={game.series.round} is_announcing={game.screen == :ready}/>
       }
     </main>
     if @is_in_scene { <AllNotices/> }

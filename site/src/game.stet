@@ -7,7 +7,7 @@ import ./rules/drill { Drill }
 import ./rules/drill_scene { DrillLevel, DrillScene, DrillSeed }
 import ./rules/history { History }
 import ./rules/plan { ShiftNumber }
-import ./rules/progress { Practice }
+import ./rules/progress { ProgressByKind }
 import ./rules/round { Verdict }
 import ./rules/seen { Seen }
 import ./rules/series { Series }
@@ -56,9 +56,9 @@ pub live history = @saved.value
 live saved_numbers = storage.slot("which-shelves-will-meet.seen", Seen())
 pub live seen = @saved_numbers.value
 
-live saved_practice = storage.slot("which-shelves-will-meet.drills", Practice())
-pub live practice = @saved_practice.value
-pub live standings = progress.standings(@history.judgments(), @practice)
+live saved_progress_by_kind = storage.slot("which-shelves-will-meet.drills", ProgressByKind())
+pub live progress_by_kind = @saved_progress_by_kind.value
+pub live standings = progress.standings(@history.judgments(), @progress_by_kind)
 pub live suggestion = progress.suggested(@standings)?.kind
 
 // A shift is in the history from the moment that its score is final, since the tab may then close.
@@ -115,8 +115,8 @@ fn random_seed() -> DrillSeed { 1_000_000 + Random.below(1_000_000_000_000_000) 
 
 // Another tab may be drilling the same kind.
 fn newest_level(kind: Kind) -> DrillLevel {
-  @saved_practice.read_again()
-  @practice.of(kind).level
+  @saved_progress_by_kind.read_again()
+  @progress_by_kind.of(kind).level
 }
 
 pub fn start_drill(kind: Kind) {
@@ -197,7 +197,7 @@ fn conclude(verdict: Verdict) {
 fn save_level(ended: Drill) {
   step = ended.step() else panic("the scene hasn't ended")
   (kind, is_last_scene) = (ended.kind, ended.series.is_decided())
-  @level_reached = @saved_practice.change(it => it.record(kind, step, is_last_scene))
+  @level_reached = @saved_progress_by_kind.change(it => it.record(kind, step, is_last_scene))
 }
 
 fn remember_shift() {

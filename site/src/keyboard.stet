@@ -1,7 +1,7 @@
 // The keys that choose shelves during a scene.
 import widgets/shortcuts { Command }
 import ./game
-import ./rules/plan { levels, scene_count }
+import ./rules/plan { difficulties, scene_count }
 import ./words { letter }
 
 type Key = shelf(Size) | let_go
@@ -10,7 +10,7 @@ const commands = all_commands()
 
 fn all_commands() -> List<Command<Key>> {
   var all: List<Command<Key>> = [Command { id: :let_go, label: "Let go", keys: "escape" }]
-  for index in 0..levels[scene_count - 1].shelf_count {
+  for index in 0..difficulties[scene_count - 1].shelf_count {
     name = letter(index)
     for modifier in ["", "shift+"] {
       keys = "{modifier}{name.lower_ascii()}"

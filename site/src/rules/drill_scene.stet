@@ -4,7 +4,7 @@ import random
 import ./approach { are_closing, closest }
 import ./crossing { Kind, is_in_angle_band, is_in_speed_band }
 import ./pair { Pair, all_pairs }
-import ./plan { levels }
+import ./plan { difficulties }
 import ./planner { lay_out }
 import ./report { crossing_of }
 import ./scene { Scene }
@@ -23,7 +23,7 @@ pub type DrillScene {
   pub readonly level: DrillLevel,
   pub readonly look_alike: Pair,
 }
-  claim @scene.shelves.size == levels[@level - 1].shelf_count
+  claim @scene.shelves.size == difficulties[@level - 1].shelf_count
   claim is_of_kind(@scene, @scene.answer, @kind)
   // The look-alike is two other shelves, of the same kind.
   claim @look_alike.high < @scene.shelves.size and is_of_kind(@scene, @look_alike, @kind)
@@ -38,7 +38,7 @@ spec fn is_of_kind(scene: Scene, pair: Pair, kind: Kind) -> Bool {
 }
 
 // Both are in meters, and a pair's gap is measured as the replay does.
-fn least_gap(level: DrillLevel) -> F64 { F64(levels[level - 1].gap) / F64(meter) }
+fn least_gap(level: DrillLevel) -> F64 { F64(difficulties[level - 1].gap) / F64(meter) }
 
 fn gap_of(scene: Scene, pair: Pair) -> F64 {
   closest(scene.shelves[pair.low], scene.shelves[pair.high]).gap()
@@ -49,7 +49,7 @@ pub fn DrillScene.deal(seed: DrillSeed, kind: Kind, level: DrillLevel) -> DrillS
 
   var rng = random.new(seed)
   loop {
-    scene = lay_out(edit rng, levels[level - 1], kind, has_twin: true)
+    scene = lay_out(edit rng, difficulties[level - 1], kind, has_look_alike: true)
     if checked(scene, kind, level) is some(found) { return found }
   }
 }
@@ -58,7 +58,7 @@ pub fn DrillScene.deal(seed: DrillSeed, kind: Kind, level: DrillLevel) -> DrillS
 fn checked(take scene: Scene, kind: Kind, level: DrillLevel) -> DrillScene? {
   claim if result is some(found) { found.kind == kind and found.level == level }
 
-  if scene.shelves.size != levels[level - 1].shelf_count { return none }
+  if scene.shelves.size != difficulties[level - 1].shelf_count { return none }
   if crossing_of(scene, scene.answer).kind() != kind { return none }
   look_alike = try all_pairs(scene.shelves.size)
     .filter(pair => is_look_alike(scene, pair, kind, level))

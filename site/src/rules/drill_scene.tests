@@ -3,7 +3,8 @@ import ./crossing { all_kinds, speed }
 import ./plan { paths_cross, scene_count, scene_of }
 import ./warehouse { exit_time, last_stop }
 
-// From the ticket: level N has the shelves and the least gap of a shift's scene N.
+// Level N has the shelves and the least gap of a shift's scene N. They're written out here, so that
+// a slip in plan.stet shows.
 const shelf_counts = [4, 5, 6, 6, 7, 8, 8, 9, 10]
 const least_gaps = [1.5, 1.3, 1.1, 0.9, 0.8, 0.7, 0.6, 0.52, 0.45]
 
@@ -22,14 +23,14 @@ fn narrowest(scene: Scene, pair: Pair) -> F64 {
 
 fn expect_every_rule(seed: DrillSeed, kind: Kind, level: DrillLevel) {
   dealt = DrillScene.deal(seed, kind, level)
-  (scene, twin, least) = (dealt.scene, dealt.look_alike, least_gaps[level - 1])
+  (scene, look_alike, least) = (dealt.scene, dealt.look_alike, least_gaps[level - 1])
   pairs = all_pairs(scene.shelves.size)
 
   expect scene.shelves.size == shelf_counts[level - 1]
-  expect [scene.answer, twin].all(pair => crossing_of(scene, pair).kind() == kind)
-  expect Set.of([scene.answer.low, scene.answer.high, twin.low, twin.high]).size == 4
-  expect gap_at(scene, twin, 8001) < gap_at(scene, twin, 8000)
-  expect narrowest(scene, twin) <= 1.5 * least + 0.001
+  expect [scene.answer, look_alike].all(pair => crossing_of(scene, pair).kind() == kind)
+  expect Set.of([scene.answer.low, scene.answer.high, look_alike.low, look_alike.high]).size == 4
+  expect gap_at(scene, look_alike, 8001) < gap_at(scene, look_alike, 8000)
+  expect narrowest(scene, look_alike) <= 1.5 * least + 0.001
 
   // These are the rules that plan.tests has for a shift's scenes.
   expect pairs.all(pair => pair == scene.answer or gap_of(scene, pair) >= least - 0.001)

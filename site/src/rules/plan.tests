@@ -26,12 +26,12 @@ test "a shift's number fixes its scenes" {
 }
 
 // This measures from corner to side in floats, and so shares nothing with the proved check.
-test "decoys clear by their level's gap, and some only just" (
+test "decoys clear by their scene's least gap, and some only just" (
   shift: ShiftNumber,
   index: SceneIndex,
 ) {
   scene = scene_of(shift, index)
-  least = F64(levels[index].gap) / 1e6
+  least = F64(difficulties[index].gap) / 1e6
   gaps = all_pairs(scene.shelves.size)
     .filter(pair => pair != scene.answer)
     .map(pair => closest(scene.shelves[pair.low], scene.shelves[pair.high]).gap())

@@ -11,7 +11,7 @@ import ./vector { Vector, meter, second }
 import ./warehouse { depth, horizon, last_stop, width }
 
 // How hard a scene is: how many shelves it has, and the least that its decoys miss by.
-pub data Level { shelf_count: Size, gap: Size }
+pub data Difficulty { shelf_count: Size, gap: Size }
 
 // How near the two shelves of a collision course get before the brakes have stopped them.
 const room_at_rest = 250_000
@@ -19,34 +19,41 @@ const room_at_rest = 250_000
 // A layout that has no room for its next shelves after this many tries is thrown away.
 const patience = 4000
 
-// Lays out a scene whose collision course is of the given kind. With `has_twin`, so is one of its
-// near misses.
-pub fn lay_out(edit rng: Rng, level: Level, kind: Kind, has_twin: Bool = false) -> Scene {
+// Lays out a scene whose collision course is of the given kind. With `has_look_alike`, so is one of
+// its near misses.
+pub fn lay_out(
+  edit rng: Rng,
+  difficulty: Difficulty,
+  kind: Kind,
+  has_look_alike: Bool = false,
+) -> Scene {
   loop {
-    if attempt(edit rng, level, kind, has_twin) is some(scene) { return scene }
+    if attempt(edit rng, difficulty, kind, has_look_alike) is some(scene) { return scene }
   }
 }
 
-type Role = answer(Kind) | twin(Kind) | decoy
+type Role = answer(Kind) | look_alike(Kind) | decoy
 
-fn attempt(edit rng: Rng, level: Level, kind: Kind, has_twin: Bool) -> Scene? {
+fn attempt(edit rng: Rng, difficulty: Difficulty, kind: Kind, has_look_alike: Bool) -> Scene? {
   // The pair that's placed first gets the pick of the floor, so that mustn't always be the answer.
-  pair_count = level.shelf_count / 2
+  pair_count = difficulty.shelf_count / 2
   answer_turn = rng.below(pair_count)
   var roles = List.filled(pair_count, Role.decoy)
   roles[answer_turn] = :answer(kind)
-  if has_twin {
-    roles[(answer_turn + rng.between(1, pair_count - 1)) % pair_count] = :twin(kind)
+  if has_look_alike {
+    roles[(answer_turn + rng.between(1, pair_count - 1)) % pair_count] = :look_alike(kind)
   }
 
   var shelves = List<Shelf>(), meeting_time: Size = 0
   for turn, role in roles {
-    encounter = try place_pair(edit rng, shelves, level, role)
+    encounter = try place_pair(edit rng, shelves, difficulty, role)
     shelves.extend([encounter.first, encounter.second])
     if turn == answer_turn { meeting_time = encounter.time }
   }
 
-  if shelves.size < level.shelf_count { shelves.push(try place_loner(edit rng, shelves, level)) }
+  if shelves.size < difficulty.shelf_count {
+    shelves.push(try place_loner(edit rng, shelves, difficulty))
+  }
 
   if path_crossings(shelves) < shelves.size - 1 { return none }
 
@@ -75,16 +82,16 @@ fn crosses_lane(shelf: Shelf, other: Shelf) -> Bool {
 data Encounter { first: Shelf, second: Shelf, time: Size }
 
 // Finds room for a collision course or a near miss.
-fn place_pair(edit rng: Rng, placed: [Shelf], level: Level, role: Role) -> Encounter? {
+fn place_pair(edit rng: Rng, placed: [Shelf], difficulty: Difficulty, role: Role) -> Encounter? {
   kinds = all_kinds()
   for _ in 0..patience {
     encounter = match role {
       :answer(kind) => collision(edit rng, kind)
-      :twin(kind) => near_miss(edit rng, level, kind)
-      :decoy => near_miss(edit rng, level, kinds[rng.below(kinds.size)])
+      :look_alike(kind) => near_miss(edit rng, difficulty, kind)
+      :decoy => near_miss(edit rng, difficulty, kinds[rng.below(kinds.size)])
     }
 
-    if fits(encounter.first, placed, level) and fits(encounter.second, placed, level) {
+    if fits(encounter.first, placed, difficulty) and fits(encounter.second, placed, difficulty) {
       return encounter
     }
   }
@@ -93,21 +100,21 @@ fn place_pair(edit rng: Rng, placed: [Shelf], level: Level, role: Role) -> Encou
 }
 
 // Finds room for one more shelf, which brushes past one that's already there.
-fn place_loner(edit rng: Rng, placed: [Shelf], level: Level) -> Shelf? {
+fn place_loner(edit rng: Rng, placed: [Shelf], difficulty: Difficulty) -> Shelf? {
   for _ in 0..patience {
     other = try rng.choice(placed)
     time = rng.between(7 * second, 10 * second)
     spot = other.center_at(time)
     loner = aimed(random_shelf(edit rng, rng.below(360), rng.between(50, 130)), spot, time)
-    moved = nudged(loner, sidestep(edit rng, other, loner, level), 1.0)
-    if fits(moved, placed, level) { return moved }
+    moved = nudged(loner, sidestep(edit rng, other, loner, difficulty), 1.0)
+    if fits(moved, placed, difficulty) { return moved }
   }
 
   none
 }
 
-fn fits(shelf: Shelf, placed: [Shelf], level: Level) -> Bool {
-  stays_in_view(shelf) and placed.all(other => are_clear(shelf, other, level.gap, horizon))
+fn fits(shelf: Shelf, placed: [Shelf], difficulty: Difficulty) -> Bool {
+  stays_in_view(shelf) and placed.all(other => are_clear(shelf, other, difficulty.gap, horizon))
 }
 
 fn collision(edit rng: Rng, kind: Kind) -> Encounter {
@@ -141,19 +148,19 @@ fn warning_time(a: Shelf, b: Shelf) -> Size {
 
 // A decoy is a collision course whose shelves have been nudged apart, so nothing else gives it
 // away.
-fn near_miss(edit rng: Rng, level: Level, kind: Kind) -> Encounter {
+fn near_miss(edit rng: Rng, difficulty: Difficulty, kind: Kind) -> Encounter {
   hit = collision(edit rng, kind)
-  step = sidestep(edit rng, hit.first, hit.second, level)
+  step = sidestep(edit rng, hit.first, hit.second, difficulty)
 
   Encounter { ..hit, first: nudged(hit.first, step, -0.5), second: nudged(hit.second, step, 0.5) }
 }
 
 // How far to move one of two shelves that would meet, so that they miss by a little more than the
-// level's gap.
-fn sidestep(edit rng: Rng, a: Shelf, b: Shelf, level: Level) -> Vector {
+// difficulty's gap.
+fn sidestep(edit rng: Rng, a: Shelf, b: Shelf, difficulty: Difficulty) -> Vector {
   across = b.velocity.minus(a.velocity).quarter_turn()
   length = max(F64(across.dot(across)).sqrt(), 1.0)
-  gap = F64(level.gap) * (1.02 + 0.3 * rng.float())
+  gap = F64(difficulty.gap) * (1.02 + 0.3 * rng.float())
   distance = F64(a.reach(across) + b.reach(across)) / length + gap
 
   scaled(across, F64(random_sign(edit rng)) * distance / length)

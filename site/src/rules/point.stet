@@ -1,4 +1,5 @@
-// Measuring and drawing are done in meters, with floats. No rule depends on them.
+// Measuring and drawing are done in meters, with floats. A pair's bands and a drill's look-alike
+// depend on those measurements, but the check that shelves meet or clear uses whole numbers.
 import ./vector { Vector, meter }
 
 pub data Point { x: F64 = 0.0, y: F64 = 0.0 }

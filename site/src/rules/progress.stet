@@ -1,4 +1,4 @@
-// How far the player has got with one kind of crossing, and which kind to drill next.
+// How far the player has got with each kind of crossing, and which kind to drill next.
 import json { Json }
 import ./crossing { Kind, all_kinds }
 import ./drill_scene { DrillLevel }
@@ -6,21 +6,21 @@ import ./tally { Judgment, of_kind }
 
 const endings_kept = 10
 
-// `endings` has the levels at which the newest finished drills ended, with the oldest first.
-pub type Progress { pub readonly level: DrillLevel, pub readonly endings: List<DrillLevel> }
-pub Progress is Json
+// One kind's level, and the levels at which its newest finished drills ended, oldest first.
+pub type KindProgress { pub readonly level: DrillLevel, pub readonly endings: List<DrillLevel> }
+pub KindProgress is Json
 
-pub fn Progress.new() -> Progress {
+pub fn KindProgress.new() -> KindProgress {
   claim result.level == 3 and result.endings.is_empty()
 
-  Progress { level: 3, endings: [] }
+  KindProgress { level: 3, endings: [] }
 }
 
 // What the end of a scene does to the level.
 pub type Step = up | stay | down
 
 // Notes that one of this kind's scenes has ended, and returns the level that it leaves.
-fn Progress.record(edit self, step: Step, is_last_scene: Bool) -> DrillLevel {
+fn KindProgress.record(edit self, step: Step, is_last_scene: Bool) -> DrillLevel {
   claim result == @level
   claim @level - old @level == match step {
     :up => if old @level < 9 { 1 } else { 0 }
@@ -53,46 +53,46 @@ fn Progress.record(edit self, step: Step, is_last_scene: Bool) -> DrillLevel {
   @level
 }
 
-// What's saved of every kind's drills.
-pub type Practice { kinds: Map<Kind, Progress> }
-pub Practice is Json
+// The progress of all nine kinds, which is what's saved of drills.
+pub type ProgressByKind { kinds: Map<Kind, KindProgress> }
+pub ProgressByKind is Json
 
-pub fn Practice.new() -> Practice {
-  claim every kind: Kind { result.of(kind) == Progress() }
+pub fn ProgressByKind.new() -> ProgressByKind {
+  claim every kind: Kind { result.of(kind) == KindProgress() }
 
-  Practice { kinds: Map() }
+  ProgressByKind { kinds: Map() }
 }
 
-pub fn Practice.of(self, kind: Kind) -> Progress { @kinds.get(kind) else Progress() }
+pub fn ProgressByKind.of(self, kind: Kind) -> KindProgress { @kinds.get(kind) else KindProgress() }
 
-spec fn recorded(progress: Progress, step: Step, is_last_scene: Bool) -> Progress {
+spec fn recorded(progress: KindProgress, step: Step, is_last_scene: Bool) -> KindProgress {
   var after = copy progress
   _ = after.record(step, is_last_scene)
   after
 }
 
-pub fn Practice.record(edit self, kind: Kind, step: Step, is_last_scene: Bool) -> DrillLevel {
+pub fn ProgressByKind.record(edit self, kind: Kind, step: Step, is_last_scene: Bool) -> DrillLevel {
   claim @of(kind) == recorded((old self).of(kind), step, is_last_scene)
   claim result == @of(kind).level
 
   // Drilling one kind never touches another.
   claim every other: Kind { other == kind or @of(other) == (old self).of(other) }
 
-  @kinds.get_or_insert(kind, Progress()).record(step, is_last_scene)
+  @kinds.get_or_insert(kind, KindProgress()).record(step, is_last_scene)
 }
 
 // A kind, its level, and how many of its collisions have been missed in the history.
 pub data Standing { kind: Kind, level: DrillLevel, misses: Size }
 
-pub fn standings(judged: [Judgment], practice: Practice) -> List<Standing> {
+pub fn standings(judged: [Judgment], by_kind: ProgressByKind) -> List<Standing> {
   claim result.size == 9
   claim every kind: Kind {
     result[3 * Int(kind.angle) + Int(kind.speed)]
-      == Standing { kind, level: practice.of(kind).level, misses: of_kind(judged, kind).missed }
+      == Standing { kind, level: by_kind.of(kind).level, misses: of_kind(judged, kind).missed }
   }
 
   all_kinds().map(kind => {
-    Standing { kind, level: practice.of(kind).level, misses: of_kind(judged, kind).missed }
+    Standing { kind, level: by_kind.of(kind).level, misses: of_kind(judged, kind).missed }
   })
 }
 

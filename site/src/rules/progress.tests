@@ -11,9 +11,9 @@ const oncoming_uneven = Kind { angle: :oncoming, speed: :uneven }
 
 // Every kind is at level 3, apart from any that's been raised to 4.
 fn suggestion(history: [Judgment], raised: Kind? = none) -> Kind? {
-  var practice = Practice()
-  if raised is some(kind) { _ = practice.record(kind, :up, false) }
-  suggested(standings(history, practice))?.kind
+  var by_kind = ProgressByKind()
+  if raised is some(kind) { _ = by_kind.record(kind, :up, false) }
+  suggested(standings(history, by_kind))?.kind
 }
 
 test "the kind with the most misses is suggested, whatever its share or its level" {
@@ -37,7 +37,7 @@ test "with no misses nothing is suggested, even after false alarms" {
 }
 
 test "a level stops at 1 and at 9, and only the newest ten endings are kept" {
-  var progress = Progress()
+  var progress = KindProgress()
   expect List.filled_by(3, _ => progress.record(:down, false)) == [2, 1, 1]
   expect progress.endings.is_empty()
   for _ in 0..11 { _ = progress.record(:up, true) }

@@ -96,7 +96,8 @@ type Place = Int where 0 <= it <= 3
 type Eighths = Int where 0 <= it <= 8
 type Move = tap(Place) | escape | pause(Eighths)
 
-// The ticket's rules, a millisecond at a time. The chosen shelves are kept with the oldest first.
+// README.md's rules for a call, a millisecond at a time. The chosen shelves are kept with the
+// oldest first.
 data Model { now: Int = 0, chosen: List<Int> = [], completed: Int = 0, is_over: Bool = false }
 
 fn Model.pass(edit self, milliseconds: Int) {

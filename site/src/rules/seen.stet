@@ -16,10 +16,10 @@ pub fn Seen.new() -> Seen {
 
 pub fn Seen.has(self, number: ShiftNumber) -> Bool { @numbers.has(number) }
 
-pub type Play = first | repeat
+pub type Viewing = first | repeat
 
-// Notes that a play of this shift has ended its first scene, and says which kind of play it is.
-pub fn Seen.remember(edit self, number: ShiftNumber) -> Play {
+// Notes that a play of this shift has ended its first scene, and says whether it's a repeat.
+pub fn Seen.remember(edit self, number: ShiftNumber) -> Viewing {
   claim (result == :repeat) == (old self).has(number)
   claim @has(number)
 

@@ -41,7 +41,7 @@ pub view DrillSummary(drill: Drill, end: DrillLevel) {
       <section class="panel">
         <h3>"Where your drills ended"</h3>
         <ol class="endings">
-          for i, level in game.practice.of(drill.kind).endings key i {
+          for i, level in game.progress_by_kind.of(drill.kind).endings key i {
             <li><b>"{level}"</b><span style.height="{level}rem"></span></li>
           }
         </ol>

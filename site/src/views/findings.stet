@@ -9,7 +9,7 @@ import ../rules/warehouse { deadline }
 import ../words { crossing, meters, pair_name, seconds }
 import ./tower { listed }
 
-pub view Verdict(round: Round, shown: List<Highlight>) {
+pub view VerdictText(round: Round, shown: List<Highlight>) {
   ending = round.ending else return
   answer = pair_name(round.scene.answer)
 

@@ -13,7 +13,8 @@ import ./floor { Floor, Letter, Rack, Wake, half_size, placement }
 // No choice leads to a longer prompt, so play.css keeps room for this one.
 const first_prompt = "Which two will meet?"
 
-pub view Play(round: Round, is_waiting: Bool) {
+// While a scene is being announced, its shelves have yet to appear.
+pub view Play(round: Round, is_announcing: Bool) {
   live camera = Camera { is_upright: device.is_upright }
 
   // A shelf answers as soon as it's pressed, since it may have glided away by the end of a click.
@@ -35,9 +36,9 @@ pub view Play(round: Round, is_waiting: Bool) {
         on.pointerdown={press(event)}
       >
         <Floor camera={@camera}/>
-        if not is_waiting { <Traffic round={round} camera={@camera}/> }
+        if not is_announcing { <Traffic round={round} camera={@camera}/> }
       </svg>
-      if is_waiting {
+      if is_announcing {
         <p class="announcement">
           <strong>"Scene {game.series.scene_number()}"</strong>
           <span>"{round.scene.shelves.size} shelves, one collision course"</span>
@@ -47,7 +48,7 @@ pub view Play(round: Round, is_waiting: Bool) {
     </div>
     <aside class="panel">
       <h2 class="prompt" role="status" data-longest={first_prompt}><span>{prompt(round)}</span></h2>
-      <Keypad round={round} is_open={not is_waiting and round.ending is none}/>
+      <Keypad round={round} is_open={not is_announcing and round.ending is none}/>
       <p class="hint">
         "Tap two shelves, or type their letters. Tap one again to let it go. You have a moment to change a call."
       </p>

@@ -7,7 +7,7 @@ import ../rules/pair { Pair }
 import ../rules/report { Highlight, highlights, replay_span }
 import ../rules/round { Round }
 import ../words { seconds }
-import ./findings { Findings, Verdict }
+import ./findings { Findings, VerdictText }
 import ./tower { Tower }
 
 // A slight turn shows two sides of the floor, which makes its depth easier to see.
@@ -173,7 +173,7 @@ pub view Replay(round: Round, look_alike: Pair?, children: view()) {
       </svg>
     </div>
     <aside class="panel">
-      <Verdict round={round} shown={@shown}/>
+      <VerdictText round={round} shown={@shown}/>
       children()
       <Findings round={round} shown={@shown} focus={@focus} on.choose={show(value)}/>
       <p class="hint">

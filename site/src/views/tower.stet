@@ -40,7 +40,7 @@ pub view Tower(scene: Scene, shown: List<Highlight>, focus: Pair, camera: Camera
     }
   </g>
   <Stems flags={@flags} camera={camera}/>
-  <Marks shown={shown} focus={focus} camera={camera} flags={@flags}/>
+  <Highlights shown={shown} focus={focus} camera={camera} flags={@flags}/>
   <Flags flags={@flags} focus={focus} camera={camera}/>
 }
 
@@ -138,7 +138,7 @@ view Flags(flags: List<Flag>, focus: Pair, camera: Camera) {
 const tag_size = Point { x: 164.0, y: 36.0 }
 
 // A mark where each highlighted pair is closest, with a tag that says by how much it missed.
-view Marks(shown: List<Highlight>, focus: Pair, camera: Camera, flags: List<Flag>) {
+view Highlights(shown: List<Highlight>, focus: Pair, camera: Camera, flags: List<Flag>) {
   live spots = shown.map(found => camera.project(found.approach.middle(), found.approach.time))
   live wanted = @spots.map(spot => Patch { center: beside(spot, camera), size: tag_size })
   live taken = flags.map(flag => flag.home) + flags.map(flag => flag.place)
