@@ -1,18 +1,15 @@
 // The game's state: which screen is up, and the shift or the drill that's being played.
 import router
-import storage
+import ./dealer
 import ./device
 import ./rules/crossing { Kind }
 import ./rules/drill { Drill }
-import ./rules/drill_scene { DrillLevel, DrillScene, DrillSeed }
-import ./rules/history { History }
-import ./rules/plan { ShiftNumber }
-import ./rules/progress { ProgressByKind }
+import ./rules/drill_scene { DrillLevel, DrillScene }
 import ./rules/round { Verdict }
-import ./rules/seen { Seen }
 import ./rules/series { Series }
 import ./rules/shift { Shift }
 import ./rules/tally { all_judgments }
+import ./saves
 import ./sound
 
 pub type Screen = title | drills | ready | playing | replay | summary | review(index: Int)
@@ -20,8 +17,8 @@ pub type Screen = title | drills | ready | playing | replay | summary | review(i
 pub var screen = Screen.title
 
 // Without a link, this is only a stand-in until `start` draws a number.
-pub var shift = Shift(linked_number() else 0)
-pub var is_from_link = linked_number() is not none
+pub var shift = Shift(dealer.linked_number() else 0)
+pub var is_from_link = dealer.linked_number() is not none
 pub var was_new_best = false
 
 // This is settled as each shift's first scene ends.
@@ -49,22 +46,10 @@ tested claim if @screen == :ready {
 tested claim if @screen is :replay | :summary | :review(_) { @series.round.is_at_rest() }
 tested claim if @screen is :summary | :review(_) { @series.is_on_last_scene() }
 
-live saved = storage.slot("which-shelves-will-meet.history", History {})
-pub live history = @saved.value
-
-// The numbers have their own slot, so that saving one can't undo another tab's finished shift.
-live saved_numbers = storage.slot("which-shelves-will-meet.seen", Seen())
-pub live seen = @saved_numbers.value
-
-live saved_progress_by_kind = storage.slot("which-shelves-will-meet.drills", ProgressByKind())
-pub live progress_by_kind = @saved_progress_by_kind.value
-pub live standings = progress.standings(@history.judgments(), @progress_by_kind)
-pub live suggestion = progress.suggested(@standings)?.kind
-
 // A shift is in the history from the moment that its score is final, since the tab may then close.
 tested claim if @shift.series.is_decided() and not @is_repeat {
-  @history.best_score >= @shift.series.score()
-    and @history.shifts.has(all_judgments(@shift.series.rounds()))
+  saves.history.best_score >= @shift.series.score()
+    and saves.history.shifts.has(all_judgments(@shift.series.rounds()))
 }
 
 // Only a whole shift is saved.
@@ -74,25 +59,9 @@ task ask_before_leaving {
   await router.ask_before_leaving("Leave this shift? Its scenes so far won't be kept.")
 }
 
-fn linked_number() -> ShiftNumber? { ShiftNumber.of(try (try router.query("shift")).to_int()) }
-
-fn random_number(avoided: Seen) -> ShiftNumber {
-  claim not avoided.has(result)
-
-  loop {
-    number = Random.below(1_000_000)
-    if not avoided.has(number) { return number }
-  }
-}
-
-fn deal_at_random() {
-  @saved_numbers.read_again()
-  @shift = Shift(random_number(@seen))
-}
-
 pub fn start() {
   sound.wake()
-  if not @is_from_link { deal_at_random() }
+  if not @is_from_link { @shift = dealer.random_shift() }
   play_scene()
 }
 
@@ -100,7 +69,7 @@ pub fn start_another() {
   // A link's shift number would otherwise stay in the address.
   router.replace("/")
   @drill = none
-  deal_at_random()
+  @shift = dealer.random_shift()
   play_scene()
 }
 
@@ -111,17 +80,9 @@ pub fn close_drills() {
   @screen = if @series.is_decided() { :summary } else { :title }
 }
 
-fn random_seed() -> DrillSeed { 1_000_000 + Random.below(1_000_000_000_000_000) }
-
-// Another tab may be drilling the same kind.
-fn newest_level(kind: Kind) -> DrillLevel {
-  @saved_progress_by_kind.read_again()
-  @progress_by_kind.of(kind).level
-}
-
 pub fn start_drill(kind: Kind) {
   sound.wake()
-  @drill = Drill(kind, newest_level(kind), random_seed())
+  @drill = dealer.new_drill(kind)
   play_scene()
 }
 
@@ -145,15 +106,9 @@ pub fn move_on() {
   if @series.is_on_last_scene() {
     @screen = :summary
   } else {
-    deal_next_scene()
+    if @drill is some(drill) { @drill = dealer.moved_on(drill) } else { @shift.move_on() }
     play_scene()
   }
-}
-
-fn deal_next_scene() {
-  kind = @drill?.kind else return @shift.move_on()
-  (level, seed) = (newest_level(kind), random_seed())
-  if edit @drill is some(drill) { drill.move_on(level, seed) }
 }
 
 pub fn review(index: Int) { @screen = :review(index) }
@@ -181,35 +136,11 @@ action play_scene() {
 // This runs once a scene, as the brakes come on.
 fn conclude(verdict: Verdict) {
   if @drill is some(drill) {
-    save_level(drill)
+    @level_reached = saves.move_level(drill)
   } else {
-    if @series.scene_number() == 1 { remember_shift() }
-    if @series.is_decided() { save_shift() }
+    if @series.scene_number() == 1 { @is_repeat = saves.remember(@shift.number) == :repeat }
+    if @series.is_decided() { @was_new_best = not @is_repeat and saves.add_shift(@shift) }
   }
 
-  sound.play(match verdict {
-    :spotted => :spotted
-    :fooled => :fooled
-    :too_late => :too_late
-  })
-}
-
-fn save_level(ended: Drill) {
-  step = ended.step() else panic("the scene hasn't ended")
-  (kind, is_last_scene) = (ended.kind, ended.series.is_decided())
-  @level_reached = @saved_progress_by_kind.change(it => it.record(kind, step, is_last_scene))
-}
-
-fn remember_shift() {
-  number = @shift.number
-  @is_repeat = @saved_numbers.change(it => it.remember(number)) == :repeat
-}
-
-fn save_shift() {
-  @was_new_best = false
-  if @is_repeat { return }
-
-  (score, judged) = (@series.score(), all_judgments(@series.rounds()))
-  @was_new_best = score > @history.best_score and not @history.shifts.is_empty()
-  @saved.change(it => it.add(score, judged))
+  sound.play(:verdict(verdict))
 }

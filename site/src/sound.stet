@@ -1,8 +1,9 @@
 // A few short tones, which only repeat what the screen shows.
 import browser
 import storage
+import ./rules/round { Verdict }
 
-pub type Cue = hold | let_go | spotted | fooled | too_late
+pub type Cue = hold | let_go | verdict(Verdict)
 
 // A test can't hear the browser, so it puts its own speaker here.
 pub port Speaker {
@@ -23,9 +24,9 @@ fn melody(cue: Cue) -> List<F64> {
   match cue {
     :hold => [587.0]
     :let_go => [392.0]
-    :spotted => [587.0, 740.0, 880.0, 1175.0]
-    :fooled => [294.0, 208.0]
-    :too_late => [440.0, 311.0, 440.0, 311.0]
+    :verdict(:spotted) => [587.0, 740.0, 880.0, 1175.0]
+    :verdict(:fooled) => [294.0, 208.0]
+    :verdict(:too_late) => [440.0, 311.0, 440.0, 311.0]
   }
 }
 

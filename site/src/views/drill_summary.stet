@@ -5,6 +5,7 @@ import ../rules/drill_scene { DrillLevel }
 import ../rules/plan { scene_count }
 import ../rules/point { Point }
 import ../rules/tally { Mark }
+import ../saves
 import ../words { kind_name }
 import ./protractor { Symbol }
 import ./scene_table { SceneTable }
@@ -41,7 +42,7 @@ pub view DrillSummary(drill: Drill, end: DrillLevel) {
       <section class="panel">
         <h3>"Where your drills ended"</h3>
         <ol class="endings">
-          for i, level in game.progress_by_kind.of(drill.kind).endings key i {
+          for i, level in saves.progress_by_kind.of(drill.kind).endings key i {
             <li><b>"{level}"</b><span style.height="{level}rem"></span></li>
           }
         </ol>

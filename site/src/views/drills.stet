@@ -1,6 +1,7 @@
 // The grid of the nine kinds of crossing, from which a drill is chosen.
 import ../game
 import ../rules/crossing { Kind }
+import ../saves
 import ../words { kind_name }
 
 pub view Drills() {
@@ -13,11 +14,11 @@ pub view Drills() {
       "Nine scenes of one kind of crossing. Two right calls in a row raise its level, and a mistake lowers it. Misses are from your saved shifts."
     </p>
     <ul class="kinds">
-      for i, it in game.standings key i {
+      for i, it in saves.standings key i {
         <li>
           <button
             class="plain"
-            class.suggested={it.kind == game.suggestion}
+            class.suggested={it.kind == saves.suggestion}
             on.click={game.start_drill(it.kind)}
           >
             <Sketch kind={it.kind}/>
@@ -26,7 +27,7 @@ pub view Drills() {
             <span class="level">"Level {it.level}"</span>
             " "
             <span class="misses">{it.misses.with_noun("miss", "misses")}</span>
-            if it.kind == game.suggestion { " " <span class="advice">"Suggested"</span> }
+            if it.kind == saves.suggestion { " " <span class="advice">"Suggested"</span> }
           </button>
         </li>
       }

@@ -6,6 +6,7 @@ import ../game
 import ../rules/plan { scene_count }
 import ../rules/shift { Shift }
 import ../rules/tally { all_judgments }
+import ../saves
 import ../words { kind_name, seconds }
 import ./blind_spots { BlindSpots }
 import ./scene_table { SceneTable }
@@ -48,9 +49,9 @@ pub view Summary(shift: Shift) {
   }
 
   live rounds = shift.series.rounds()
-  live judged = if @period == :latest { all_judgments(@rounds) } else { game.history.judgments() }
+  live judged = if @period == :latest { all_judgments(@rounds) } else { saves.history.judgments() }
   live counted: Int? = if game.is_repeat { none } else { shift.series.score() }
-  live best = game.history.best_beside(@counted, game.was_new_best)
+  live best = saves.history.best_beside(@counted, game.was_new_best)
 
   live call_times =
     @rounds.filter(round => round.verdict() == :spotted).filter_map(round => round.ending?.time)
@@ -78,7 +79,7 @@ pub view Summary(shift: Shift) {
         </div>
       </dl>
       <div class="row">
-        if game.suggestion is some(kind) {
+        if saves.suggestion is some(kind) {
           <button on.click={game.start_drill(kind)}>"Drill {kind_name(kind).lower_ascii()}"</button>
         }
         <button on.click={game.open_drills()}>"Drills"</button>
@@ -89,7 +90,7 @@ pub view Summary(shift: Shift) {
     <section class="panel">
       <header>
         <h3>"What fools you"</h3>
-        if game.history.shifts.size > 1 {
+        if saves.history.shifts.size > 1 {
           <tabs.Tabs
             id="period"
             aria-label="Period"
@@ -101,13 +102,13 @@ pub view Summary(shift: Shift) {
               if choice == :latest {
                 "This shift"
               } else {
-                "Last {game.history.shifts.size} shifts"
+                "Last {saves.history.shifts.size} shifts"
               }
             }
           </tabs.Tabs>
         }
       </header>
-      if game.history.shifts.size > 1 {
+      if saves.history.shifts.size > 1 {
         <tabs.Panel id="period"><BlindSpots judged={@judged}/></tabs.Panel>
       } else {
         <BlindSpots judged={@judged}/>

@@ -6,6 +6,7 @@ import ../rules/plan { sample_scene }
 import ../rules/report { highlights, replay_span }
 import ../rules/vector { second }
 import ../rules/warehouse { deadline, margin }
+import ../saves
 import ../words { meters }
 import ./tower { Tower }
 
@@ -13,7 +14,7 @@ const sample = sample_scene()
 const sample_shown = highlights(sample, none)[..3].list()
 
 pub view Title() {
-  live is_seen = game.is_from_link and game.seen.has(game.shift.number)
+  live is_seen = game.is_from_link and saves.seen.has(game.shift.number)
 
   <div class="title">
     <section>
@@ -40,8 +41,8 @@ pub view Title() {
           <p id="seen" class="hint">"You've seen these scenes, so this won't count."</p>
         }
         <button on.click={game.open_drills()}>"Drills"</button>
-        if game.history.best_score > 0 {
-          <p class="score">"Your best " <b>{game.history.best_score.with_commas()}</b></p>
+        if saves.history.best_score > 0 {
+          <p class="score">"Your best " <b>{saves.history.best_score.with_commas()}</b></p>
         }
       </div>
       <ol class="steps">
