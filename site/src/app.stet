@@ -5,6 +5,8 @@ import widgets/toasts
 import ./device
 import ./game
 import ./keyboard
+import ./rules/series { Series }
+import ./session
 import ./sound
 import ./views/drill_summary { DrillSummary }
 import ./views/drills { Drills }
@@ -45,8 +47,8 @@ view Page() {
   <div class="page dark" on.keydown={keyboard.hear(event)}>
     <header>
       <h1>"Which Shelves Will Meet"</h1>
-      if game.screen is not :title | :drills {
-        <Scoreboard series={game.series} drill_scene={game.drill_scene}/>
+      if game.screen is not :title | :drills and session.series is some(series) {
+        <Scoreboard series={series} drill_scene={game.drill_scene}/>
       }
       <button
         class="icon ghost"
@@ -64,34 +66,44 @@ view Page() {
       match game.screen {
         :title => <Title/>
         :drills => <Drills/>
-        :replay => <Replay round={game.series.round} look_alike={game.drill_scene?.look_alike}>
-          <button class="primary" autofocus aria-describedby="verdict" on.click={game.move_on()}>
-            if not game.series.is_on_last_scene() {
-              "Next scene"
-            } else if game.drill is none {
-              "See what fools you"
-            } else {
-              "See how you did"
-            }
-          </button>
-        </Replay>
-        :summary => if game.drill is some(drill) {
-          <DrillSummary drill={drill} end={game.level_reached}/>
-        } else {
-          <Summary shift={game.shift}/>
+        :ready | :playing => if session.series is some(series) {
+          <Play
+            round={series.round}
+            number={series.scene_number()}
+            level={game.drill_scene?.level}
+            is_announcing={game.screen == :ready}
+          />
         }
-        :review(index) => <Replay
-          round={game.series.rounds()[index]}
-          look_alike={game.drill_scene?.look_alike}
-        >
-          <button class="primary" autofocus aria-describedby="verdict" on.click={game.end_review()}>
-            "Back to the summary"
-          </button>
-        </Replay>
-        :ready | :playing => <Play round={game.series.round} is_announcing={game.screen == :ready}/>
+        :replay | :review(_) => if session.series is some(series) {
+          <ReplayAndWayOn series={series}/>
+        }
+        :summary => match session.current {
+          some(:shift(shift, credit)) => <Summary shift={shift} credit={credit}/>
+          some(:drill(drill, level_reached)) => <DrillSummary drill={drill} end={level_reached}/>
+          none => {}
+        }
       }
     </main>
     if @is_in_scene { <AllNotices/> }
     <toasts.ToastList/>
   </div>
+}
+
+// The scene that has just ended, or the one that was picked from the summary's table.
+view ReplayAndWayOn(series: Series) {
+  live round = if game.screen is :review(index) { series.rounds()[index] } else { series.round }
+
+  <Replay round={@round} look_alike={game.drill_scene?.look_alike}>
+    <button class="primary" autofocus aria-describedby="verdict" on.click={game.leave_replay()}>
+      if game.screen is :review(_) {
+        "Back to the summary"
+      } else if not series.is_on_last_scene() {
+        "Next scene"
+      } else if game.drill_scene is none {
+        "See what fools you"
+      } else {
+        "See how you did"
+      }
+    </button>
+  </Replay>
 }

@@ -8,7 +8,10 @@ import ./rules/seen { Seen }
 import ./rules/shift { Shift }
 import ./saves
 
-pub fn linked_number() -> ShiftNumber? { ShiftNumber.of(try (try router.query("shift")).to_int()) }
+pub fn linked_shift() -> Shift? {
+  number = try (try router.query("shift")).to_int()
+  Shift(try ShiftNumber.of(number))
+}
 
 pub fn random_shift() -> Shift { Shift(random_number(saves.newest_seen())) }
 

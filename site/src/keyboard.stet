@@ -2,6 +2,7 @@
 import widgets/shortcuts { Command }
 import ./game
 import ./rules/plan { difficulties, scene_count }
+import ./session
 import ./words { letter }
 
 type Key = shelf(Size) | let_go
@@ -37,6 +38,6 @@ pub fn hear(event: KeyEvent) {
   if event.repeat or game.screen != :playing { return }
   match key_meant(edit @page_listener, event) else return {
     :shelf(index) => game.tap(index)
-    :let_go => game.let_go()
+    :let_go => session.let_go()
   }
 }

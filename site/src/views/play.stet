@@ -3,6 +3,7 @@ import ../device
 import ../game
 import ../rules/aim
 import ../rules/camera { Camera }
+import ../rules/drill_scene { DrillLevel }
 import ../rules/pair { Pair }
 import ../rules/point { Point }
 import ../rules/round { Round, points_at }
@@ -13,8 +14,9 @@ import ./floor { Floor, Letter, Rack, Wake, half_size, placement }
 // No choice leads to a longer prompt, so play.css keeps room for this one.
 const first_prompt = "Which two will meet?"
 
-// While a scene is being announced, its shelves have yet to appear.
-pub view Play(round: Round, is_announcing: Bool) {
+// Only a drill's scene has a level. While a scene is being announced, its shelves have yet to
+// appear.
+pub view Play(round: Round, number: Int, level: DrillLevel?, is_announcing: Bool) {
   live camera = Camera { is_upright: device.is_upright }
 
   // A shelf answers as soon as it's pressed, since it may have glided away by the end of a click.
@@ -40,9 +42,9 @@ pub view Play(round: Round, is_announcing: Bool) {
       </svg>
       if is_announcing {
         <p class="announcement">
-          <strong>"Scene {game.series.scene_number()}"</strong>
+          <strong>"Scene {number}"</strong>
           <span>"{round.scene.shelves.size} shelves, one collision course"</span>
-          if game.drill_scene is some(shown) { <b>"Level {shown.level}"</b> }
+          if level is some(shown) { <b>"Level {shown}"</b> }
         </p>
       }
     </div>

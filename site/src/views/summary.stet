@@ -7,6 +7,7 @@ import ../rules/plan { scene_count }
 import ../rules/shift { Shift }
 import ../rules/tally { all_judgments }
 import ../saves
+import ../session { Credit }
 import ../words { kind_name, seconds }
 import ./blind_spots { BlindSpots }
 import ./scene_table { SceneTable }
@@ -16,9 +17,9 @@ type Period = latest | recent
 data Notice { text: Text, kind: toasts.Kind, duration: Duration }
 
 // Copies the score and a link, and returns what to tell the player.
-fn copy_challenge(shift: Shift) -> Notice {
+fn copy_challenge(shift: Shift, is_repeat: Bool) -> Notice {
   link = "{window.location.origin}{window.location.pathname}?shift={shift.number}"
-  scenes = if game.is_repeat { "a repeat of these nine scenes" } else { "these nine scenes" }
+  scenes = if is_repeat { "a repeat of these nine scenes" } else { "these nine scenes" }
   if await Clipboard.write("I scored {shift.series.score().with_commas()} on {scenes}: {link}") {
     Notice {
       text: "Copied your score, with a link to the same nine scenes.",
@@ -30,13 +31,13 @@ fn copy_challenge(shift: Shift) -> Notice {
   }
 }
 
-pub view Summary(shift: Shift) {
+pub view Summary(shift: Shift, credit: Credit) {
   var period = Period.latest
   var notice: Notice? = none
 
   fn challenge() {
     @notice = none
-    @notice = await copy_challenge(shift)
+    @notice = await copy_challenge(shift, credit == :repeat)
   }
 
   // Only a toast that has a button goes when its caller stops, as this does with the summary. The
@@ -50,8 +51,8 @@ pub view Summary(shift: Shift) {
 
   live rounds = shift.series.rounds()
   live judged = if @period == :latest { all_judgments(@rounds) } else { saves.history.judgments() }
-  live counted: Int? = if game.is_repeat { none } else { shift.series.score() }
-  live best = saves.history.best_beside(@counted, game.was_new_best)
+  live counted: Int? = if credit == :repeat { none } else { shift.series.score() }
+  live best = saves.history.best_beside(@counted, credit == :new_best)
 
   live call_times =
     @rounds.filter(round => round.verdict() == :spotted).filter_map(round => round.ending?.time)
@@ -61,7 +62,7 @@ pub view Summary(shift: Shift) {
       <hgroup>
         <p>"Shift {shift.number} is over"</p>
         <h2 tabindex="-1" autofocus>"{shift.series.score().with_commas()} points"</h2>
-        if game.is_repeat { <p>"Played before, so not counted"</p> }
+        if credit == :repeat { <p>"Played before, so not counted"</p> }
       </hgroup>
       <dl class="figures">
         <div><dt>"Spotted"</dt><dd>"{@call_times.size} of {scene_count}"</dd></div>

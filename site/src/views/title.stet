@@ -1,4 +1,5 @@
 // The first screen, which explains the game beside a scene that plays itself.
+import ../dealer
 import ../device
 import ../game
 import ../rules/camera { Camera }
@@ -14,7 +15,9 @@ const sample = sample_scene()
 const sample_shown = highlights(sample, none)[..3].list()
 
 pub view Title() {
-  live is_seen = game.is_from_link and saves.seen.has(game.shift.number)
+  var linked = dealer.linked_shift()
+
+  live is_seen = @linked is some(shift) and saves.seen.has(shift.number)
 
   <div class="title">
     <section>
@@ -27,14 +30,12 @@ pub view Title() {
           class="primary"
           autofocus
           aria-describedby={if @is_seen { "seen" } else { none }}
-          on.click={game.start()}
+          on.click={game.start_shift(@linked)}
         >
-          if @is_seen {
-            "Play shift {game.shift.number} again"
-          } else if game.is_from_link {
-            "Start shift {game.shift.number}"
-          } else {
-            "Start a shift"
+          match @linked {
+            some(shift) if @is_seen => "Play shift {shift.number} again"
+            some(shift) => "Start shift {shift.number}"
+            none => "Start a shift"
           }
         </button>
         if @is_seen {
