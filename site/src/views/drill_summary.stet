@@ -4,17 +4,19 @@ import ../rules/drill { Drill }
 import ../rules/drill_scene { DrillLevel }
 import ../rules/plan { scene_count }
 import ../rules/point { Point }
-import ../rules/tally { Mark }
+import ../rules/tally { Mark, judgments }
 import ../saves
 import ../words { kind_name }
 import ./protractor { Symbol }
-import ./scene_table { SceneTable }
-import ./tower { listed }
+import ./results { SceneTable, SpottedFigure }
+import ./svg { listed }
 
 // `end` is the level that the last scene left.
 pub view DrillSummary(drill: Drill, end: DrillLevel) {
   live rounds = drill.series.rounds()
-  live marks = @rounds.map(it => if it.verdict() == :spotted { Mark.spotted } else { Mark.missed })
+
+  // A round's first judgment is of its collision.
+  live marks = @rounds.map(round => judgments(round)[0].mark)
 
   <div class="summary">
     <header>
@@ -23,10 +25,7 @@ pub view DrillSummary(drill: Drill, end: DrillLevel) {
         <h2 tabindex="-1" autofocus>"Level {drill.dealt[0].level} to {end}"</h2>
       </hgroup>
       <dl class="figures">
-        <div>
-          <dt>"Spotted"</dt>
-          <dd>"{@marks.count(mark => mark == :spotted)} of {scene_count}"</dd>
-        </div>
+        <SpottedFigure rounds={@rounds}/>
       </dl>
       <div class="row">
         <button class="primary" on.click={game.start_drill(drill.kind)}>"Drill again"</button>
@@ -49,10 +48,7 @@ pub view DrillSummary(drill: Drill, end: DrillLevel) {
         <p class="hint">"The level after each of this kind's last ten drills, oldest first."</p>
       </section>
     </div>
-    <section class="panel">
-      <h3>"Scene by scene"</h3>
-      <SceneTable rounds={@rounds}/>
-    </section>
+    <SceneTable rounds={@rounds}/>
   </div>
 }
 

@@ -7,25 +7,28 @@ import ../rules/round { Round }
 import ../rules/scene { Scene }
 import ../rules/warehouse { deadline }
 import ../words { crossing, meters, pair_name, seconds }
-import ./tower { listed }
+import ./svg { listed }
 
 pub view VerdictText(round: Round, shown: List<Highlight>) {
   ending = round.ending else return
+  verdict = round.verdict() else return
   answer = pair_name(round.scene.answer)
 
-  <div id="verdict" class="verdict" class.spotted={round.verdict() == :spotted}>
-    match shown.first_where(found => found.pair == ending.call) {
-      none => {
-        <h2>"The brakes got there first"</h2>
-        <p>"It was {answer} that would have met."</p>
-      }
-      some(called) if called.is_collision => {
+  <div id="verdict" class="verdict" class.spotted={verdict == :spotted}>
+    match verdict {
+      :spotted => {
         <h2>"Spotted! +{round.points().with_commas()}"</h2>
         <p>"You called {answer} with {seconds(deadline - ending.time)} to spare."</p>
       }
-      some(called) => {
+      :fooled => {
+        called = shown.first_where(found => found.pair == round.call())
+          else panic("a call is always shown")
         <h2>"Not those two"</h2>
         <p>"{how_it_missed(called)} It was {answer} that would have met."</p>
+      }
+      :too_late => {
+        <h2>"The brakes got there first"</h2>
+        <p>"It was {answer} that would have met."</p>
       }
     }
   </div>

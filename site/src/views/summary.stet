@@ -3,14 +3,13 @@ import browser
 import widgets/tabs
 import widgets/toasts
 import ../game
-import ../rules/plan { scene_count }
 import ../rules/shift { Shift }
 import ../rules/tally { all_judgments }
 import ../saves
 import ../session { Credit }
 import ../words { kind_name, seconds }
 import ./blind_spots { BlindSpots }
-import ./scene_table { SceneTable }
+import ./results { SceneTable, SpottedFigure }
 
 type Period = latest | recent
 
@@ -65,7 +64,7 @@ pub view Summary(shift: Shift, credit: Credit) {
         if credit == :repeat { <p>"Played before, so not counted"</p> }
       </hgroup>
       <dl class="figures">
-        <div><dt>"Spotted"</dt><dd>"{@call_times.size} of {scene_count}"</dd></div>
+        <SpottedFigure rounds={@rounds}/>
         if not @call_times.is_empty() {
           <div>
             <dt>"Average right call"</dt>
@@ -118,9 +117,6 @@ pub view Summary(shift: Shift, credit: Credit) {
         "The redder a sector is, the greater the share of its collisions that you missed. False alarms are marked and counted, but don't rank."
       </p>
     </section>
-    <section class="panel">
-      <h3>"Scene by scene"</h3>
-      <SceneTable rounds={@rounds}/>
-    </section>
+    <SceneTable rounds={@rounds}/>
   </div>
 }

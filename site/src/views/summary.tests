@@ -113,6 +113,8 @@ test "the table lists each scene's call, answer, crossing and points" {
     "Replay 3", "Fooled by A and B", "A and F", "6", "31°", "0.45 m/s", "2.0 s", "0",
     "Replay 4", "Too late", "A and B", "6", "33°", "0.80 m/s", "8.0 s", "0",
   ]
+  expect text_of(tab, "td .bad") == "Fooled by A and B | Too late | Too late"
+  expect tab.count(css("td .good")) == 6
 }
 
 test "a scene can be replayed from a sorted table, which leaves the score alone" {

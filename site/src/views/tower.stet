@@ -12,6 +12,7 @@ import ../rules/vector { second }
 import ../rules/warehouse { exit_time }
 import ../words { letter, meters }
 import ./floor { Floor, Letter, Rack, floor_depth, floor_width, placement }
+import ./svg { listed }
 
 // `time` is the moment at which the shelves themselves are drawn, and `focus` is the pair to light
 // up. The answer's tubes are always lit.
@@ -45,10 +46,6 @@ pub view Tower(scene: Scene, shown: List<Highlight>, focus: Pair, camera: Camera
 }
 
 fn center(shelf: Shelf, time: Int) -> Point { Point.of(shelf.center_at(time)) }
-
-pub fn listed(points: [Point]) -> Text {
-  points.map(point => "{point.x.to_fixed(2)},{point.y.to_fixed(2)}").join(" ")
-}
 
 // One shelf's path on the floor, and the four walls of its tube.
 view Course(shelf: Shelf, until: Int, camera: Camera) {

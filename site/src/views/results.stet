@@ -1,11 +1,19 @@
-// The summary's table of the nine scenes, from which any of them can be replayed.
+// What the last screens of a shift and a drill share: how many scenes were spotted, and the table
+// from which any of the nine can be replayed.
 import fields
 import extra/data_table
 import ../device
 import ../game
+import ../rules/plan { scene_count }
 import ../rules/report { crossing_of }
 import ../rules/round { Round }
+import ../rules/tally { Tally, all_judgments }
 import ../words { pair_name, seconds, speed_gap }
+
+// This goes in a list of figures.
+pub view SpottedFigure(rounds: List<Round>) {
+  <div><dt>"Spotted"</dt><dd>"{Tally.of(all_judgments(rounds)).spotted} of {scene_count}"</dd></div>
+}
 
 data Line {
   scene: Int,
@@ -27,10 +35,10 @@ fn line_of(index: Int, round: Round) -> Line {
     shelves: round.scene.shelves.size,
     degrees: crossing.degrees,
     gap: crossing.speed_gap,
-    call: match round.call() {
-      none => "Too late"
-      some(call) if call == round.scene.answer => "Spotted {pair_name(call)}"
-      some(call) => "Fooled by {pair_name(call)}"
+    call: match (round.verdict(), round.call()) {
+      (some(:spotted), some(call)) => "Spotted {pair_name(call)}"
+      (some(:fooled), some(call)) => "Fooled by {pair_name(call)}"
+      else => "Too late"
     },
     answer: pair_name(round.scene.answer),
     time: round.ending?.time else round.elapsed,
@@ -52,20 +60,25 @@ pub view SceneTable(rounds: List<Round>) {
   ]
   live table = data_table.table(@lines, line => "{line.scene}", @columns)
 
-  <data_table.Table table={@table} label="Scenes" cards={false}>
-    view cell(line, field) {
-      match field {
-        "scene" => <button class="link" on.click={game.review(line.scene - 1)}>
-          "Replay {line.scene}"
-        </button>
-        "call" => <span class={if line.points > 0 { "good" } else { "bad" }}>
-          {line.call}
-        </span>
-        "degrees" => "{line.degrees}°"
-        "gap" => "{speed_gap(line.gap)}"
-        "time" => "{seconds(line.time)}"
-        else => "{@table.cell_text(line, field)}"
+  <section class="panel">
+    <h3>"Scene by scene"</h3>
+    <data_table.Table table={@table} label="Scenes" cards={false}>
+      view cell(line, field) {
+        match field {
+          "scene" => <button class="link" on.click={game.review(line.scene - 1)}>
+            "Replay {line.scene}"
+          </button>
+          "call" => <span
+            class={if rounds[line.scene - 1].verdict() == :spotted { "good" } else { "bad" }}
+          >
+            {line.call}
+          </span>
+          "degrees" => "{line.degrees}°"
+          "gap" => "{speed_gap(line.gap)}"
+          "time" => "{seconds(line.time)}"
+          else => "{@table.cell_text(line, field)}"
+        }
       }
-    }
-  </data_table.Table>
+    </data_table.Table>
+  </section>
 }
