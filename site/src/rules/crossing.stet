@@ -4,18 +4,19 @@ import json { Json }
 import ./point { Point }
 import ./shelf { Shelf }
 
-// `least` and `most` are the part of each band that scenes are laid out in. They keep away from the
-// borders, so that pairs of different bands look different.
-pub table AngleBand | label: Str | range: Str    | least: Int | most: Int {
-  merging           | "Merging"  | "under 60°"   | 28         | 55
-  square            | "Side-on"  | "60° to 119°" | 68         | 112
-  oncoming          | "Oncoming" | "120° and up" | 125        | 158
+// A band runs from its `start` up to the next one's. `least` and `most` are the part of it that
+// scenes are laid out in. They keep away from the borders, so that pairs of different bands look
+// different.
+pub table AngleBand | label: Str | range: Str    | start: Int | least: Int | most: Int {
+  merging           | "Merging"  | "under 60°"   | 0          | 28         | 55
+  square            | "Side-on"  | "60° to 119°" | 60         | 68         | 112
+  oncoming          | "Oncoming" | "120° and up" | 120        | 125        | 158
 }
 
-pub table SpeedBand | label: Str | range: Str         | least: Int | most: Int {
-  matched           | "Matched"  | "under 0.25 m/s"   | 2          | 18
-  uneven            | "Uneven"   | "0.25 to 0.54 m/s" | 30         | 50
-  lopsided          | "Lopsided" | "0.55 m/s and up"  | 60         | 85
+pub table SpeedBand | label: Str | range: Str         | start: Int | least: Int | most: Int {
+  matched           | "Matched"  | "under 0.25 m/s"   | 0          | 2          | 18
+  uneven            | "Uneven"   | "0.25 to 0.54 m/s" | 25         | 30         | 50
+  lopsided          | "Lopsided" | "0.55 m/s and up"  | 55         | 60         | 85
 }
 
 pub data Kind { angle: AngleBand, speed: SpeedBand }
@@ -46,7 +47,8 @@ pub fn Crossing.kind(self) -> Kind {
   Kind { angle: angle_band(@degrees), speed: speed_band(@speed_gap) }
 }
 
-// What each band's `range` tells the player.
+// What each band's `range` tells the player. The borders are written out, so that a slip in a
+// `start` can't meet these.
 pub spec fn is_in_angle_band(crossing: Crossing, band: AngleBand) -> Bool {
   match band {
     :merging => crossing.degrees < 60
@@ -63,14 +65,12 @@ pub spec fn is_in_speed_band(crossing: Crossing, band: SpeedBand) -> Bool {
   }
 }
 
-table angle_band(degrees: Int) -> AngleBand {
-  0..=59   => :merging
-  60..=119 => :square
-  else     => :oncoming
+fn angle_band(degrees: Int) -> AngleBand {
+  if degrees >= AngleBand.oncoming.start { return :oncoming }
+  if degrees >= AngleBand.square.start { :square } else { :merging }
 }
 
-table speed_band(gap: Int) -> SpeedBand {
-  0..=24  => :matched
-  25..=54 => :uneven
-  else    => :lopsided
+fn speed_band(gap: Int) -> SpeedBand {
+  if gap >= SpeedBand.lopsided.start { return :lopsided }
+  if gap >= SpeedBand.uneven.start { :uneven } else { :matched }
 }

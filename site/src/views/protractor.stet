@@ -1,6 +1,6 @@
 // A chart of every pair that the player judged. Its crossing angle is read round the edge, as on a
 // protractor, and its speed gap is how far out it is.
-import ../rules/crossing { Kind, all_kinds }
+import ../rules/crossing { AngleBand, Kind, SpeedBand, all_kinds }
 import ../rules/point { Point }
 import ../rules/tally { Judgment, Mark, of_kind }
 import ../words
@@ -8,10 +8,14 @@ import ../words
 const hub = 70.0
 const units_per_speed = 2.4
 
-// The borders between the speed bands, in centimeters a second. Anything faster goes on the rim.
-const rings = [0, 25, 55, 90]
+// The speed gap at the chart's edge, in centimeters a second. Any greater one is marked there too.
+const rim = 90
 
-fn radius(speed_gap: Int) -> F64 { hub + F64(min(speed_gap, rings[3])) * units_per_speed }
+// Each band lies between two of these.
+const angle_borders = AngleBand.all.map(band => band.start) + [180]
+const speed_borders = SpeedBand.all.map(band => band.start) + [rim]
+
+fn radius(speed_gap: Int) -> F64 { hub + F64(min(speed_gap, rim)) * units_per_speed }
 
 // Zero degrees is on the left.
 fn polar(degrees: Int, distance: F64) -> Point {
@@ -21,9 +25,14 @@ fn polar(degrees: Int, distance: F64) -> Point {
 
 fn written(point: Point) -> Text { "{point.x.to_fixed(1)} {point.y.to_fixed(1)}" }
 
+fn ring_label(speed_gap: Int) -> Text {
+  figure = (F64(speed_gap) / 100.0).to_fixed(2)
+  if speed_gap == rim { "{figure}+" } else { figure }
+}
+
 fn sector(kind: Kind) -> Text {
-  (from, to) = (60 * Int(kind.angle), 60 * Int(kind.angle) + 60)
-  (inner, outer) = (radius(rings[Int(kind.speed)]), radius(rings[Int(kind.speed) + 1]))
+  (from, to) = (kind.angle.start, angle_borders[Int(kind.angle) + 1])
+  (inner, outer) = (radius(kind.speed.start), radius(speed_borders[Int(kind.speed) + 1]))
 
   "M {written(polar(from, outer))} A {outer} {outer} 0 0 1 {written(polar(to, outer))}"
     + " L {written(polar(to, inner))} A {inner} {inner} 0 0 0 {written(polar(from, inner))} Z"
@@ -40,16 +49,15 @@ pub view Protractor(judged: List<Judgment>) {
           opacity={of_kind(judged, kind).share_missed().to_fixed(2)}
         />
       }
-      for degrees in 0..=180 by 60 {
-        at = polar(degrees, radius(rings[3]) + 28.0)
+      for degrees in angle_borders {
+        at = polar(degrees, radius(rim) + 28.0)
         <text x={at.x} y={at.y - 6.0}>"{degrees}°"</text>
       }
-      for degrees in 30..=150 by 60 { <Arrows degrees={degrees}/> }
-      for gap in rings[..3] {
-        <text x={radius(gap)} y="18">{(F64(gap) / 100.0).to_fixed(2)}</text>
+      for band in AngleBand.all {
+        <Arrows degrees={(band.start + angle_borders[Int(band) + 1]) / 2}/>
       }
-      <text x={radius(rings[3])} y="18">"0.90+"</text>
-      <text x={radius(45)} y="42">"speed gap in m/s"</text>
+      for gap in speed_borders { <text x={radius(gap)} y="18">{ring_label(gap)}</text> }
+      <text x={radius(rim / 2)} y="42">"speed gap in m/s"</text>
       for i, judgment in judged key i {
         at = polar(judgment.crossing.degrees, radius(judgment.crossing.speed_gap))
         <g class="judgment {judgment.mark.name}" transform="translate({written(at)})">
@@ -70,7 +78,7 @@ pub view Protractor(judged: List<Judgment>) {
 
 // Two arrows that meet at this angle, outside the rim.
 view Arrows(degrees: Int) {
-  <g class="arrows" transform="translate({written(polar(degrees, radius(rings[3]) + 42.0))})">
+  <g class="arrows" transform="translate({written(polar(degrees, radius(rim) + 42.0))})">
     for side in [-1, 1] {
       <path
         d="M 0 24 V -4 M -4 3 L 0 -4 L 4 3"

@@ -61,6 +61,8 @@ test "the chart puts each judgment at its angle and speed gap, and reddens its s
     kind => numbers(tab, ".heat.{kind}", "opacity")[0]
   )
   expect heat == [0.0, 1.0, 0.0]
+  expect text_of(tab, ".protractor text")
+    == "0° | 60° | 120° | 180° | 0.00 | 0.25 | 0.55 | 0.90+ | speed gap in m/s"
 }
 
 test "a player who spots everything isn't told of a weakness" {
