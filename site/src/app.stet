@@ -1,7 +1,6 @@
 // The page's frame, which shows one screen at a time.
 import icons { Icon }
 import notices { Notices }
-import widgets/toasts
 import ./device
 import ./game
 import ./keyboard
@@ -15,6 +14,7 @@ import ./views/replay { Replay }
 import ./views/scoreboard { Scoreboard }
 import ./views/summary { Summary }
 import ./views/title { Title }
+import ./workarounds/view_toast { ToastList }
 
 with sound.Speaker = sound.BrowserSpeaker {}
 
@@ -85,7 +85,7 @@ view Page() {
       }
     </main>
     if @is_in_scene { <AllNotices/> }
-    <toasts.ToastList/>
+    <ToastList/>
   </div>
 }
 

@@ -10,9 +10,6 @@
 
 .summary .panel > header { display: flex; flex-wrap: wrap; align-items: center; justify-content: space-between; gap: 0.5rem; }
 
-/* The challenge's notice needs no button but its ×, nor the key that would lead to its blank one. */
-.toast button:empty, .toast button:empty + kbd { display: none; }
-
 .figures { display: flex; flex-wrap: wrap; gap: 0.5rem 2rem; margin: 0; }
 .figures div { flex: 1 1 min-content; max-width: max-content; }
 .figures dt { color: var(--faint); font-weight: 400; }

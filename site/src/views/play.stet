@@ -9,6 +9,7 @@ import ../rules/point { Point }
 import ../rules/round { Round, points_at }
 import ../rules/warehouse { deadline }
 import ../words { letter, pair_name, seconds }
+import ../workarounds/press_button { PressButton }
 import ./floor { Floor, Letter, Rack, Wake, half_size, placement }
 
 // No choice leads to a longer prompt, so play.css keeps room for this one.
@@ -109,43 +110,18 @@ view Traffic(round: Round, camera: Camera) {
   }
 }
 
-// A key answers as soon as it's pressed, as a shelf does. Its click comes only at the lift, and
-// never if another finger was down.
 view Keypad(round: Round, is_open: Bool) {
-  var lifted_at: F64? = none
-
-  // Enter sends a click with no press before it, and so may a screen reader. Some of those give it
-  // a count, as a mouse would, so a pointer's click is also known by the lift just before it.
-  fn click(event: PointerEvent, index: Size) {
-    follows_a_lift = @lifted_at.take() is some(time) and event.time_stamp - time < 500.0
-    if event.click_count == 0 or not follows_a_lift { game.tap(index) }
-  }
-
-  // Left to the browser, Space would click as it came up.
-  fn press_space(event: KeyEvent, index: Size) {
-    if event.key != " " { return }
-    event.prevent_default()
-    if not event.repeat { game.tap(index) }
-  }
-
   <div class="keypad" role="group" aria-label="Shelves">
     for index in 0..round.scene.shelves.size {
-      <button
+      <PressButton
         class="plain paint-{index}"
         aria-label="Shelf {letter(index)}"
         aria-pressed={round.is_chosen(index)}
         disabled={not is_open}
-        on.pointerdown={if event.button == 0 { game.tap(index) }}
-        on.pointerup={@lifted_at = event.time_stamp}
-        // The main button's lift comes as a move if another button is still down.
-        on.pointermove={if event.button == 0 { @lifted_at = event.time_stamp }}
-        on.click={click(event, index)}
-        on.keydown={press_space(event, index)}
-        // Firefox may click even if the keydown was prevented.
-        on.keyup.space.prevent={}
+        on.press={game.tap(index)}
       >
         {letter(index)}
-      </button>
+      </PressButton>
     }
   </div>
 }

@@ -1,7 +1,5 @@
 // The screen at the end of a shift.
-import browser
 import widgets/tabs
-import widgets/toasts
 import ../game
 import ../rules/shift { Shift }
 import ../rules/tally { all_judgments }
@@ -9,44 +7,13 @@ import ../saves
 import ../session { Credit }
 import ../words { kind_name, seconds }
 import ./blind_spots { BlindSpots }
+import ./challenge { ChallengeButton }
 import ./results { SceneTable, SpottedFigure }
 
 type Period = latest | recent
 
-data Notice { text: Text, kind: toasts.Kind, duration: Duration }
-
-// Copies the score and a link, and returns what to tell the player.
-fn copy_challenge(shift: Shift, is_repeat: Bool) -> Notice {
-  link = "{window.location.origin}{window.location.pathname}?shift={shift.number}"
-  scenes = if is_repeat { "a repeat of these nine scenes" } else { "these nine scenes" }
-  if await Clipboard.write("I scored {shift.series.score().with_commas()} on {scenes}: {link}") {
-    Notice {
-      text: "Copied your score, with a link to the same nine scenes.",
-      kind: :success,
-      duration: 5s,
-    }
-  } else {
-    Notice { text: "This browser wouldn't copy the link. It's {link}", kind: :info, duration: 0s }
-  }
-}
-
 pub view Summary(shift: Shift, credit: Credit) {
   var period = Period.latest
-  var notice: Notice? = none
-
-  fn challenge() {
-    @notice = none
-    @notice = await copy_challenge(shift, credit == :repeat)
-  }
-
-  // Only a toast that has a button goes when its caller stops, as this does with the summary. The
-  // button is left blank, and summary.css hides it and its key.
-  task show_notice {
-    restart on @notice
-
-    shown = @notice else return
-    _ = await toasts.show_with_button(shown.text, "", kind: shown.kind, duration: shown.duration)
-  }
 
   live rounds = shift.series.rounds()
   live judged = if @period == :latest { all_judgments(@rounds) } else { saves.history.judgments() }
@@ -83,7 +50,7 @@ pub view Summary(shift: Shift, credit: Credit) {
           <button on.click={game.start_drill(kind)}>"Drill {kind_name(kind).lower_ascii()}"</button>
         }
         <button on.click={game.open_drills()}>"Drills"</button>
-        <button on.click={await challenge()}>"Challenge a friend"</button>
+        <ChallengeButton shift={shift} is_repeat={credit == :repeat}/>
         <button class="primary" on.click={game.start_another()}>"New shift"</button>
       </div>
     </header>
