@@ -2,7 +2,7 @@
 """A high-contrast theme hides nothing. A test tab can't have one, and these go by the pixels."""
 import itertools
 
-from helpers.chromium import MIXED_CALLS, open_tab
+from helpers.game import MIXED_CALLS, begin, call, open_shift, play, start_shift, wait_for_shelves
 
 THEMES = ["dark", "light"]
 
@@ -88,11 +88,9 @@ def looks_chosen(tab, selector):
     return [count > box["width"] * box["height"] / 3 for box, count in changes]
 
 
-def a_shift_can_be_played(theme):
-    with open_tab("/?shift=7", 1280, 800) as tab:
+def bars_icons_and_what_is_chosen_stand_out(theme):
+    with begin(1280, 800) as tab:
         use_theme(tab, theme)
-        tab.click("Start shift 7")
-        tab.wait_for(".play .shelf")
         tab.wait(2000)
         faults = [*unseen(tab, ".fuse span", ".lamps li", "[aria-label=Sound] svg")]
         tab.click("Sound")
@@ -101,7 +99,7 @@ def a_shift_can_be_played(theme):
         if looks_chosen(tab, ".keypad button") != [True, False, False, False]:
             faults.append("the chosen key doesn't stand out")
 
-        tab.call("B")
+        call(tab, "B")
         tab.wait(2500)
         assert tab.texts(".findings b, .findings .by") == ["C and D", "meet", "A and B", "1.77 m"]
         faults += unreadable(tab, ".findings *")
@@ -110,7 +108,7 @@ def a_shift_can_be_played(theme):
             faults.append("the chosen row doesn't stand out")
 
         tab.click("Next scene")
-        tab.play(MIXED_CALLS[1:])
+        play(tab, MIXED_CALLS[1:])
         faults += unseen(tab, ".meter span", "figcaption .symbol")
         return [f"{theme}: {fault}" for fault in faults]
 
@@ -129,7 +127,7 @@ WORDS = ".page :not(:disabled, .flag:not(.lit) *)"
 MARKS = ["[data-painted]", "button > svg", ".symbol", ".lit .gap", ".core", ".outline:not(.tower *)", ".line"]
 
 
-def faults_of(tab, screen):
+def contrast_faults(tab, screen):
     """In each theme, all of the screen's words have to be readable, and all of its marks seen."""
     tab.send("Emulation.setEmulatedMedia", features=[])
     tab.resize(1280, 800)
@@ -154,31 +152,31 @@ def alike_marks(tab):
 
 
 def every_screen_shows():
-    with open_tab("/?shift=7", 1280, 800) as tab:
-        faults = [*faults_of(tab, "the first screen")]
-        tab.click("Start shift 7")
-        tab.play(MIXED_CALLS[:8])
-        tab.wait_for(".play .shelf")
+    with open_shift(1280, 800) as tab:
+        faults = [*contrast_faults(tab, "the first screen")]
+        start_shift(tab)
+        play(tab, MIXED_CALLS[:8])
+        wait_for_shelves(tab)
         tab.click("Shelf J")
-        faults += faults_of(tab, "a scene")
-        tab.call("A")
+        faults += contrast_faults(tab, "a scene")
+        call(tab, "A")
         tab.wait(2500)
-        faults += faults_of(tab, "its replay")
+        faults += contrast_faults(tab, "its replay")
         tab.click("C and F")
         tab.wait(2500)
-        faults += faults_of(tab, "the answer's row")
+        faults += contrast_faults(tab, "the answer's row")
 
         tab.click("See what fools you")
-        faults += faults_of(tab, "the summary")
+        faults += contrast_faults(tab, "the summary")
         tab.click("Drills")
-        faults += faults_of(tab, "the grid of drills")
+        faults += contrast_faults(tab, "the grid of drills")
         tab.click("Oncoming, lopsided")
-        tab.play(["AB"] * 9)
-        faults += faults_of(tab, "a drill's last screen")
+        play(tab, ["AB"] * 9)
+        faults += contrast_faults(tab, "a drill's last screen")
         return [*faults, *alike_marks(tab)]
 
 
 faults = every_screen_shows()
 for theme in THEMES:
-    faults += a_shift_can_be_played(theme)
+    faults += bars_icons_and_what_is_chosen_stand_out(theme)
 assert faults == [], "\n".join(faults)

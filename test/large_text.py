@@ -2,26 +2,24 @@
 """Large text fits an upright phone. A test tab's font size can't be set."""
 import itertools
 
-from helpers.chromium import MIXED_CALLS, PHONES, open_tab
+from helpers.game import MIXED_CALLS, PHONES, call, open_shift, play, start_shift, wait_for_shelves
 
 
 def page_width(tab):
     return tab.run("() => document.documentElement.scrollWidth")
 
 
-def a_shift_can_be_played(font_size, width, height):
-    with open_tab("/?shift=7", width, height) as tab:
-        tab.set_font_size(font_size)
+def the_countdown_and_the_slider_stay_usable(font_size, width, height):
+    with open_shift(width, height, font_size=font_size) as tab:
         widths = [page_width(tab)]
-        tab.click("Start shift 7")
-        tab.wait_for(".play .shelf")
+        start_shift(tab)
         tab.wait(2000)
         worth, bar, left = tab.boxes(".countdown > *")
         assert tab.texts(".countdown > *") == ["Worth 775", "", "Brakes in 6.0 s"]
         assert bar["width"] >= 40 and worth["left"] >= 0 and left["right"] <= width, (bar, left)
         widths.append(page_width(tab))
 
-        tab.call("AB")
+        call(tab, "AB")
         tab.wait(2500)
         [slider] = tab.boxes(".controls input")
         assert slider["width"] >= 100, slider
@@ -34,7 +32,7 @@ def a_shift_can_be_played(font_size, width, height):
         widths.append(page_width(tab))
 
         tab.click("Next scene")
-        tab.play(MIXED_CALLS[1:])
+        play(tab, MIXED_CALLS[1:])
         widths.append(page_width(tab))
         tab.click("Drills")
         widths.append(page_width(tab))
@@ -70,7 +68,7 @@ READ_TEXT = """() => {
 LEAST_WIDTHS = {".controls input": 100, ".fuse": 40, ".meter": 20}
 
 
-def faults_of(tab, screen):
+def fit_faults(tab, screen):
     """What's wrong with the screen that's up, on any of the phones at any font size."""
     for width, height in PHONES:
         tab.resize(width, height)
@@ -96,46 +94,45 @@ def faults_of(tab, screen):
 
 
 def every_screen_fits():
-    with open_tab("/?shift=7", *PHONES[0]) as tab:
-        # Buttons are larger on a touch screen.
-        tab.send("Emulation.setTouchEmulationEnabled", enabled=True)
-        faults = [*faults_of(tab, "the first screen")]
-        tab.click("Start shift 7")
-        tab.play(MIXED_CALLS[:8])
-        faults += faults_of(tab, "a scene's announcement")
-        tab.wait_for(".play .shelf")
-        faults += faults_of(tab, "a scene of ten shelves")
-        tab.call("AB")
+    # Buttons are larger on a touch screen.
+    with open_shift(*PHONES[0], has_touch_screen=True) as tab:
+        faults = [*fit_faults(tab, "the first screen")]
+        start_shift(tab)
+        play(tab, MIXED_CALLS[:8])
+        faults += fit_faults(tab, "a scene's announcement")
+        wait_for_shelves(tab)
+        faults += fit_faults(tab, "a scene of ten shelves")
+        call(tab, "AB")
         tab.wait(2500)
-        faults += faults_of(tab, "its replay")
+        faults += fit_faults(tab, "its replay")
 
         tab.click("See what fools you")
         tab.click("New shift")
-        tab.play(["AB"] * 9)
+        play(tab, ["AB"] * 9)
         for label in ["Last 2 shifts", "List the chart's marks", "Challenge a friend"]:
             tab.click(label)
         tab.wait_for(".toast")
-        faults += faults_of(tab, "the summary")
+        faults += fit_faults(tab, "the summary")
         tab.click("Drills")
-        faults += faults_of(tab, "the grid of drills")
+        faults += fit_faults(tab, "the grid of drills")
 
         tab.click("Oncoming, lopsided")
-        tab.wait_for(".play .shelf")
+        wait_for_shelves(tab)
         # This script can't spot a random scene's answer, so it writes in the widest score.
         tab.run("() => document.querySelector('.score b').firstChild.data = '8,888'")
-        faults += faults_of(tab, "a drill's scene")
-        tab.call("AB")
-        faults += faults_of(tab, "a drill's replay")
+        faults += fit_faults(tab, "a drill's scene")
+        call(tab, "AB")
+        faults += fit_faults(tab, "a drill's replay")
         tab.click("Next scene")
-        tab.play(["AB"] * 8)
-        faults += faults_of(tab, "a drill's last screen")
+        play(tab, ["AB"] * 8)
+        faults += fit_faults(tab, "a drill's last screen")
 
         tab.send("Page.navigate", url=tab.run("() => location.origin + '/?shift=7'"))
         tab.wait_for(".title .hint")
-        faults += faults_of(tab, "a repeat's first screen")
+        faults += fit_faults(tab, "a repeat's first screen")
         assert faults == [], "\n".join(faults)
 
 
 every_screen_fits()
 for font_size, window in itertools.product([20, 24], [(360, 720), (390, 800)]):
-    a_shift_can_be_played(font_size, *window)
+    the_countdown_and_the_slider_stay_usable(font_size, *window)

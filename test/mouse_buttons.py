@@ -2,7 +2,7 @@
 """A key and a shelf take the same presses from a mouse. A test tab can't hold two of its buttons."""
 import itertools
 
-from helpers.chromium import open_tab
+from helpers.game import begin
 
 BUTTONS = {"left": 1, "right": 2, "middle": 4}
 
@@ -25,9 +25,7 @@ def prompts(tab, selector, changes):
 
 
 for other in ["right", "middle"]:
-    with open_tab("/?shift=7", 1280, 800) as tab:
-        tab.click("Start shift 7")
-        tab.wait_for(".play .shelf")
+    with begin(1280, 800) as tab:
         for changes in sorted(set(itertools.permutations(["left", other] * 2))):
             on_key, on_shelf = (prompts(tab, it, changes) for it in [".keypad .paint-2", ".shelf.paint-2"])
             assert on_key == on_shelf, (changes, on_key)

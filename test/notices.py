@@ -1,20 +1,24 @@
 #!/usr/bin/env python3
 """No notice covers a scene or a replay, or offers what does nothing. A test tab's clipboard can't
 refuse or be slow."""
+import contextlib
 import itertools
 
-from helpers.chromium import MIXED_CALLS, open_tab
+from helpers.chromium import open_tab
+from helpers.game import MIXED_CALLS, begin, call, move_on, play, wait_for_shelves
 
 COPIED = "Copied your score, with a link to the same nine scenes."
 REFUSED = "This browser wouldn't copy the link. It's http"
 UNSAVED = "Your changes couldn't be saved on this device."
 
 
-def finish_shift(tab):
-    # The clipboard now answers only when `answer` is called.
-    tab.run("() => { navigator.clipboard.writeText = () => new Promise((...ends) => window.ends = ends) }")
-    tab.click("Start shift 7")
-    tab.play(MIXED_CALLS)
+@contextlib.contextmanager
+def open_summary(width, height):
+    with begin(width, height) as tab:
+        # The clipboard now answers only when `answer` is called.
+        tab.run("() => { navigator.clipboard.writeText = () => new Promise((...ends) => window.ends = ends) }")
+        play(tab, MIXED_CALLS)
+        yield tab
 
 
 def answer(tab, is_allowed):
@@ -27,22 +31,20 @@ def notice(tab):
 
 
 def copied_notice_leaves_the_keypad_free():
-    with open_tab("/?shift=7", 375, 667) as tab:
-        finish_shift(tab)
+    with open_summary(375, 667) as tab:
         tab.tap("Challenge a friend")
         answer(tab, True)
         assert notice(tab).startswith(COPIED), notice(tab)
         tab.tap("New shift")
         assert notice(tab) == "", notice(tab)
-        tab.wait_for(".play .shelf")
+        wait_for_shelves(tab)
         tab.wait(500)
         tab.tap("Shelf A")
         assert tab.texts("h2") == ["Which will A meet?"]
 
 
 def refusal_stays_on_the_summary_and_only_there():
-    with open_tab("/?shift=7", 390, 800) as tab:
-        finish_shift(tab)
+    with open_summary(390, 800) as tab:
         tab.tap("Challenge a friend")
         answer(tab, False)
         tab.wait(60_000)
@@ -58,7 +60,7 @@ def refusal_stays_on_the_summary_and_only_there():
         answer(tab, False)
         assert notice(tab).startswith(REFUSED), notice(tab)
         tab.tap("New shift")
-        tab.call("")
+        call(tab, "")
         assert notice(tab) == "", notice(tab)
         tab.tap("Next scene")
         assert tab.texts(".announcement strong") == ["Scene 2"]
@@ -88,8 +90,7 @@ def challenge_by_keyboard(tab, is_allowed):
 
 
 def copied_notice_names_no_key_and_goes_by_itself():
-    with open_tab("/?shift=7", 1280, 800) as tab:
-        finish_shift(tab)
+    with open_summary(1280, 800) as tab:
         challenge_by_keyboard(tab, True)
         assert shown(tab, ".toast") == [COPIED, "×"], shown(tab, ".toast")
         tab.wait(3000)
@@ -99,8 +100,7 @@ def copied_notice_names_no_key_and_goes_by_itself():
 
 
 def refusal_names_no_key_and_closes_by_keyboard():
-    with open_tab("/?shift=7", 1280, 800) as tab:
-        finish_shift(tab)
+    with open_summary(1280, 800) as tab:
         words = challenge_words(tab, False)
         challenge_by_keyboard(tab, False)
         assert shown(tab, ".toast") == [words, "×"], shown(tab, ".toast")
@@ -114,7 +114,7 @@ def refusal_names_no_key_and_closes_by_keyboard():
         assert tab.boxes(".play") and notice(tab) == "", notice(tab)
 
 
-def faults_of(tab, selector, words, button, closed_by):
+def notice_faults(tab, selector, words, button, closed_by):
     """What's wrong with a notice, which should have its words and one button that closes it."""
     if not tab.run("it => !!document.querySelector(it).closest('[aria-live=polite], [role=alert]')", selector):
         yield "isn't announced"
@@ -129,12 +129,11 @@ def faults_of(tab, selector, words, button, closed_by):
 
 def each_notice_offers_only_a_way_to_close_it():
     ways, faults = [*itertools.product(["a finger", "a key"], repeat=2)], []
-    with open_tab("/?shift=7", 390, 800) as tab:
-        finish_shift(tab)
+    with open_summary(390, 800) as tab:
         for is_allowed, (raised_by, closed_by) in itertools.product([True, False], ways):
             use(tab, "Challenge a friend", raised_by)
             answer(tab, is_allowed)
-            for fault in faults_of(tab, ".toast", challenge_words(tab, is_allowed), "×", closed_by):
+            for fault in notice_faults(tab, ".toast", challenge_words(tab, is_allowed), "×", closed_by):
                 faults.append(f"{'copied' if is_allowed else 'refused'}, by {raised_by}: it {fault}")
 
     # Once this notice has been dismissed, it doesn't come again in that tab.
@@ -143,7 +142,7 @@ def each_notice_offers_only_a_way_to_close_it():
             tab.fill_storage()
             use(tab, "Sound", raised_by)
             tab.wait_for(".notices")
-            for fault in faults_of(tab, ".notices > *", UNSAVED, "Dismiss", closed_by):
+            for fault in notice_faults(tab, ".notices > *", UNSAVED, "Dismiss", closed_by):
                 faults.append(f"not saved, by {raised_by}: it {fault}")
     assert faults == [], "\n".join(faults)
 
@@ -164,14 +163,13 @@ def expect_nothing_covers(tab):
 
 def come_back(tab):
     if tab.boxes(".play"):
-        tab.play(["AB"] * 9)
+        play(tab, ["AB"] * 9)
     else:
         tab.click("Back")
 
 
 def no_way_out_takes_a_notice_along(way_out):
-    with open_tab("/?shift=7", 375, 667) as tab:
-        finish_shift(tab)
+    with open_summary(375, 667) as tab:
         for is_allowed, answer_at in itertools.product([True, False], ["before", "away", "back"]):
             # A drill ends on its own screen, so a shift has to be played again.
             if not tab.boxes(".blind-spots"):
@@ -196,18 +194,17 @@ def no_way_out_takes_a_notice_along(way_out):
 
 
 def a_failed_save_is_told_without_covering_anything(width, height):
-    with open_tab("/?shift=7", width, height) as tab:
+    with begin(width, height) as tab:
         tab.fill_storage()
-        tab.click("Start shift 7")
         for letters in MIXED_CALLS:
-            tab.wait_for(".play .shelf")
+            wait_for_shelves(tab)
             expect_nothing_covers(tab)
             [floor] = tab.boxes(".floor")
             assert 0 <= floor["top"] and floor["bottom"] <= height, floor
-            tab.call(letters)
+            call(tab, letters)
             expect_nothing_covers(tab)
             expect_failure_shows(tab, height)
-            tab.click(*tab.texts(".replay .primary"))
+            move_on(tab)
 
         expect_failure_shows(tab, height)
 

@@ -1,4 +1,4 @@
-"""Plays the built site in Chromium, for scripts that need what Stet's test tabs can't set up."""
+"""Drives the built site in Chromium, for scripts that need what Stet's test tabs can't set up."""
 import contextlib
 import functools
 import http.server
@@ -41,6 +41,9 @@ BUTTON = """label => [...document.querySelectorAll("button, summary")]
 
 KEY_CODES = {"Tab": 9, "Enter": 13}
 
+# No page is this long.
+FOOT = 10_000
+
 
 class Files(http.server.SimpleHTTPRequestHandler):
     def log_message(self, *_):
@@ -49,7 +52,7 @@ class Files(http.server.SimpleHTTPRequestHandler):
 
 @contextlib.contextmanager
 def open_tab(address, width, height):
-    """Opens the site in a new browser, with nothing saved."""
+    """Opens the site in a new browser, with nothing saved, and waits until it has drawn something."""
     files = functools.partial(Files, directory=os.environ["SITE"])
     with (
         http.server.ThreadingHTTPServer(("127.0.0.1", 0), files) as server,
@@ -61,7 +64,7 @@ def open_tab(address, width, height):
             tab = Tab(browser)
             tab.resize(width, height)
             tab.send("Page.navigate", url=f"http://127.0.0.1:{server.server_port}{address}")
-            tab.wait_for(".title")
+            tab.wait_for("main")
             yield tab
         finally:
             browser.terminate()
@@ -119,6 +122,13 @@ class Tab:
         """Sets the browser's own font size, which is usually 16."""
         self.send("Page.setFontSizes", fontSizes={"standard": pixels})
         assert self.run("() => getComputedStyle(document.documentElement).fontSize") == f"{pixels}px"
+
+    def add_touch_screen(self):
+        self.send("Emulation.setTouchEmulationEnabled", enabled=True)
+
+    def scroll_to(self, y):
+        """Returns where the page stops, which is no further down than its foot."""
+        return self.run("y => (scrollTo(0, y), scrollY)", y)
 
     def fill_storage(self):
         """Makes every save fail from now on."""
@@ -189,23 +199,3 @@ class Tab:
                 return
             self.press("Tab")
         raise AssertionError(f"Tab never reached {label}")
-
-    def call(self, letters):
-        """Chooses these shelves as soon as the scene begins, and waits for its replay."""
-        self.wait_for(".play .shelf")
-        for letter in letters:
-            self.click(f"Shelf {letter}")
-        self.wait_for(".replay")
-
-    def play(self, calls):
-        """Plays a scene for each call, and leaves its replay."""
-        for letters in calls:
-            self.call(letters)
-            self.click(*self.texts(".replay .primary"))
-        self.wait(1000)
-
-
-# Every kind of verdict for shift 7: scene 1 is called wrong, and scene 3 runs out.
-MIXED_CALLS = ["AB", "BD", "", "AB", "AD", "CG", "EH", "AC", "CF"]
-
-PHONES = [(360, 640), (375, 667), (390, 800), (412, 915), (430, 932), (480, 854), (600, 960), (720, 1280)]

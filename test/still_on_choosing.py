@@ -3,8 +3,9 @@
 import itertools
 import random
 
-from helpers.chromium import MIXED_CALLS, PHONES, open_tab
-from helpers.phone import FOOT, begin, scroll_to
+from helpers.chromium import FOOT, open_tab
+from helpers.game import MIXED_CALLS, PHONES, begin_on_phone, play, wait_for_shelves
+from helpers.stillness import mark_places
 
 
 def key_middle(tab, letter):
@@ -13,8 +14,8 @@ def key_middle(tab, letter):
 
 
 def two_taps_land_where_they_were_aimed(width, height):
-    with begin(24, width, height) as tab:
-        assert scroll_to(tab, 120) == 120
+    with begin_on_phone(24, width, height) as tab:
+        assert tab.scroll_to(120) == 120
         tab.wait(2000)
         for x, y in [key_middle(tab, letter) for letter in "CD"]:
             tab.touch((x, y + 15))
@@ -26,10 +27,8 @@ def two_taps_land_where_they_were_aimed(width, height):
 # Takes each step, and reads back the prompt, its size beside the usual text, whether all its lines
 # lie in its own box above the keys, and how far any edge of a key or the floor has moved.
 TAKE_STEPS = """async steps => {
-  const edges = () => [...document.querySelectorAll(".floor, .keypad button")]
-    .map(it => it.getBoundingClientRect()).flatMap(box => [box.left, box.top, box.right, box.bottom])
   const size_of = element => parseFloat(getComputedStyle(element).fontSize)
-  const before = edges(), seen = []
+  const seen = []
   for (const step of steps) {
     if (step == "Escape") document.activeElement.dispatchEvent(new KeyboardEvent("keydown", { key: step, bubbles: true }))
     else document.querySelector(`[aria-label="Shelf ${step}"]`).click()
@@ -45,7 +44,7 @@ TAKE_STEPS = """async steps => {
       prompt.textContent,
       (size_of(text.parentElement) / size_of(document.documentElement)).toFixed(2),
       [...range.getClientRects()].every(fits) && room.bottom <= keys.top,
-      Math.max(...edges().map((edge, i) => Math.abs(edge - before[i]))),
+      distance_moved(),
     ])
   }
   return seen
@@ -54,6 +53,7 @@ TAKE_STEPS = """async steps => {
 
 def expect_all_stays(tab, steps):
     """Each step is a shelf's letter or Escape, with the prompt that follows it."""
+    mark_places(tab)
     seen = tab.run(TAKE_STEPS, [step for step, _ in steps])
     for (_, wanted), (prompt, size, is_whole, distance) in zip(steps, seen, strict=True):
         assert prompt == wanted, (prompt, wanted)
@@ -75,24 +75,24 @@ LET_GO = [("Escape", "Which two will meet?")]
 
 
 def a_changed_call_moves_nothing(font_size, width, height):
-    with begin(font_size, width, height) as tab:
+    with begin_on_phone(font_size, width, height) as tab:
         expect_all_stays(tab, CALL + CHANGE + LET_GO)
-        tab.play(MIXED_CALLS[:8])
-        tab.wait_for(".play .shelf")
+        play(tab, MIXED_CALLS[:8])
+        wait_for_shelves(tab)
         assert len(tab.boxes(".keypad button")) == 10
         expect_all_stays(tab, CALL + CHANGE + LET_GO)
 
 
 def the_floor_stays_at_the_foot_of_the_page():
-    with begin(24, 390, 800) as tab:
-        assert scroll_to(tab, FOOT) > 0
+    with begin_on_phone(24, 390, 800) as tab:
+        assert tab.scroll_to(FOOT) > 0
         expect_all_stays(tab, CALL + LET_GO)
 
 
 def the_usual_text_needs_no_scrolling():
-    with begin(16, 390, 800) as tab:
+    with begin_on_phone(16, 390, 800) as tab:
         [keypad] = tab.boxes(".keypad")
-        assert 674 <= keypad["top"] <= 675 and scroll_to(tab, FOOT) == 0, keypad
+        assert 674 <= keypad["top"] <= 675 and tab.scroll_to(FOOT) == 0, keypad
 
 
 def every_kind_of_choice(a, b, c):
@@ -101,15 +101,15 @@ def every_kind_of_choice(a, b, c):
     return one_by_one + [(b, held(b)), (c, calling(b, c))] + LET_GO
 
 
-def faults_of(tab, scene):
+def movement_faults(tab, scene):
     """What moves in the scene that's up, on any of the phones, at any font size and drawn scrolls."""
     draws, letters = random.Random(scene), tab.texts(".keypad button")
     for (width, height), font_size in itertools.product(PHONES, range(16, 25)):
         tab.resize(width, height)
         tab.set_font_size(font_size)
-        foot = scroll_to(tab, FOOT)
+        foot = tab.scroll_to(FOOT)
         for y in sorted({0, draws.randint(0, foot), foot}):
-            scroll_to(tab, y)
+            tab.scroll_to(y)
             try:
                 expect_all_stays(tab, every_kind_of_choice(*draws.sample(letters, 3)))
             except AssertionError as fault:
@@ -117,25 +117,25 @@ def faults_of(tab, scene):
 
 
 def no_choice_moves_anything_on_any_phone():
-    with begin(16, *PHONES[0]) as tab:
+    with begin_on_phone(16, *PHONES[0]) as tab:
         # From scene 2 on, a failed save's notice makes the page longer.
         tab.fill_storage()
-        faults = [*faults_of(tab, "scene 1")]
-        tab.play(MIXED_CALLS[:8])
-        tab.wait_for(".play .shelf")
+        faults = [*movement_faults(tab, "scene 1")]
+        play(tab, MIXED_CALLS[:8])
+        wait_for_shelves(tab)
         assert tab.boxes(".notices")
-        faults += faults_of(tab, "scene 9")
+        faults += movement_faults(tab, "scene 9")
 
     with open_tab("/", *PHONES[0]) as tab:
         tab.click("Drills")
         tab.click("Oncoming, lopsided")
-        tab.wait_for(".play .shelf")
-        faults += faults_of(tab, "a drill")
+        wait_for_shelves(tab)
+        faults += movement_faults(tab, "a drill")
     assert faults == [], "\n".join(faults)
 
 
 def a_screen_reader_finds_only_the_prompt():
-    with begin(24, 390, 800) as tab:
+    with begin_on_phone(24, 390, 800) as tab:
         for letter, prompt in CALL:
             tab.click(f"Shelf {letter}")
             assert tab.spoken(".play [role=status]") == [prompt], tab.spoken(".play [role=status]")
