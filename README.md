@@ -148,7 +148,7 @@ The proved claims are about the values in rules/, apart from those on a random s
 
 - A frame's time reaches only `FrameClock`, which turns it into milliseconds by `frame_gap`, and the replay's easing.
 - Only a `Shift` may call `scene_of`, which deals a shift's scenes, and only a `Shift` or a `Drill` may put a scene in play.
-- Only session.stet may move a level, which it does through saves.stet.
+- Only session.stet may move a level or change your record, which it does through saves.stet.
 - Only `sound.play` may send a tone to the speaker.
 
 The page uses Stet's look, icons, data table, tabs, toasts, notices, shortcuts and gestures. The grid of drills is nine buttons, with no rows to sort, so it isn't a data table. The page leaves out extra/zoomable, which pans a flat picture where the replay has to turn a solid one, and widgets/tooltips, since the chart's marks are named by SVG's own titles, and listed under it for a keyboard or a finger.

@@ -7,8 +7,8 @@ limits site
   only site/src/rules/shift may use site/src/rules/plan.scene_of
   // Nothing else may put a scene in a series.
   only site/src/rules/shift, site/src/rules/drill may use site/src/rules/series.Series.new, site/src/rules/series.Series.move_on
-  // Only the session may move a level, which it does as a drill's scene ends.
-  only site/src/session may use site/src/saves.move_level
+  // Only the session may move a level or change the record, which it does as a scene ends.
+  only site/src/session may use site/src/saves.move_level, site/src/saves.add_shift, site/src/saves.remember
   only site/src/saves may use site/src/rules/progress.ProgressByKind.record
 
 ui site/
