@@ -10,7 +10,6 @@ import ./helpers/speaker { FakeSpeaker }
 import ./helpers/stored {
   old_history, store_side_on_lopsided, stored_drills, stored_history, stored_seen,
 }
-import ./rules/plan { scene_of }
 import ./sound { Speaker }
 
 with test_tabs, Speaker = FakeSpeaker {}
